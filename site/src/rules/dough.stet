@@ -1,0 +1,56 @@
+// The whole ball of dough, as patches. It knows their sizes, but not where they are.
+import ./patch { Area, Patch, dough_weight, least_share }
+import ./shares
+
+pub const most_tightness = 1000
+
+pub type Tightness = Int where 0 <= it <= most_tightness
+
+pub type Dough { pub readonly patches: List<Patch>, pub readonly tightness: Tightness = 0 }
+  // No dough is ever made or lost.
+  claim @patches.sum(patch => patch.share) == dough_weight
+
+// Makes a patch for each area. Each gets the least share, and the rest goes by their bulk.
+pub fn Dough.new(areas: [Area], bulks: [Int]) -> Dough {
+  require areas.size == bulks.size and areas.size * least_share <= dough_weight
+  require bulks.sum() > 0 and bulks.all(bulk => bulk >= 0)
+
+  extras = shares.split(dough_weight - areas.size * least_share, bulks)
+  var patches = List<Patch>()
+  for i, extra in extras {
+    invariant patches.sum(patch => patch.share) == i * least_share + extras[..i].sum()
+
+    patches.push(Patch(least_share + extra, areas[i]))
+  }
+
+  Dough { patches }
+}
+
+spec fn keeps_shares(before: [Patch], after: [Patch]) -> Bool {
+  after.size == before.size and every i, patch in after { patch.share == before[i].share }
+}
+
+pub fn Dough.stretch_to(edit self, areas: [Area]) {
+  require areas.size == @patches.size
+  claim keeps_shares(old @patches, @patches)
+  claim every i, patch in @patches { patch.area == areas[i] }
+  claim every i, before in old @patches {
+    if areas[i] > before.area { @patches[i].thickness() < before.thickness() }
+  }
+
+  for i, area in areas { @patches[i].stretch_to(area) }
+}
+
+pub fn Dough.work(edit self, effort: Size) {
+  claim identical(@patches, old @patches) and @tightness >= old @tightness
+  claim if effort > 0 { @tightness > old @tightness or @tightness == most_tightness }
+
+  @tightness = min(@tightness + effort, most_tightness)
+}
+
+pub fn Dough.rest(edit self, ease: Size) {
+  claim identical(@patches, old @patches) and @tightness <= old @tightness
+  claim if ease > 0 { @tightness < old @tightness or @tightness == 0 }
+
+  @tightness = max(@tightness - ease, 0)
+}
