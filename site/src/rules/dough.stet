@@ -1,5 +1,5 @@
 // The whole ball of dough, as patches. It knows their sizes, but not where they are.
-import ./patch { Area, Patch, dough_weight, least_share }
+import ./patch { Area, Heat, Patch, dough_weight, least_share }
 import ./shares
 
 pub const most_tightness = 1000
@@ -53,4 +53,21 @@ pub fn Dough.rest(edit self, ease: Size) {
   claim if ease > 0 { @tightness < old @tightness or @tightness == 0 }
 
   @tightness = max(@tightness - ease, 0)
+}
+
+pub fn Dough.change_moisture(edit self, index: Int, change: i16) {
+  claim keeps_shares(old @patches, @patches)
+
+  @patches[index].change_moisture(change)
+}
+
+// Bakes for one tick, given how hot the oven is at each patch.
+pub fn Dough.bake(edit self, heats: [Heat]) {
+  require heats.size == @patches.size
+  claim keeps_shares(old @patches, @patches)
+  claim every i, before in old @patches {
+    (@patches[i].steam > before.steam) == patch.allows_steam(before)
+  }
+
+  for i, heat in heats { @patches[i].bake(heat) }
 }
