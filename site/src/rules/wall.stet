@@ -1,0 +1,48 @@
+// Decides which patches stay on the oven's wall. Loads and grips are both in milligrams.
+import ./dough { Dough }
+import ./patch { Patch, dough_weight }
+import ./shares
+
+// How much of the weight a patch's place throws on it, compared with the other patches.
+pub type Leverage = Int where 1 <= it <= 1000
+
+// Wide, damp dough grips best, so the grip fades as the bread dries.
+pub fn grip(patch: Patch) -> Int {
+  claim result >= 0
+
+  patch.area * patch.moisture() / 3200
+}
+
+// The patches that are stuck carry the whole bread between them.
+pub fn loads(dough: Dough, stuck: [Bool], leverages: [Leverage]) -> List<Int> {
+  require stuck.size == dough.patches.size and leverages.size == stuck.size
+  claim result.size == stuck.size
+  claim if stuck.has(true) { result.sum() == dough_weight }
+  claim every i, load in result { load >= 0 and (stuck[i] or load == 0) }
+
+  if not stuck.has(true) { return List.filled(stuck.size, 0) }
+  bearings = List.filled_by(stuck.size, i => if stuck[i] {
+    dough.patches[i].share * leverages[i]
+  } else {
+    0
+  })
+
+  shares.split(dough_weight, bearings)
+}
+
+// Returns which patches are still stuck a tick later.
+pub fn peel(dough: Dough, stuck: [Bool], leverages: [Leverage]) -> List<Bool> {
+  require stuck.size == dough.patches.size and leverages.size == stuck.size
+  claim result.size == stuck.size
+
+  // A patch peels when its load exceeds its grip, and only then.
+  claim every i, load in loads(dough, stuck, leverages) {
+    if stuck[i] { (not result[i]) == (load > grip(dough.patches[i])) }
+  }
+
+  // A patch that has peeled never sticks again.
+  claim every i, is_stuck in result { stuck[i] or not is_stuck }
+
+  borne = loads(dough, stuck, leverages)
+  List.filled_by(stuck.size, i => stuck[i] and borne[i] <= grip(dough.patches[i]))
+}
