@@ -1,0 +1,121 @@
+// The dough as a springy sheet. Each patch remembers a shape and springs back to it, but while it's
+// held out of that shape, it slowly forgets. So a quick pull recoils and a slow one stays.
+import ./mesh
+import ./triangle { Triangle }
+import ./vector { Vector }
+
+pub const ticks_per_second = 60
+pub const tick_seconds = 1.0 / F64(ticks_per_second)
+
+const steps_per_tick = 6
+const step_seconds = tick_seconds / F64(steps_per_tick)
+
+// This makes a patch narrow as it's drawn out, and keeps it from being turned inside out.
+const area_stiffness = 0.6
+
+// In square millimeters. A patch doesn't learn a shape that's crushed or overstretched.
+const least_learned_area = 1.0
+const most_learned_area = 70.0
+
+// Draws a point toward a place. A strength of 1 holds it there.
+pub data Pin { point: Int, place: Vector, strength: F64 }
+
+// `drag` is the rate at which the sheet loses its speed, per second.
+pub data Forces { pins: List<Pin> = [], gravity: F64 = 0.0, drag: F64 }
+
+pub type Sheet {
+  pub readonly points: List<Vector>,
+  last_points: List<Vector>,
+  shapes: List<Triangle>,
+}
+
+pub fn Sheet.new(middle: Vector, radius: F64) -> Sheet {
+  points = mesh.disc.map(point => middle + point * radius)
+  shapes = mesh.patches.map(corners => triangle_at(points, corners).centered())
+  Sheet { points, last_points: points, shapes }
+}
+
+pub fn triangle_at(points: [Vector], corners: mesh.Corners) -> Triangle {
+  Triangle { a: points[corners.a], b: points[corners.b], c: points[corners.c] }
+}
+
+pub fn Sheet.patch(self, index: Int) -> Triangle { triangle_at(@points, mesh.patches[index]) }
+
+pub fn Sheet.middle(self) -> Vector {
+  var sum = Vector {}
+  for point in @points { sum += point }
+  sum / F64(@points.size)
+}
+
+pub data Bounds { left: F64, top: F64, right: F64, bottom: F64 }
+
+pub fn Bounds.width(self) -> F64 { @right - @left }
+pub fn Bounds.height(self) -> F64 { @bottom - @top }
+pub fn Bounds.middle(self) -> Vector { Vector(@left + @right, @top + @bottom) / 2.0 }
+
+pub fn bounds_of(points: [Vector]) -> Bounds {
+  var left = points[0].x, right = points[0].x, top = points[0].y, bottom = points[0].y
+  for point in points {
+    left = min(left, point.x)
+    right = max(right, point.x)
+    top = min(top, point.y)
+    bottom = max(bottom, point.y)
+  }
+
+  Bounds { left, top, right, bottom }
+}
+
+pub fn Sheet.bounds(self) -> Bounds { bounds_of(@points) }
+
+// Carries the whole sheet, without stretching it or changing its speed.
+pub fn Sheet.move_by(edit self, offset: Vector) {
+  for edit point in @points { point += offset }
+  for edit point in @last_points { point += offset }
+}
+
+// Makes a patch want to be larger, as a press does. Its neighbors then have to make room.
+pub fn Sheet.spread(edit self, index: Int, scale: F64) {
+  wider = @shapes[index].scaled(scale)
+  if wider.area() <= most_learned_area { @shapes[index] = wider }
+}
+
+// Moves each remembered shape some of the way to the shape that its patch has now.
+pub fn Sheet.give(edit self, part: F64) {
+  for i, corners in mesh.patches {
+    now = triangle_at(@points, corners)
+    learned = @shapes[i].laid_over(now).toward(now, part).centered()
+    if least_learned_area <= learned.area() <= most_learned_area { @shapes[i] = learned }
+  }
+}
+
+pub fn Sheet.tick(edit self, forces: Forces) {
+  for _ in 0..steps_per_tick {
+    @coast(forces)
+    @spring()
+    for pin in forces.pins {
+      @points[pin.point] = @points[pin.point].toward(pin.place, pin.strength)
+    }
+  }
+}
+
+// This is Verlet's method, in which a point's speed is how far it came in the last step.
+fn Sheet.coast(edit self, forces: Forces) {
+  kept_speed = 1.0 - forces.drag * step_seconds
+  fall = Vector(0.0, forces.gravity * step_seconds * step_seconds)
+  for i in 0..@points.size {
+    point = @points[i]
+    @points[i] = point + (point - @last_points[i]) * kept_speed + fall
+    @last_points[i] = point
+  }
+}
+
+fn Sheet.spring(edit self) {
+  for i, corners in mesh.patches {
+    now = triangle_at(@points, corners)
+    sprung = now.toward(@shapes[i].laid_over(now), 0.6)
+    next = sprung.grown_by((@shapes[i].area() - sprung.area()) * area_stiffness)
+    @points[corners.a] = next.a
+    @points[corners.b] = next.b
+    @points[corners.c] = next.c
+  }
+}
