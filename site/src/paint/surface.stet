@@ -1,0 +1,75 @@
+// Turns a bread's patches into what's needed to paint it: a sample of its surface at each point.
+import ../kitchen/naan { Naan }
+import ../motion/mesh
+import ../motion/sheet { triangle_at }
+import ../motion/vector { Vector }
+
+pub data Sample {
+  // Where this bit of dough is in its textures, in pixels.
+  u: F64,
+  v: F64,
+  slope_x: F64,
+  slope_y: F64,
+  thickness: F64,
+  moisture: F64,
+}
+
+pub Sample is vector
+
+// This is `+=` without a new record, since it runs for every pixel.
+pub fn Sample.add(edit self, step: Sample, times: F64) {
+  @u += step.u * times
+  @v += step.v * times
+  @slope_x += step.slope_x * times
+  @slope_y += step.slope_y * times
+  @thickness += step.thickness * times
+  @moisture += step.moisture * times
+}
+
+pub fn samples(naan: Naan) -> List<Sample> {
+  patches = naan.dough.patches
+  thicknesses = mesh.at_points(i => min(naan.thickness(i), 30.0))
+  moistures = mesh.at_points(i => F64(patches[i].moisture()))
+  slopes = slopes_of(naan.sheet.points, heights_of(thicknesses))
+  List.filled_by(mesh.disc.size, point => Sample {
+    u: (mesh.disc[point].x + 1.0) * 170.0,
+    v: (mesh.disc[point].y + 1.0) * 170.0,
+    slope_x: slopes[point].x,
+    slope_y: slopes[point].y,
+    thickness: thicknesses[point],
+    moisture: moistures[point],
+  })
+}
+
+// The rim is rounded off, and dents are deepened a little so that they catch the light.
+fn heights_of(thicknesses: [F64]) -> List<F64> {
+  List.filled_by(thicknesses.size, point => {
+    outwardness = max(mesh.disc[point].length() - 0.8, 0.0) / 0.205
+    (thicknesses[point] + 3.0 * thicknesses[point].sqrt())
+      * (1.0 - outwardness * outwardness).sqrt()
+  })
+}
+
+// Each point's slope is the mean of its patches' slopes, weighted by their areas.
+fn slopes_of(points: [Vector], heights: [F64]) -> List<Vector> {
+  var rises = List<Vector>(), areas = List<F64>()
+  for corners in mesh.patches {
+    shape = triangle_at(points, corners)
+    sum = (shape.c - shape.b) * heights[corners.a]
+      + (shape.a - shape.c) * heights[corners.b]
+      + (shape.b - shape.a) * heights[corners.c]
+    rises.push(sum.perpendicular() / 2.0)
+    areas.push(shape.area().abs() + 0.01)
+  }
+
+  across = mesh.at_points(i => rises[i].x)
+  down = mesh.at_points(i => rises[i].y)
+  weights = mesh.at_points(i => areas[i])
+  List.filled_by(points.size, point => Vector(across[point], down[point]) / weights[point])
+}
+
+test "an even ramp has the same slope everywhere" {
+  points = mesh.disc.map(point => point * 100.0)
+  slopes = slopes_of(points, points.map(point => 0.5 * point.x - 0.25 * point.y))
+  expect slopes.all(slope => slope.distance_to(Vector(0.5, -0.25)) < 0.001)
+}
