@@ -1,23 +1,29 @@
 // One bread. The sheet says where its patches are, and the dough says what's in them.
 import ../motion/mesh
 import ../motion/sheet { Forces, Sheet }
+import ../motion/vector { Vector, ramp }
 import ../rules/dough { Dough }
 import ../rules/patch { Area, Gauge, Patch }
 import ./stage
 
 const ball_radius = 52.0
+const longest = 330.0
 
 pub data Naan { dough: Dough, sheet: Sheet }
 
 // A fresh ball, which is domed, so the patches in its middle get the largest shares.
 pub fn Naan.new() -> Naan {
   ball = Sheet(stage.middle, ball_radius)
-  Naan { dough: Dough(areas_of(ball), mesh.patches.map(dome_height)), sheet: ball }
+  areas = areas_of(ball)
+  bulks = List.filled_by(areas.size, i => bulk_in_dome(i, areas[i]))
+  Naan { dough: Dough(areas, bulks), sheet: ball }
 }
 
-fn dome_height(corners: mesh.Corners) -> Int {
-  place = sheet.triangle_at(mesh.disc, corners).middle()
-  ((1.0 - place.dot(place)).sqrt() * 1000.0).to_int_clamped(0, 1000)
+// The dough that a patch needs beyond its least share, in hundredths of a milligram.
+fn bulk_in_dome(index: Int, area: Area) -> Int {
+  place = sheet.triangle_at(mesh.disc, mesh.patches[index]).middle()
+  height = 6.0 + 12.2 * (1.0 - place.dot(place)).sqrt()
+  (F64(area) * height - F64(100 * patch.least_share)).to_int_clamped(low: 0)
 }
 
 fn areas_of(shape: Sheet) -> List<Area> {
@@ -39,6 +45,14 @@ pub fn Naan.tick(edit self, forces: Forces) {
 pub fn Naan.thickness(self, index: Int) -> F64 {
   F64(@dough.patches[index].thickness()) / F64(patch.millimeter)
 }
+
+// From 1 when it's fully relaxed to 0.25 when it's as tight as it gets.
+pub fn Naan.slackness(self) -> F64 {
+  1.0 - 0.75 * F64(@dough.tightness) / F64(dough.most_tightness)
+}
+
+// This falls from 1 to 0 as the bread grows too long for the oven's wall.
+pub fn Naan.room_to_grow(self) -> F64 { ramp(@sheet.length(), longest, longest - 70.0) }
 
 // The percentage of the bread's area that passes a test.
 pub fn Naan.percent(self, passes: fn(Patch) -> Bool) -> Int {

@@ -2,7 +2,7 @@
 // held out of that shape, it slowly forgets. So a quick pull recoils and a slow one stays.
 import ./mesh
 import ./triangle { Triangle }
-import ./vector { Vector }
+import ./vector { Vector, ramp }
 
 pub const ticks_per_second = 60
 pub const tick_seconds = 1.0 / F64(ticks_per_second)
@@ -67,6 +67,42 @@ pub fn bounds_of(points: [Vector]) -> Bounds {
 
 pub fn Sheet.bounds(self) -> Bounds { bounds_of(@points) }
 
+// The distance between the two points of its rim that are farthest apart, to within a few patches.
+pub fn Sheet.length(self) -> F64 {
+  var longest = 0.0
+  for one in mesh.rim_start..@points.size by 3 {
+    for other in one..@points.size by 3 {
+      longest = max(longest, @points[one].distance_to(@points[other]))
+    }
+  }
+
+  longest
+}
+
+pub fn Sheet.nearest_point(self, place: Vector) -> Int {
+  var nearest = 0
+  for i, point in @points {
+    if point.distance_to(place) < @points[nearest].distance_to(place) { nearest = i }
+  }
+
+  nearest
+}
+
+pub fn Sheet.distance_to(self, place: Vector) -> F64 {
+  @points[@nearest_point(place)].distance_to(place)
+}
+
+// Returns each patch within `radius`, and how firmly something of that size would press it.
+pub fn Sheet.patches_under(self, place: Vector, radius: F64) -> List<(Int, F64)> {
+  var found = List<(Int, F64)>()
+  for i in 0..mesh.patches.size {
+    distance = @patch(i).middle().distance_to(place)
+    if distance < radius { found.push((i, ramp(distance, radius, radius * 0.4))) }
+  }
+
+  found
+}
+
 // Carries the whole sheet, without stretching it or changing its speed.
 pub fn Sheet.move_by(edit self, offset: Vector) {
   for edit point in @points { point += offset }
@@ -75,17 +111,42 @@ pub fn Sheet.move_by(edit self, offset: Vector) {
 
 // Makes a patch want to be larger, as a press does. Its neighbors then have to make room.
 pub fn Sheet.spread(edit self, index: Int, scale: F64) {
-  wider = @shapes[index].scaled(scale)
-  if wider.area() <= most_learned_area { @shapes[index] = wider }
+  @learn(index, @shapes[index].scaled(scale))
+}
+
+// Multiplies the area at a place by `growth`, and pushes the dough around it aside without thinning
+// it. A spot this small would only buckle if it were left to its springs, as in `spread`.
+pub fn Sheet.dent(edit self, place: Vector, radius: F64, growth: F64) {
+  shifts = @points.map(point => dent_shift(point - place, radius, growth))
+  for i, corners in mesh.patches {
+    shape = @shapes[i].laid_over(@patch(i))
+    shift = triangle_at(shifts, corners)
+    @learn(i, Triangle { a: shape.a + shift.a, b: shape.b + shift.b, c: shape.c + shift.c })
+  }
+
+  for i, shift in shifts {
+    @points[i] += shift
+    @last_points[i] += shift
+  }
+}
+
+// Each circle around a dent widens by the area that's added inside it, which follows a bell curve.
+fn dent_shift(offset: Vector, radius: F64, growth: F64) -> Vector {
+  squared = offset.dot(offset)
+  added = (growth - 1.0) * radius * radius * (1.0 - (-squared / (radius * radius)).exp())
+  offset.direction() * (squared + added).sqrt() - offset
 }
 
 // Moves each remembered shape some of the way to the shape that its patch has now.
 pub fn Sheet.give(edit self, part: F64) {
   for i, corners in mesh.patches {
     now = triangle_at(@points, corners)
-    learned = @shapes[i].laid_over(now).toward(now, part).centered()
-    if least_learned_area <= learned.area() <= most_learned_area { @shapes[i] = learned }
+    @learn(i, @shapes[i].laid_over(now).toward(now, part))
   }
+}
+
+fn Sheet.learn(edit self, index: Int, shape: Triangle) {
+  if least_learned_area <= shape.area() <= most_learned_area { @shapes[index] = shape.centered() }
 }
 
 pub fn Sheet.tick(edit self, forces: Forces) {

@@ -1,0 +1,70 @@
+// The first scene, in which the dough is patted, pulled and marked.
+import ../motion/sheet { Forces, Pin, tick_seconds }
+import ../motion/vector { Vector }
+import ./naan { Naan }
+import ./pull { Pull }
+import ./stage
+import ./touches { Tool, touch }
+
+// A press this near to the dough counts as being on it.
+const reach = 10.0
+
+// A press becomes a pull once it has moved this far, and is otherwise a pat.
+const pull_distance = 9.0
+
+const mark_spacing = 20.0
+
+// Relaxed dough keeps this much of a stretch each second.
+const yield_rate = 1.0
+
+type Gesture = idle | pressing(start: Vector) | pulling(Pull) | marking(tool: Tool, last: Vector)
+
+pub type Bench { gesture: Gesture = :idle }
+
+pub fn Bench.new() -> Bench { Bench {} }
+
+pub fn Bench.press(edit self, edit naan: Naan, tool: Tool, place: Vector) {
+  if tool != :hand { return @mark(edit naan, tool, place) }
+  @gesture = if naan.sheet.distance_to(place) < reach { :pressing(place) } else { :idle }
+}
+
+fn Bench.mark(edit self, edit naan: Naan, tool: Tool, place: Vector) {
+  if naan.sheet.distance_to(place) < 0.8 * tool.radius { touch(edit naan, tool, place) }
+  @gesture = :marking(tool, place)
+}
+
+pub fn Bench.drag(edit self, edit naan: Naan, place: Vector) {
+  if @gesture is :pressing(start) and start.distance_to(place) > pull_distance {
+    @gesture = :pulling(Pull(naan.sheet, start))
+  }
+
+  if edit @gesture is :pulling(held) { held.goal = stage.inside(place, 10.0) }
+
+  // Marks are evenly spaced, however few of the pointer's moves are reported.
+  while @gesture is :marking(tool, last) and last.distance_to(place) >= mark_spacing {
+    @mark(edit naan, tool, last + (place - last).limited_to(mark_spacing))
+  }
+}
+
+pub fn Bench.release(edit self, edit naan: Naan) {
+  if @gesture is :pressing(place) { touch(edit naan, :hand, place) }
+  @cancel()
+}
+
+pub fn Bench.cancel(edit self) { @gesture = :idle }
+
+pub fn Bench.tick(edit self, edit naan: Naan) {
+  var yielded = yield_rate * naan.slackness() * tick_seconds, pins = List<Pin>()
+  if edit @gesture is :pulling(held) {
+    yielded *= naan.room_to_grow()
+    held.tick(naan.sheet, yielded)
+    pins = held.pins()
+    naan.dough.work(2)
+  } else {
+    naan.sheet.move_by((stage.middle - naan.sheet.bounds().middle()) * 0.06)
+    naan.dough.rest(1)
+  }
+
+  naan.tick(Forces { pins, drag: 9.0 })
+  naan.sheet.give(yielded)
+}

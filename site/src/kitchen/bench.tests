@@ -1,0 +1,80 @@
+const right_edge = Vector(285.0, 200.0)
+
+fn run(edit bench: Bench, edit naan: Naan, ticks: Int) {
+  for _ in 0..ticks { bench.tick(edit naan) }
+}
+
+fn tap(edit naan: Naan, tool: Tool, place: Vector) {
+  var bench = Bench()
+  bench.press(edit naan, tool, place)
+  bench.release(edit naan)
+  run(edit bench, edit naan, 40)
+}
+
+// Pulls the ball's edge by 70 mm, and returns how much wider it is while held, and afterward.
+fn pull_over(take naan: Naan, ticks: Int) -> (F64, F64) {
+  var bench = Bench()
+  bench.press(edit naan, :hand, right_edge)
+  for tick in 1..=ticks {
+    bench.drag(edit naan, right_edge + Vector(70.0 * F64(tick) / F64(ticks), 0.0))
+    bench.tick(edit naan)
+  }
+
+  held = naan.sheet.bounds().width()
+  bench.release(edit naan)
+  run(edit bench, edit naan, 60)
+  (held - 104.0, naan.sheet.bounds().width() - 104.0)
+}
+
+fn tight_ball() -> Naan {
+  var ball = Naan()
+  ball.dough.work(1000)
+  ball
+}
+
+test "dough springs back from a quick pull, and yields to a slow one" {
+  (quick_held, quick_kept) = pull_over(Naan(), 10)
+  (slow_held, slow_kept) = pull_over(Naan(), 180)
+  expect quick_held > 55.0 and slow_held > 55.0
+  expect quick_kept < 10.0 and slow_kept > 35.0
+}
+
+test "tight dough keeps less of a pull, and spreads less under a pat" {
+  expect pull_over(tight_ball(), 90).1 < 0.5 * pull_over(Naan(), 90).1
+
+  var tight = tight_ball(), relaxed = Naan()
+  tap(edit tight, :hand, stage.middle)
+  tap(edit relaxed, :hand, stage.middle)
+  expect 104.0 < tight.sheet.length() < relaxed.sheet.length() - 8.0
+}
+
+test "a pat tightens the dough, and it relaxes when it's left alone" {
+  var ball = Naan(), bench = Bench()
+  tap(edit ball, :hand, stage.middle)
+  expect ball.dough.tightness == 100 - 40
+  run(edit bench, edit ball, 60)
+  expect ball.dough.tightness == 0
+}
+
+test "a press that misses the dough, or is interrupted, isn't a pat" {
+  var ball = Naan(), bench = Bench()
+  tap(edit ball, each(Tool.all), Vector(330.0, 200.0))
+  bench.press(edit ball, :hand, stage.middle)
+  bench.cancel()
+  bench.release(edit ball)
+  expect ball.dough == Naan().dough
+}
+
+test "a fingertip thins only the dough that's under it" {
+  var ball = Naan()
+  tap(edit ball, :fingertip, stage.middle)
+  expect ball.thickness(0) < 0.5 * Naan().thickness(0)
+  expect ball.thickness(1200).is_near(Naan().thickness(1200), 0.5)
+}
+
+test "one quick stroke of water wets its whole path, and nothing else" {
+  var ball = Naan(), bench = Bench()
+  bench.press(edit ball, :water, Vector(240.0, 20.0))
+  bench.drag(edit ball, Vector(240.0, 380.0))
+  expect ball.dough.patches[0].moisture() == 600 and ball.dough.patches[2399].moisture() == 400
+}

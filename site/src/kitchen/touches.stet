@@ -1,0 +1,49 @@
+// What one touch of each tool does to the dough.
+import ../motion/vector { Vector }
+import ./naan { Naan }
+
+pub table Tool | label: Str  | radius: F64 {
+  hand         | "Hand"      | 62.0
+  fingertip    | "Fingertip" | 8.0
+  water        | "Water"     | 28.0
+  flour        | "Flour"     | 28.0
+}
+
+// The thinnest that a palm and a fingertip can press the dough, in millimeters.
+const palm_gap = 1.3
+const fingertip_gap = 0.9
+
+const dent_radius = 6.0
+
+pub fn touch(edit naan: Naan, tool: Tool, place: Vector) {
+  under = naan.sheet.patches_under(place, tool.radius)
+  match tool {
+    :hand => pat(edit naan, under)
+    :fingertip => poke(edit naan, place, under)
+    :water => moisten(edit naan, under, 160.0)
+    :flour => moisten(edit naan, under, -220.0)
+  }
+}
+
+// A palm is flat, so it presses hardest on the thickest dough.
+fn pat(edit naan: Naan, under: [(Int, F64)]) {
+  strength = 0.4 * naan.slackness() * naan.room_to_grow()
+  for (i, firmness) in under {
+    excess = max(naan.thickness(i) - palm_gap, 0.0)
+    naan.sheet.spread(i, 1.0 + strength * firmness * excess / (excess + 7.0))
+  }
+
+  naan.dough.work(100)
+}
+
+fn poke(edit naan: Naan, place: Vector, under: [(Int, F64)]) {
+  thinnest = under.map(((i, _)) => naan.thickness(i)).min() else return
+  naan.sheet.dent(place, dent_radius, (thinnest / fingertip_gap).clamp(1.0, 3.6))
+  naan.dough.work(8)
+}
+
+fn moisten(edit naan: Naan, under: [(Int, F64)], change: F64) {
+  for (i, firmness) in under {
+    naan.dough.change_moisture(i, i16((change * firmness).to_int_clamped(-1000, 1000)))
+  }
+}
