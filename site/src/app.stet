@@ -1,19 +1,23 @@
-import browser
-import ./kitchen/naan { Naan }
-import ./paint/board
-import ./paint/bread { Easel }
-import ./paint/grain { Grain }
-import ./paint/pen { lay, pen_for }
-import ./paint/shading { Look }
-
-fn paint(canvas: HTMLCanvasElement) {
-  pen = pen_for(canvas)
-  lay(pen, board.backdrop())
-  Easel().paint(pen, Naan(), Look { grain: Grain() })
-}
+import icons { Icon }
+import ./game
+import ./views/gauges { Thickness }
+import ./views/panels { BenchPanel }
+import ./views/stage_view { Stage }
 
 view Page() {
-  <main>
-    <canvas role="img" aria-label="A ball of dough" on.mount={paint(element)}></canvas>
+  <main class="dark">
+    <header>
+      <h1>"Slap " <em>"the"</em> " Naan"</h1>
+    </header>
+    <Stage/>
+    <aside>
+      <section class="panel"><BenchPanel/></section>
+      <Thickness/>
+      <footer>
+        <button class="ghost small" on.click={game.start_over()}>
+          <Icon name={icons.rotate_ccw}/>"New dough"
+        </button>
+      </footer>
+    </aside>
   </main>
 }

@@ -1,7 +1,72 @@
-import test_tabs { css, open_tab }
+import test_tabs { css, wait }
+import ./helpers {
+  color, is_raw_dough, meter, open_kitchen, pat_out, point, scale, tap, thickness_figures,
+}
 
-test "a pale ball of dough sits on a dark bench" with test_tabs {
-  tab = open_tab("/")
-  expect tab.color_at(css("canvas"), 480.0, 400.0).g > 200
-  expect tab.color_at(css("canvas"), 100.0, 100.0).g < 80
+with test_tabs
+
+test "patting turns a thick ball into a wide round, and New dough starts over" {
+  tab = open_kitchen()
+  expect thickness_figures(tab) == ["0%", "0%", "100%"]
+  expect is_raw_dough(tab, 240.0, 200.0) and not is_raw_dough(tab, 170.0, 200.0)
+  pat_out(tab)
+  expect thickness_figures(tab) == ["0%", "100%", "0%"] and is_raw_dough(tab, 170.0, 200.0)
+  tab.click("New dough")
+  expect thickness_figures(tab) == ["0%", "0%", "100%"] and meter(tab, "Tightness") == 0
+}
+
+test "the dough follows a quick pull, and springs back when it's let go" {
+  tab = open_kitchen()
+  point(tab, 205.0, 200.0)
+  tab.pointer_down()
+  point(tab, 140.0, 200.0)
+  wait(200ms)
+  expect is_raw_dough(tab, 150.0, 200.0)
+  tab.pointer_up()
+  wait(1s)
+  expect not is_raw_dough(tab, 175.0, 200.0)
+}
+
+test "the map shows thick dough in blue, good dough in yellow and a fingerprint in red" {
+  tab = open_kitchen()
+  tab.click("Show thickness on the naan")
+  wait(200ms)
+  expect color(tab, 240.0, 200.0).b > color(tab, 240.0, 200.0).r + 50
+  pat_out(tab)
+  tab.click("Fingertip")
+  tap(tab, 270.0, 200.0)
+  (good, print) = (color(tab, 210.0, 200.0), color(tab, 270.0, 200.0))
+  expect good.g > 170 and good.b < 130 and print.r > 170 and print.g < 120
+}
+
+test "Space pats where the arrow keys have put the hand" {
+  tab = open_kitchen()
+  tab.press_in(css("canvas"), "space")
+  expect meter(tab, "Tightness") == 10
+  tab.key_down("left")
+  wait(2s)
+  tab.key_up("left")
+  tab.press("space")
+  expect meter(tab, "Tightness") == 0
+}
+
+test "a press is dropped when the stage loses the focus, and the next one works" {
+  tab = open_kitchen()
+  tab.focus(css("canvas"))
+  tab.key_down("space")
+  tab.focus("Hand")
+  tab.key_up("space")
+  expect meter(tab, "Tightness") == 0
+  tap(tab, 240.0, 200.0)
+  expect meter(tab, "Tightness") == 8
+}
+
+test "a second finger is ignored while the first is down" {
+  tab = open_kitchen()
+  tab.finger_down(css("canvas"), 240.0 * scale(tab), 200.0 * scale(tab))
+  tab.finger_down(css("canvas"), 260.0 * scale(tab), 200.0 * scale(tab), finger: 2)
+  tab.finger_up(finger: 2)
+  expect meter(tab, "Tightness") == 0
+  tab.finger_up()
+  expect meter(tab, "Tightness") == 10
 }

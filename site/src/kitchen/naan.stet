@@ -3,7 +3,7 @@ import ../motion/mesh
 import ../motion/sheet { Forces, Sheet }
 import ../motion/vector { Vector, ramp }
 import ../rules/dough { Dough }
-import ../rules/patch { Area, Gauge, Patch }
+import ../rules/patch { Area, Patch }
 import ./stage
 
 const ball_radius = 52.0
@@ -61,10 +61,8 @@ pub fn Naan.percent(self, passes: fn(Patch) -> Bool) -> Int {
   (part * 100 + whole / 2) / whole
 }
 
-pub fn Naan.percent_of(self, gauge: Gauge) -> Int { @percent(piece => piece.gauge() == gauge) }
-
 test "a fresh ball is too thick to blister, and thickest in the middle" {
   naan = Naan()
-  expect naan.percent_of(:thick) == 100
+  expect naan.dough.gauge_percents() == [0, 0, 100]
   expect naan.thickness(0) > 2.0 * naan.thickness(mesh.patches.size - 1)
 }

@@ -23,4 +23,20 @@ const crust_colors: List<Color> = List.filled_by(
 // A tone of 0 is raw, 0.4 is golden and 1 is charcoal.
 pub fn crust(tone: F64) -> read Color { crust_colors[(tone * 250.0).to_int_clamped(0, 249)] }
 
+// Each band of the thickness map darkens as the dough thickens.
+const map_colors: List<Color> = List.filled_by(200, tenths => map_color(F64(tenths / 5) / 2.0))
+
+fn map_color(thickness: F64) -> Color {
+  if thickness < 2.0 { return Color(226.0, 88.0, 62.0) }
+  if thickness < 6.0 {
+    return Color(244.0, 200.0, 96.0) - Color(7.0, 11.0, 14.0) * (thickness - 3.5)
+  }
+
+  Color(104.0, 156.0, 206.0) - Color(3.0, 3.5, 3.0) * (thickness - 6.0)
+}
+
+pub fn on_map(thickness: F64) -> read Color {
+  map_colors[(thickness * 10.0).to_int_clamped(0, 199)]
+}
+
 expect crust(-1.0) == crust_stops[0] and crust(0.4) == crust_stops[2] and crust(9.0).r < 32.0

@@ -4,7 +4,7 @@ import ./color
 import ./grain { Grain }
 import ./surface { Sample }
 
-pub data Look { grain: Grain }
+pub data Look { grain: Grain, shows_map: Bool = false }
 
 pub fn Look.shade(self, sample: Sample, edit pixels: [u8], at: Int) {
   u = u16(sample.u.to_int_clamped(0, 958))
@@ -12,7 +12,7 @@ pub fn Look.shade(self, sample: Sample, edit pixels: [u8], at: Int) {
   noise = @grain.at(u, v)
   slope_x = sample.slope_x + (@grain.at(u + 1, v) - noise) * 0.2
   slope_y = sample.slope_y + (@grain.at(u, v + 1) - noise) * 0.2
-  base = color.crust(0.02 + 0.03 * noise)
+  base = if @shows_map { color.on_map(sample.thickness) } else { color.crust(0.02 + 0.03 * noise) }
 
   // The lamp is above and to the left.
   flatness = 1.0 / (1.0 + slope_x * slope_x + slope_y * slope_y).sqrt()

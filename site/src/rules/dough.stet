@@ -26,6 +26,15 @@ pub fn Dough.new(areas: [Area], bulks: [Int]) -> Dough {
   Dough { patches }
 }
 
+// The percentages of its area that are thin, right and thick.
+pub fn Dough.gauge_percents(self) -> List<Int> {
+  claim result.size == 3 and result.sum() == 100
+
+  var areas = [0; 3]
+  for piece in @patches { areas[Int(piece.gauge())] += piece.area }
+  shares.split(100, areas)
+}
+
 spec fn keeps_shares(before: [Patch], after: [Patch]) -> Bool {
   after.size == before.size and every i, patch in after { patch.share == before[i].share }
 }

@@ -1,0 +1,45 @@
+// Steps that the page's tests share. Places are in the stage's millimeters.
+import test_tabs { BrowserTab, TestColor, css, open_tab, wait }
+
+pub fn open_kitchen() -> BrowserTab {
+  tab = open_tab("/")
+  tab.set_frame_rate(10)
+  wait(200ms)
+  tab
+}
+
+pub fn scale(tab: BrowserTab) -> F64 { tab.bounding_box(css("canvas")).width / 480.0 }
+
+pub fn point(tab: BrowserTab, x: F64, y: F64) {
+  tab.point_at(css("canvas"), x * scale(tab), y * scale(tab))
+}
+
+pub fn color(tab: BrowserTab, x: F64, y: F64) -> TestColor {
+  tab.color_at(css("canvas"), x * scale(tab), y * scale(tab))
+}
+
+pub fn is_raw_dough(tab: BrowserTab, x: F64, y: F64) -> Bool { color(tab, x, y).g > 175 }
+
+pub fn tap(tab: BrowserTab, x: F64, y: F64) {
+  point(tab, x, y)
+  tab.pointer_down()
+  tab.pointer_up()
+  wait(300ms)
+}
+
+// Pats twice around the ball, which makes a round about 18 cm wide.
+pub fn pat_out(tab: BrowserTab) {
+  for pat in 0..14 {
+    (angle, radius) = (F64(pat) * 2.4, 26.0 + 2.0 * F64(pat))
+    tap(tab, 240.0 + radius * angle.cos(), 200.0 + radius * angle.sin())
+    wait(500ms)
+  }
+}
+
+pub fn meter(tab: BrowserTab, label: Str) -> Int {
+  text =
+    tab.texts(css(".meter")).first_where(row => row.starts_with(label)) else panic("no such meter")
+  text.replace(label, "").replace("%", "").trim().to_int() else panic("the meter has no figure")
+}
+
+pub fn thickness_figures(tab: BrowserTab) -> List<Text> { tab.texts(css(".thickness dd")) }

@@ -1,0 +1,51 @@
+// The whole game, apart from the page: one bread, and the scene that it has reached.
+import ../motion/sheet { tick_seconds }
+import ../motion/vector { Vector }
+import ./bench { Bench }
+import ./naan { Naan }
+import ./touches { Tool }
+
+pub type Scene = bench(Bench)
+
+pub type Kitchen {
+  pub readonly naan: Naan,
+  pub readonly scene: Scene,
+  // Time that has passed, but doesn't yet make up a tick.
+  spare_seconds: F64 = 0.0,
+}
+
+pub fn Kitchen.new() -> Kitchen { Kitchen { naan: Naan(), scene: :bench(Bench()) } }
+
+// Ticks are all the same length, so the dough behaves alike at any frame rate.
+pub fn Kitchen.advance(edit self, seconds: F64) {
+  @spare_seconds += seconds
+
+  // Rounding to the nearest tick keeps a 60 Hz screen from stuttering between none and two.
+  while @spare_seconds > tick_seconds / 2.0 {
+    @spare_seconds -= tick_seconds
+    @tick()
+  }
+}
+
+fn Kitchen.tick(edit self) {
+  match edit @scene {
+    :bench(bench) => bench.tick(edit @naan)
+  }
+}
+
+pub fn Kitchen.press(edit self, tool: Tool, place: Vector) {
+  if edit @scene is :bench(bench) { bench.press(edit @naan, tool, place) }
+}
+
+pub fn Kitchen.drag(edit self, place: Vector) {
+  if edit @scene is :bench(bench) { bench.drag(edit @naan, place) }
+}
+
+pub fn Kitchen.release(edit self) {
+  if edit @scene is :bench(bench) { bench.release(edit @naan) }
+}
+
+// Ends a gesture that was interrupted, without doing what letting go would have done.
+pub fn Kitchen.cancel(edit self) {
+  if edit @scene is :bench(bench) { bench.cancel() }
+}

@@ -1,0 +1,44 @@
+// The figures that describe the bread.
+import ../game
+import ../rules/patch { Gauge }
+
+pub view Meter(label: Str, percent: Int) {
+  <div class="meter">
+    <span>{label}</span>
+    <div class="track"><div style.width="{percent}%"></div></div>
+    <b>"{percent}%"</b>
+  </div>
+}
+
+table gauge_label(gauge: Gauge) -> Str {
+  :thin  => "Under 2 mm chars"
+  :right => "2 to 6 mm blisters"
+  :thick => "Over 6 mm stays doughy"
+}
+
+pub view Thickness() {
+  live percents = game.kitchen.naan.dough.gauge_percents()
+
+  <section class="thickness" aria-label="Thickness">
+    <div class="track">
+      for i, gauge in Gauge.all key i {
+        <div class="gauge-{gauge.name}" style.width="{@percents[i]}%"></div>
+      }
+    </div>
+    <dl>
+      for i, gauge in Gauge.all key i {
+        <dt><i class="gauge-{gauge.name}"></i>{gauge_label(gauge)}</dt>
+        <dd>"{@percents[i]}%"</dd>
+      }
+    </dl>
+    <label>
+      <input
+        type="checkbox"
+        role="switch"
+        checked={game.shows_map}
+        on.change={game.show_map(checked)}
+      />
+      "Show thickness on the naan"
+    </label>
+  </section>
+}

@@ -1,0 +1,34 @@
+// The controls for each scene.
+import icons { Icon }
+import ../game
+import ../kitchen/touches { Tool }
+import ./gauges { Meter }
+
+fn icon_of(tool: Tool) -> icons.Drawing {
+  match tool {
+    :hand => icons.hand
+    :fingertip => icons.pointer
+    :water => icons.droplets
+    :flour => icons.wheat
+  }
+}
+
+table how_to_use(tool: Tool) -> Str {
+  :hand      => "Tap to pat, or drag to pull. A quick pull springs back, and a slow one stays."
+  :fingertip => "Press in a pattern, or write your initial. Each print bakes flat and dark."
+  :water     => "Wet dough grips the wall harder, blisters higher and browns later."
+  :flour     => "Floured dough is too dry to blister, and has a poor grip on the wall."
+}
+
+pub view BenchPanel() {
+  <div class="tools" role="group" aria-label="Tool">
+    for tool in Tool.all {
+      <button aria-pressed={tool == game.tool} on.click={game.choose(tool)}>
+        <Icon name={icon_of(tool)}/>
+        {tool.label}
+      </button>
+    }
+  </div>
+  <p class="how">{how_to_use(game.tool)}</p>
+  <Meter label="Tightness" percent={game.kitchen.naan.dough.tightness / 10}/>
+}

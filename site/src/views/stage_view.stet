@@ -1,0 +1,47 @@
+import browser
+import ../controls
+import ../game
+import ../paint/pen { pen_for }
+import ../paint/scene { Painter }
+
+// A hidden tab gets no frames, and the bread shouldn't burn while nobody is looking.
+const longest_frame_ms = 100.0
+
+fn animate(canvas: HTMLCanvasElement) {
+  var painter = Painter(pen_for(canvas))
+  var last_frame = await Window.next_frame()
+  loop {
+    painter.paint(game.kitchen, game.shows_map)
+    if game.kitchen.scene is :bench(_) and controls.hand is some(place) {
+      painter.show_reach(game.tool, place)
+    }
+
+    now = await Window.next_frame()
+    seconds = min(now - last_frame, longest_frame_ms) / 1000.0
+    last_frame = now
+    controls.follow_arrows(seconds)
+    game.advance(seconds)
+  }
+}
+
+pub view Stage() {
+  <div class="stage">
+    <canvas
+      id="stage"
+      width="960"
+      height="800"
+      tabindex="0"
+      role="application"
+      aria-label="The naan. The arrow keys move your hand, and Space presses."
+      on.mount={await animate(element)}
+      on.pointerdown={controls.pointer_down(event)}
+      on.pointermove={controls.pointer_move(event)}
+      on.pointerup={controls.pointer_up(event)}
+      on.pointercancel={controls.pointer_cancel(event)}
+      on.pointerleave={controls.pointer_leave()}
+      on.keydown={controls.key_down(event)}
+      on.keyup={controls.key_up(event)}
+      on.blur={controls.drop_everything()}
+    ></canvas>
+  </div>
+}
