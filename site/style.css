@@ -11,7 +11,7 @@
   --hairline: rgb(255 226 190 / 0.13);
 }
 
-body { background: var(--soot) }
+body, main { background: var(--soot) }
 
 /* The stage is as large as the window's height allows, with the controls beside it. */
 main {
@@ -73,10 +73,11 @@ aside > footer { display: flex; flex-wrap: wrap; justify-content: space-between;
 
 .thickness { display: grid; gap: 12px; padding-top: 18px; border-top: 1px solid var(--hairline) }
 .thickness dl { display: grid; grid-template-columns: 1fr auto; gap: 2px }
+.thickness dt, .thickness dd { margin: 0 }
 .thickness dt { color: #d9c6ae }
 .thickness i { display: inline-block; width: 10px; height: 10px; margin-right: 8px; border-radius: 50% }
 
-/* These match the map's colors in paint/color.stet. */
+/* These match the map's colors in crust/color.stet. */
 .gauge-thin { background: rgb(226 88 62) }
 .gauge-right { background: rgb(244 200 96) }
 .gauge-thick { background: rgb(104 156 206) }

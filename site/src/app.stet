@@ -1,8 +1,11 @@
 import icons { Icon }
+import site
 import ./game
 import ./views/gauges { Thickness }
 import ./views/panels { BenchPanel }
 import ./views/stage_view { Stage }
+
+const config = site.Config { wasm: ["site/src/engine"] }
 
 view Page() {
   <main class="dark">

@@ -12,6 +12,7 @@ test "patting turns a thick ball into a wide round, and New dough starts over" {
   pat_out(tab)
   expect thickness_figures(tab) == ["0%", "100%", "0%"] and is_raw_dough(tab, 170.0, 200.0)
   tab.click("New dough")
+  wait(100ms)
   expect thickness_figures(tab) == ["0%", "0%", "100%"] and meter(tab, "Tightness") == 0
 }
 
@@ -42,7 +43,7 @@ test "the map shows thick dough in blue, good dough in yellow and a fingerprint 
 test "Space pats where the arrow keys have put the hand" {
   tab = open_kitchen()
   tab.press_in(css("canvas"), "space")
-  expect meter(tab, "Tightness") == 10
+  expect meter(tab, "Tightness") == 9
   tab.key_down("left")
   wait(2s)
   tab.key_up("left")
@@ -58,7 +59,7 @@ test "a press is dropped when the stage loses the focus, and the next one works"
   tab.key_up("space")
   expect meter(tab, "Tightness") == 0
   tap(tab, 240.0, 200.0)
-  expect meter(tab, "Tightness") == 8
+  expect meter(tab, "Tightness") == 7
 }
 
 test "a second finger is ignored while the first is down" {
@@ -68,5 +69,5 @@ test "a second finger is ignored while the first is down" {
   tab.finger_up(finger: 2)
   expect meter(tab, "Tightness") == 0
   tab.finger_up()
-  expect meter(tab, "Tightness") == 10
+  expect meter(tab, "Tightness") == 9
 }

@@ -68,23 +68,23 @@ pub fn drop_everything() {
   @holder = :nobody
   @held_arrows = Set<Text>()
   @hand = none
-  game.cancel()
+  game.make(:cancel)
 }
 
 fn press(presser: Holder, place: Vector) {
   if @holder != :nobody { return }
   @holder = presser
   @hand = place
-  game.press(place)
+  game.make(:press(game.tool, place))
 }
 
 fn move_to(place: Vector) {
   @hand = place
-  if @holder != :nobody { game.drag(place) }
+  if @holder != :nobody { game.make(:drag(place)) }
 }
 
 fn release(presser: Holder) {
   if @holder != presser { return }
   @holder = :nobody
-  game.release()
+  game.make(:release)
 }

@@ -1,22 +1,25 @@
-// The page's state, and the only ways to change it.
-import ./kitchen/kitchen { Kitchen }
+// The page's state. Handlers leave their moves here, and each frame plays them.
+import ./engine { Engine }
+import ./kitchen/kitchen { Move }
+import ./kitchen/report { first_report }
 import ./kitchen/touches { Tool }
-import ./motion/vector { Vector }
 
-pub var kitchen = Kitchen()
+pub var report = first_report
 pub var tool = Tool.hand
 pub var shows_map = false
 
+var waiting_moves: List<Move> = []
+
 pub fn choose(choice: Tool) { @tool = choice }
 pub fn show_map(is_shown: Bool) { @shows_map = is_shown }
-
-pub fn advance(seconds: F64) { @kitchen.advance(seconds) }
-pub fn press(place: Vector) { @kitchen.press(@tool, place) }
-pub fn drag(place: Vector) { @kitchen.drag(place) }
-pub fn release() { @kitchen.release() }
-pub fn cancel() { @kitchen.cancel() }
+pub fn make(move: Move) { @waiting_moves.push(move) }
 
 pub fn start_over() {
-  @kitchen = Kitchen()
+  make(:start_over)
   @tool = :hand
+}
+
+pub fn play_frame(edit engine: Engine, seconds: F64) {
+  @report = engine.play(@waiting_moves, seconds)
+  @waiting_moves.clear()
 }

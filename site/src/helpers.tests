@@ -36,7 +36,9 @@ pub fn pat_out(tab: BrowserTab) {
   }
 }
 
+// A move is played in the next frame, so this waits for one.
 pub fn meter(tab: BrowserTab, label: Str) -> Int {
+  wait(100ms)
   text =
     tab.texts(css(".meter")).first_where(row => row.starts_with(label)) else panic("no such meter")
   text.replace(label, "").replace("%", "").trim().to_int() else panic("the meter has no figure")

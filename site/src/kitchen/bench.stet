@@ -1,6 +1,7 @@
 // The first scene, in which the dough is patted, pulled and marked.
 import ../motion/sheet { Forces, Pin, tick_seconds }
 import ../motion/vector { Vector }
+import ./kitchen { Move }
 import ./naan { Naan }
 import ./pull { Pull }
 import ./stage
@@ -23,7 +24,16 @@ pub type Bench { gesture: Gesture = :idle }
 
 pub fn Bench.new() -> Bench { Bench {} }
 
-pub fn Bench.press(edit self, edit naan: Naan, tool: Tool, place: Vector) {
+pub fn Bench.make(edit self, edit naan: Naan, move: Move) {
+  match move {
+    :press(tool, place) => @press(edit naan, tool, place)
+    :drag(place) => @drag(edit naan, place)
+    :release => @release(edit naan)
+    else => @cancel()
+  }
+}
+
+fn Bench.press(edit self, edit naan: Naan, tool: Tool, place: Vector) {
   if tool != :hand { return @mark(edit naan, tool, place) }
   @gesture = if naan.sheet.distance_to(place) < reach { :pressing(place) } else { :idle }
 }
@@ -33,7 +43,7 @@ fn Bench.mark(edit self, edit naan: Naan, tool: Tool, place: Vector) {
   @gesture = :marking(tool, place)
 }
 
-pub fn Bench.drag(edit self, edit naan: Naan, place: Vector) {
+fn Bench.drag(edit self, edit naan: Naan, place: Vector) {
   if @gesture is :pressing(start) and start.distance_to(place) > pull_distance {
     @gesture = :pulling(Pull(naan.sheet, start))
   }
@@ -46,12 +56,12 @@ pub fn Bench.drag(edit self, edit naan: Naan, place: Vector) {
   }
 }
 
-pub fn Bench.release(edit self, edit naan: Naan) {
+fn Bench.release(edit self, edit naan: Naan) {
   if @gesture is :pressing(place) { touch(edit naan, :hand, place) }
   @cancel()
 }
 
-pub fn Bench.cancel(edit self) { @gesture = :idle }
+fn Bench.cancel(edit self) { @gesture = :idle }
 
 pub fn Bench.tick(edit self, edit naan: Naan) {
   var yielded = yield_rate * naan.slackness() * tick_seconds, pins = List<Pin>()

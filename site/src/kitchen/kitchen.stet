@@ -5,6 +5,9 @@ import ./bench { Bench }
 import ./naan { Naan }
 import ./touches { Tool }
 
+// What a person can do. `cancel` ends a gesture without doing what letting go would have done.
+pub type Move = press(tool: Tool, place: Vector) | drag(Vector) | release | cancel | start_over
+
 pub type Scene = bench(Bench)
 
 pub type Kitchen {
@@ -33,19 +36,9 @@ fn Kitchen.tick(edit self) {
   }
 }
 
-pub fn Kitchen.press(edit self, tool: Tool, place: Vector) {
-  if edit @scene is :bench(bench) { bench.press(edit @naan, tool, place) }
-}
-
-pub fn Kitchen.drag(edit self, place: Vector) {
-  if edit @scene is :bench(bench) { bench.drag(edit @naan, place) }
-}
-
-pub fn Kitchen.release(edit self) {
-  if edit @scene is :bench(bench) { bench.release(edit @naan) }
-}
-
-// Ends a gesture that was interrupted, without doing what letting go would have done.
-pub fn Kitchen.cancel(edit self) {
-  if edit @scene is :bench(bench) { bench.cancel() }
+pub fn Kitchen.make(edit self, move: Move) {
+  if move is :start_over { self = Kitchen() }
+  match edit @scene {
+    :bench(bench) => bench.make(edit @naan, move)
+  }
 }

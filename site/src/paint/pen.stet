@@ -1,9 +1,9 @@
 // Small helpers for drawing on a canvas, in the stage's millimeters.
 import browser
 import math { tau }
+import ../crust/raster
 import ../kitchen/stage
 import ../motion/vector { Vector }
-import ./raster
 
 pub type Pen = CanvasRenderingContext2D
 

@@ -1,25 +1,22 @@
 // Puts a whole frame together.
 import browser
-import ../kitchen/kitchen { Kitchen }
+import ../crust/picture { Picture }
 import ../kitchen/touches { Tool }
 import ../motion/vector { Vector }
 import ./board
-import ./bread { Easel }
-import ./grain { Grain }
-import ./pen { Pen, lay, stroke, trace_circle }
-import ./shading { Look }
+import ./bread
+import ./pen { Pen, lay, new_layer, stroke, trace_circle }
 
 // Holds whatever is too slow to make again for every frame.
-pub type Painter { pen: Pen, easel: Easel, look: Look, board: Pen }
+pub type Painter { pen: Pen, spare: Pen, board: Pen }
 
 pub fn Painter.new(pen: Pen) -> Painter {
-  Painter { pen, easel: Easel(), look: Look { grain: Grain() }, board: board.backdrop() }
+  Painter { pen, spare: new_layer(), board: board.backdrop() }
 }
 
-pub fn Painter.paint(edit self, kitchen: Kitchen, shows_map: Bool) {
-  @look.shows_map = shows_map
+pub fn Painter.paint(self, picture: Picture) {
   lay(@pen, @board)
-  @easel.paint(@pen, kitchen.naan, @look)
+  bread.draw(@pen, @spare, picture)
 }
 
 // Rings the dough that a press would touch, in two colors so that it shows on anything.

@@ -17,7 +17,7 @@ table gauge_label(gauge: Gauge) -> Str {
 }
 
 pub view Thickness() {
-  live percents = game.kitchen.naan.dough.gauge_percents()
+  live percents = game.report.gauge_percents
 
   <section class="thickness" aria-label="Thickness">
     <div class="track">

@@ -30,5 +30,5 @@ pub view BenchPanel() {
     }
   </div>
   <p class="how">{how_to_use(game.tool)}</p>
-  <Meter label="Tightness" percent={game.kitchen.naan.dough.tightness / 10}/>
+  <Meter label="Tightness" percent={game.report.tightness_percent}/>
 }

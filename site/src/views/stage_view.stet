@@ -1,5 +1,6 @@
 import browser
 import ../controls
+import ../engine { Engine }
 import ../game
 import ../paint/pen { pen_for }
 import ../paint/scene { Painter }
@@ -8,19 +9,18 @@ import ../paint/scene { Painter }
 const longest_frame_ms = 100.0
 
 fn animate(canvas: HTMLCanvasElement) {
-  var painter = Painter(pen_for(canvas))
+  var engine = Engine()
+  painter = Painter(pen_for(canvas))
   var last_frame = await Window.next_frame()
   loop {
-    painter.paint(game.kitchen, game.shows_map)
-    if game.kitchen.scene is :bench(_) and controls.hand is some(place) {
-      painter.show_reach(game.tool, place)
-    }
+    painter.paint(engine.picture(game.shows_map))
+    if controls.hand is some(place) { painter.show_reach(game.tool, place) }
 
     now = await Window.next_frame()
     seconds = min(now - last_frame, longest_frame_ms) / 1000.0
     last_frame = now
     controls.follow_arrows(seconds)
-    game.advance(seconds)
+    game.play_frame(edit engine, seconds)
   }
 }
 

@@ -6,6 +6,8 @@ import ./surface { Sample }
 
 pub data Look { grain: Grain, shows_map: Bool = false }
 
+pub fn Look.new() -> Look { Look { grain: Grain() } }
+
 pub fn Look.shade(self, sample: Sample, edit pixels: [u8], at: Int) {
   u = u16(sample.u.to_int_clamped(0, 958))
   v = u16(sample.v.to_int_clamped(0, 798))

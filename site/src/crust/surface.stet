@@ -16,16 +16,6 @@ pub data Sample {
 
 pub Sample is vector
 
-// This is `+=` without a new record, since it runs for every pixel.
-pub fn Sample.add(edit self, step: Sample, times: F64) {
-  @u += step.u * times
-  @v += step.v * times
-  @slope_x += step.slope_x * times
-  @slope_y += step.slope_y * times
-  @thickness += step.thickness * times
-  @moisture += step.moisture * times
-}
-
 pub fn samples(naan: Naan) -> List<Sample> {
   patches = naan.dough.patches
   thicknesses = mesh.at_points(i => min(naan.thickness(i), 30.0))

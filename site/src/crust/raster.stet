@@ -1,4 +1,5 @@
 // Fills triangles a pixel at a time, since a 2D canvas can't blend between three corners.
+import ../motion/sheet { Bounds }
 import ../motion/triangle { Triangle }
 import ../motion/vector { Vector }
 import ./shading { Look }
@@ -8,38 +9,38 @@ pub const pixels_per_mm = 2.0
 pub const width = 960
 pub const height = 800
 
+// A rectangle of the stage's pixels, each of which is a byte of red, green, blue and opacity.
+pub data Image { left: Int, top: Int, width: Int, height: Int, pixels: List<u8> }
+
+// A clear image that covers as much of these bounds as is on the stage, and at least one pixel.
+pub fn Image.covering(bounds: Bounds) -> Image {
+  left = bounds.left.to_int_clamped(0, width - 1)
+  top = bounds.top.to_int_clamped(0, height - 1)
+  columns = bounds.right.ceil().to_int_clamped(left + 1, width) - left
+  rows = bounds.bottom.ceil().to_int_clamped(top + 1, height) - top
+  Image { left, top, width: columns, height: rows, pixels: List.filled(4 * columns * rows, u8(0)) }
+}
+
 // `shape` is in pixels, and a, b and c are the samples at its corners.
-pub fn fill(edit pixels: [u8], shape: Triangle, a: Sample, b: Sample, c: Sample, look: Look) {
+pub fn Image.fill(edit self, shape: Triangle, a: Sample, b: Sample, c: Sample, look: Look) {
   twice_area = 2.0 * shape.area()
   if twice_area.abs() < 0.01 { return }
   (to_b, to_c) = (shape.b - shape.a, shape.c - shape.a)
-  per_column = blend(a, b, to_c.y / twice_area, c, -to_b.y / twice_area)
-  per_row = blend(a, b, -to_c.x / twice_area, c, to_b.x / twice_area)
+  per_column = ((b - a) * to_c.y - (c - a) * to_b.y) / twice_area
+  per_row = ((c - a) * to_b.x - (b - a) * to_c.x) / twice_area
 
-  top = min(shape.a.y, min(shape.b.y, shape.c.y)).ceil().to_int_clamped(0, height)
-  bottom = max(shape.a.y, max(shape.b.y, shape.c.y)).ceil().to_int_clamped(0, height)
-  var sample = copy a, sample_x = shape.a.x
-  sample.add(per_row, F64(top) - shape.a.y)
+  top = min(shape.a.y, min(shape.b.y, shape.c.y)).ceil().to_int_clamped(@top, @top + @height)
+  bottom = max(shape.a.y, max(shape.b.y, shape.c.y)).ceil().to_int_clamped(@top, @top + @height)
   for y in top..bottom {
     (from, to) = span(shape, F64(y))
-    left = from.ceil().to_int_clamped(0, width)
-    right = to.ceil().to_int_clamped(0, width)
+    left = from.ceil().to_int_clamped(@left, @left + @width)
+    right = to.ceil().to_int_clamped(@left, @left + @width)
+    var sample = a + per_row * (F64(y) - shape.a.y) + per_column * (F64(left) - shape.a.x)
     for x in left..right {
-      sample.add(per_column, F64(x) - sample_x)
-      sample_x = F64(x)
-      look.shade(sample, edit pixels, (y * width + x) * 4)
+      look.shade(sample, edit @pixels, ((y - @top) * @width + x - @left) * 4)
+      sample += per_column
     }
-
-    sample.add(per_row, 1.0)
   }
-}
-
-// Returns (b - a) * of_b + (c - a) * of_c.
-fn blend(a: Sample, b: Sample, of_b: F64, c: Sample, of_c: F64) -> Sample {
-  var sum = a * (-of_b - of_c)
-  sum.add(b, of_b)
-  sum.add(c, of_c)
-  sum
 }
 
 // Where a row enters the triangle, and where it leaves.

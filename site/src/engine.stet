@@ -1,0 +1,21 @@
+// The part of the page that runs as Wasm, where it's about three times as fast: the kitchen, and
+// the bread's pixels. Its state stays there, and each frame copies out a report and a picture.
+import ./crust/picture { Picture }
+import ./crust/shading { Look }
+import ./kitchen/kitchen { Kitchen, Move }
+import ./kitchen/report { Report }
+
+pub unique type Engine { kitchen: Kitchen, look: Look }
+
+export fn Engine.new() -> Engine { Engine { kitchen: Kitchen(), look: Look() } }
+
+export fn Engine.play(edit self, moves: [Move], seconds: F64) -> Report {
+  for move in moves { @kitchen.make(move) }
+  @kitchen.advance(seconds)
+  Report.on(@kitchen)
+}
+
+export fn Engine.picture(edit self, shows_map: Bool) -> Picture {
+  @look.shows_map = shows_map
+  Picture(@kitchen.naan, @look)
+}
