@@ -45,6 +45,12 @@ aside > footer { display: flex; flex-wrap: wrap; justify-content: space-between;
 }
 .stage canvas:active { cursor: grabbing }
 
+.steps { display: flex; gap: 6px; margin: 0; padding: 0; list-style: none }
+.steps li { flex: 1; margin: 0; padding-top: 5px; border-top: 3px solid var(--hairline); color: #a8937c; font-size: 0.85rem }
+.steps [aria-current="step"] { border-color: var(--saffron); color: var(--saffron); font-weight: 600 }
+
+.next { height: 46px; font-size: 1.05rem; font-weight: 600 }
+
 .panel { display: grid; gap: 12px }
 .how { min-height: 3em; color: #d9c6ae }
 

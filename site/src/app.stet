@@ -2,7 +2,8 @@ import icons { Icon }
 import site
 import ./game
 import ./views/gauges { Thickness }
-import ./views/panels { BenchPanel }
+import ./views/panels { BenchPanel, SwingPanel }
+import ./views/steps { NextButton, Steps }
 import ./views/stage_view { Stage }
 
 const config = site.Config { wasm: ["site/src/engine"] }
@@ -11,10 +12,17 @@ view Page() {
   <main class="dark">
     <header>
       <h1>"Slap " <em>"the"</em> " Naan"</h1>
+      <Steps/>
     </header>
     <Stage/>
     <aside>
-      <section class="panel"><BenchPanel/></section>
+      <section class="panel">
+        match game.report.step {
+          :pat => <BenchPanel/>
+          :swing => <SwingPanel/>
+        }
+      </section>
+      <NextButton/>
       <Thickness/>
       <footer>
         <button class="ghost small" on.click={game.start_over()}>

@@ -1,6 +1,6 @@
 import test_tabs { css, wait }
 import ./helpers {
-  color, is_raw_dough, meter, open_kitchen, pat_out, point, scale, tap, thickness_figures,
+  color, is_raw_dough, meter, open_kitchen, pat_out, point, scale, step, tap, thickness_figures,
 }
 
 with test_tabs
@@ -70,4 +70,16 @@ test "a second finger is ignored while the first is down" {
   expect meter(tab, "Tightness") == 0
   tab.finger_up()
   expect meter(tab, "Tightness") == 9
+}
+
+test "lifted dough hangs from the hand, which follows a drag" {
+  tab = open_kitchen()
+  tab.click("Lift it to the oven")
+  wait(2s)
+  expect step(tab) == "Swing" and is_raw_dough(tab, 240.0, 130.0)
+  point(tab, 100.0, 300.0)
+  tab.pointer_down()
+  point(tab, 200.0, 300.0)
+  wait(2s)
+  expect is_raw_dough(tab, 340.0, 130.0) and not is_raw_dough(tab, 240.0, 130.0)
 }

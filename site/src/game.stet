@@ -14,6 +14,13 @@ pub fn choose(choice: Tool) { @tool = choice }
 pub fn show_map(is_shown: Bool) { @shows_map = is_shown }
 pub fn make(move: Move) { @waiting_moves.push(move) }
 
+pub fn go_on() {
+  match @report.step {
+    :pat => make(:lift)
+    :swing => start_over()
+  }
+}
+
 pub fn start_over() {
   make(:start_over)
   @tool = :hand

@@ -45,3 +45,8 @@ pub fn meter(tab: BrowserTab, label: Str) -> Int {
 }
 
 pub fn thickness_figures(tab: BrowserTab) -> List<Text> { tab.texts(css(".thickness dd")) }
+
+pub fn step(tab: BrowserTab) -> Text {
+  wait(100ms)
+  tab.texts(css("[aria-current=step]")).join(",")
+}

@@ -3,12 +3,19 @@ import ../motion/sheet { tick_seconds }
 import ../motion/vector { Vector }
 import ./bench { Bench }
 import ./naan { Naan }
+import ./swing { Swing }
 import ./touches { Tool }
 
 // What a person can do. `cancel` ends a gesture without doing what letting go would have done.
-pub type Move = press(tool: Tool, place: Vector) | drag(Vector) | release | cancel | start_over
+pub type Move =
+  | press(tool: Tool, place: Vector)
+  | drag(Vector)
+  | release
+  | cancel
+  | lift
+  | start_over
 
-pub type Scene = bench(Bench)
+pub type Scene = bench(Bench) | swing(Swing)
 
 pub type Kitchen {
   pub readonly naan: Naan,
@@ -33,12 +40,15 @@ pub fn Kitchen.advance(edit self, seconds: F64) {
 fn Kitchen.tick(edit self) {
   match edit @scene {
     :bench(bench) => bench.tick(edit @naan)
+    :swing(swing) => swing.tick(edit @naan)
   }
 }
 
 pub fn Kitchen.make(edit self, move: Move) {
   if move is :start_over { self = Kitchen() }
   match edit @scene {
+    :bench(_) if move is :lift => @scene = :swing(Swing(@naan))
     :bench(bench) => bench.make(edit @naan, move)
+    :swing(swing) => swing.make(move)
   }
 }

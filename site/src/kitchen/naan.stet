@@ -7,7 +7,7 @@ import ../rules/patch { Area, Patch }
 import ./stage
 
 const ball_radius = 52.0
-const longest = 330.0
+const longest = 315.0
 
 pub data Naan { dough: Dough, sheet: Sheet }
 

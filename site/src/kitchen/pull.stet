@@ -41,6 +41,10 @@ pub fn grasp(dough: Sheet, hand: Vector, radius: F64) -> List<Pin> {
   pins
 }
 
+pub fn held_at(grip: [Pin], hand: Vector) -> List<Pin> {
+  grip.map(pin => Pin { ..pin, place: pin.place + hand })
+}
+
 // `yielded` is the part of its stretch that the dough keeps in this tick.
 pub fn Pull.tick(edit self, dough: Sheet, yielded: F64) {
   @origin = @origin.toward(@hand, yielded)
@@ -50,7 +54,7 @@ pub fn Pull.tick(edit self, dough: Sheet, yielded: F64) {
 }
 
 pub fn Pull.pins(self) -> List<Pin> {
-  var pins = @grip.map(pin => Pin { ..pin, place: pin.place + @hand })
+  var pins = held_at(@grip, @hand)
   backward = (@origin - @hand).direction()
   depths = @homes.map(home => (home - @origin).dot(backward))
   deepest = max(depths.max() else 0.0, 1.5 * grip_radius)

@@ -1,11 +1,32 @@
 // All that the page is told about the kitchen.
+import ../motion/vector { Vector }
 import ./kitchen { Kitchen }
 
-pub data Report { tightness_percent: Int, gauge_percents: List<Int> }
+pub table Step | label: Str | way_on: Str {
+  pat          | "Pat"      | "Lift it to the oven"
+  swing        | "Swing"    | "Slap it on the wall"
+}
+
+pub data Report {
+  step: Step,
+  tightness_percent: Int,
+  gauge_percents: List<Int>,
+  // Where the dough hangs from, while it's being swung.
+  pinch: Vector? = none,
+}
 
 pub fn Report.on(kitchen: Kitchen) -> Report {
   dough = kitchen.naan.dough
-  Report { tightness_percent: dough.tightness / 10, gauge_percents: dough.gauge_percents() }
+  basics = Report {
+    step: :pat,
+    tightness_percent: dough.tightness / 10,
+    gauge_percents: dough.gauge_percents(),
+  }
+
+  match kitchen.scene {
+    :bench(_) => basics
+    :swing(swing) => Report { ..basics, step: :swing, pinch: swing.hand }
+  }
 }
 
 pub const first_report = Report.on(Kitchen())

@@ -4,6 +4,7 @@ import ../motion/vector { Vector }
 pub const width = 480.0
 pub const height = 400.0
 pub const middle = Vector(width / 2.0, height / 2.0)
+pub const coals_top = 372.0
 
 // The nearest place that's at least `margin` inside the stage.
 pub fn inside(place: Vector, margin: F64) -> Vector {

@@ -1,22 +1,37 @@
 // Puts a whole frame together.
 import browser
 import ../crust/picture { Picture }
+import ../kitchen/report { Report }
 import ../kitchen/touches { Tool }
 import ../motion/vector { Vector }
 import ./board
 import ./bread
+import ./hand
+import ./tandoor
 import ./pen { Pen, lay, new_layer, stroke, trace_circle }
 
 // Holds whatever is too slow to make again for every frame.
-pub type Painter { pen: Pen, spare: Pen, board: Pen }
+pub type Painter { pen: Pen, spare: Pen, board: Pen, wall: Pen, coals: Pen }
 
 pub fn Painter.new(pen: Pen) -> Painter {
-  Painter { pen, spare: new_layer(), board: board.backdrop() }
+  Painter {
+    pen,
+    spare: new_layer(),
+    board: board.backdrop(),
+    wall: tandoor.backdrop(),
+    coals: tandoor.coals(),
+  }
 }
 
-pub fn Painter.paint(self, picture: Picture) {
-  lay(@pen, @board)
+pub fn Painter.paint(self, report: Report, picture: Picture, seconds: F64) {
+  is_in_oven = report.step != :pat
+  lay(@pen, if is_in_oven { @wall } else { @board })
   bread.draw(@pen, @spare, picture)
+  if report.pinch is some(pinch) { hand.draw(@pen, pinch) }
+  if is_in_oven {
+    lay(@pen, @coals)
+    tandoor.draw_fire(@pen, seconds)
+  }
 }
 
 // Rings the dough that a press would touch, in two colors so that it shows on anything.

@@ -32,3 +32,10 @@ pub view BenchPanel() {
   <p class="how">{how_to_use(game.tool)}</p>
   <Meter label="Tightness" percent={game.report.tightness_percent}/>
 }
+
+pub view SwingPanel() {
+  <p class="how">
+    "Drag from side to side, and its own weight draws it into a teardrop. Let go to slap it on the wall."
+  </p>
+  <Meter label="Tightness" percent={game.report.tightness_percent}/>
+}

@@ -13,8 +13,10 @@ fn animate(canvas: HTMLCanvasElement) {
   painter = Painter(pen_for(canvas))
   var last_frame = await Window.next_frame()
   loop {
-    painter.paint(engine.picture(game.shows_map))
-    if controls.hand is some(place) { painter.show_reach(game.tool, place) }
+    painter.paint(game.report, engine.picture(game.shows_map), last_frame / 1000.0)
+    if game.report.step == :pat and controls.hand is some(place) {
+      painter.show_reach(game.tool, place)
+    }
 
     now = await Window.next_frame()
     seconds = min(now - last_frame, longest_frame_ms) / 1000.0

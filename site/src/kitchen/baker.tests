@@ -1,0 +1,33 @@
+// Steps that the kitchen's tests share.
+import ../motion/vector { Vector }
+import ./kitchen { Kitchen }
+import ./stage
+import ./touches { Tool }
+
+pub fn tap(edit kitchen: Kitchen, tool: Tool, place: Vector) {
+  kitchen.make(:press(tool, place))
+  kitchen.make(:release)
+  kitchen.advance(0.3)
+}
+
+// Pats around the ball, and then lets it relax. Fourteen pats make an even round.
+pub fn patted(pats: Int = 14) -> Kitchen {
+  var kitchen = Kitchen()
+  for pat in 0..pats {
+    offset = Vector.at_angle(F64(pat) * 2.4) * (kitchen.naan.sheet.length() * 0.28)
+    tap(edit kitchen, :hand, stage.middle + offset)
+    kitchen.advance(0.8)
+  }
+
+  kitchen.advance(4.0)
+  kitchen
+}
+
+// Swings from side to side once a second, and doesn't let go.
+pub fn swing_for(edit kitchen: Kitchen, seconds: Int) {
+  kitchen.make(:press(:hand, stage.middle))
+  for half in 0..2 * seconds {
+    kitchen.make(:drag(stage.middle + Vector(if half % 2 == 0 { 60.0 } else { -60.0 }, 0.0)))
+    kitchen.advance(0.5)
+  }
+}

@@ -1,0 +1,61 @@
+// The second scene, in which the dough hangs from a pinch and its own weight draws it out.
+import ../motion/sheet { Forces, Pin, tick_seconds }
+import ../motion/vector { Vector, ramp }
+import ./kitchen { Move }
+import ./naan { Naan }
+import ./pull { grasp }
+import ./stage
+
+const gravity = 2700.0
+const pinch_radius = 36.0
+const resting_place = Vector(stage.middle.x, 50.0)
+
+// How far the hand may stray from its resting place.
+const sideways_reach = 110.0
+const upright_reach = 25.0
+
+// Relaxed dough keeps this much of its stretch in each second of hard swinging.
+const yield_rate = 2.2
+
+pub type Swing {
+  grip: List<Pin>,
+  pub readonly hand: Vector,
+  goal: Vector = resting_place,
+  // Where the drag began, if there is one. The hand copies its movement from there.
+  drag_start: Vector? = none,
+}
+
+pub fn Swing.new(naan: Naan) -> Swing {
+  overhead = naan.sheet.middle() - Vector(0.0, stage.height)
+  hand = naan.sheet.points[naan.sheet.nearest_point(overhead)]
+  Swing { grip: grasp(naan.sheet, hand, pinch_radius), hand }
+}
+
+pub fn Swing.is_dragged(self) -> Bool { @drag_start is not none }
+
+pub fn Swing.make(edit self, move: Move) {
+  match move {
+    :press(_, place) => @drag_start = place
+    :drag(place) => if @drag_start is some(start) { @goal = within_reach(place - start) }
+    :cancel => {
+      @drag_start = none
+      @goal = resting_place
+    }
+    else => return
+  }
+}
+
+fn within_reach(offset: Vector) -> Vector {
+  x = offset.x.clamp(-sideways_reach, sideways_reach)
+  resting_place + Vector(x, offset.y.clamp(-upright_reach, upright_reach))
+}
+
+pub fn Swing.tick(edit self, edit naan: Naan) {
+  step = ((@goal - @hand) * 0.14).limited_to(9.0)
+  @hand += step
+  naan.tick(Forces { pins: pull.held_at(@grip, @hand), gravity, drag: 2.6 })
+
+  vigor = ramp(step.x.abs() / tick_seconds, 20.0, 300.0)
+  naan.sheet.give(yield_rate * vigor * naan.slackness() * naan.room_to_grow() * tick_seconds)
+  if vigor > 0.0 { naan.dough.work(1) } else { naan.dough.rest(1) }
+}
