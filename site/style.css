@@ -53,6 +53,7 @@ aside > footer { display: flex; flex-wrap: wrap; justify-content: space-between;
 
 .panel { display: grid; gap: 12px }
 .how { min-height: 3em; color: #d9c6ae }
+.clock { font: 600 2.6rem/1 var(--font-heading); font-variant-numeric: tabular-nums lining-nums }
 
 .tools { display: grid; grid-template-columns: repeat(4, 1fr); gap: 6px }
 .tools button {

@@ -2,7 +2,7 @@ import icons { Icon }
 import site
 import ./game
 import ./views/gauges { Thickness }
-import ./views/panels { BenchPanel, SwingPanel }
+import ./views/panels { BenchPanel, OvenPanel, SwingPanel }
 import ./views/steps { NextButton, Steps }
 import ./views/stage_view { Stage }
 
@@ -20,6 +20,7 @@ view Page() {
         match game.report.step {
           :pat => <BenchPanel/>
           :swing => <SwingPanel/>
+          :bake => <OvenPanel/>
         }
       </section>
       <NextButton/>

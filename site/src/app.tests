@@ -83,3 +83,15 @@ test "lifted dough hangs from the hand, which follows a drag" {
   wait(2s)
   expect is_raw_dough(tab, 340.0, 130.0) and not is_raw_dough(tab, 240.0, 130.0)
 }
+
+test "letting go of a swing slaps the dough on the wall, but an interrupted swing doesn't" {
+  tab = open_kitchen()
+  tab.click("Lift it to the oven")
+  point(tab, 240.0, 200.0)
+  tab.pointer_down()
+  tab.focus("New dough")
+  tab.pointer_up()
+  expect step(tab) == "Swing"
+  tap(tab, 240.0, 200.0)
+  expect step(tab) == "Bake"
+}

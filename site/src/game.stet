@@ -17,7 +17,8 @@ pub fn make(move: Move) { @waiting_moves.push(move) }
 pub fn go_on() {
   match @report.step {
     :pat => make(:lift)
-    :swing => start_over()
+    :swing => make(:slap)
+    :bake => start_over()
   }
 }
 

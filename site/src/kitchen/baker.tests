@@ -31,3 +31,12 @@ pub fn swing_for(edit kitchen: Kitchen, seconds: Int) {
     kitchen.advance(0.5)
   }
 }
+
+pub fn slapped(take kitchen: Kitchen) -> Kitchen {
+  kitchen.make(:lift)
+  swing_for(edit kitchen, 1)
+  kitchen.make(:drag(stage.middle))
+  kitchen.advance(2.0)
+  kitchen.make(:release)
+  kitchen
+}

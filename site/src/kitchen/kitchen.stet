@@ -3,6 +3,7 @@ import ../motion/sheet { tick_seconds }
 import ../motion/vector { Vector }
 import ./bench { Bench }
 import ./naan { Naan }
+import ./oven { Oven }
 import ./swing { Swing }
 import ./touches { Tool }
 
@@ -13,9 +14,10 @@ pub type Move =
   | release
   | cancel
   | lift
+  | slap
   | start_over
 
-pub type Scene = bench(Bench) | swing(Swing)
+pub type Scene = bench(Bench) | swing(Swing) | oven(Oven)
 
 pub type Kitchen {
   pub readonly naan: Naan,
@@ -41,6 +43,7 @@ fn Kitchen.tick(edit self) {
   match edit @scene {
     :bench(bench) => bench.tick(edit @naan)
     :swing(swing) => swing.tick(edit @naan)
+    :oven(oven) => oven.tick(edit @naan)
   }
 }
 
@@ -49,6 +52,8 @@ pub fn Kitchen.make(edit self, move: Move) {
   match edit @scene {
     :bench(_) if move is :lift => @scene = :swing(Swing(@naan))
     :bench(bench) => bench.make(edit @naan, move)
+    :swing(swing) if swing.is_ended_by(move) => @scene = :oven(Oven(edit @naan))
     :swing(swing) => swing.make(move)
+    :oven(_) => return
   }
 }

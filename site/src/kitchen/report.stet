@@ -5,6 +5,7 @@ import ./kitchen { Kitchen }
 pub table Step | label: Str | way_on: Str {
   pat          | "Pat"      | "Lift it to the oven"
   swing        | "Swing"    | "Slap it on the wall"
+  bake         | "Bake"     | "Take it out"
 }
 
 pub data Report {
@@ -13,6 +14,8 @@ pub data Report {
   gauge_percents: List<Int>,
   // Where the dough hangs from, while it's being swung.
   pinch: Vector? = none,
+  seconds_baked: Int = 0,
+  strain_percent: Int = 0,
 }
 
 pub fn Report.on(kitchen: Kitchen) -> Report {
@@ -26,6 +29,12 @@ pub fn Report.on(kitchen: Kitchen) -> Report {
   match kitchen.scene {
     :bench(_) => basics
     :swing(swing) => Report { ..basics, step: :swing, pinch: swing.hand }
+    :oven(oven) => Report {
+      ..basics,
+      step: :bake,
+      seconds_baked: oven.seconds(),
+      strain_percent: oven.strain_percent(kitchen.naan),
+    }
   }
 }
 

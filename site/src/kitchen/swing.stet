@@ -31,7 +31,10 @@ pub fn Swing.new(naan: Naan) -> Swing {
   Swing { grip: grasp(naan.sheet, hand, pinch_radius), hand }
 }
 
-pub fn Swing.is_dragged(self) -> Bool { @drag_start is not none }
+// Letting go counts only if the press was made here, and not back on the bench.
+pub fn Swing.is_ended_by(self, move: Move) -> Bool {
+  move is :slap or (move is :release and @drag_start is not none)
+}
 
 pub fn Swing.make(edit self, move: Move) {
   match move {

@@ -58,8 +58,8 @@ pub fn Patch.gauge(self) -> Gauge {
 
 pub fn Patch.moisture(self) -> Int { @water / @share }
 
-// How far its blister has risen, as a percentage.
-pub fn Patch.rise(self) -> Int { min(@steam / @share, 100) }
+// How far its blister has risen, where 100 is as far as fresh dough can. It slows as it swells.
+pub fn Patch.rise(self) -> Int { 160 * @steam / (@steam + 90 * @share) }
 
 pub fn Patch.stretch_to(edit self, area: Area) {
   claim identical(self, Patch { ..old self, area })

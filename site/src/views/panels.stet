@@ -16,7 +16,7 @@ fn icon_of(tool: Tool) -> icons.Drawing {
 table how_to_use(tool: Tool) -> Str {
   :hand      => "Tap to pat, or drag to pull. A quick pull springs back, and a slow one stays."
   :fingertip => "Press in a pattern, or write your initial. Each print bakes flat and dark."
-  :water     => "Wet dough grips the wall harder, blisters higher and browns later."
+  :water     => "Wet dough grips the wall harder, blisters for longer and browns later."
   :flour     => "Floured dough is too dry to blister, and has a poor grip on the wall."
 }
 
@@ -38,4 +38,12 @@ pub view SwingPanel() {
     "Drag from side to side, and its own weight draws it into a teardrop. Let go to slap it on the wall."
   </p>
   <Meter label="Tightness" percent={game.report.tightness_percent}/>
+}
+
+pub view OvenPanel() {
+  <p class="clock">"{game.report.seconds_baked} s"</p>
+  <p class="how">
+    "Take it out when you like the look of it. As it dries, it loses its grip on the wall."
+  </p>
+  <Meter label="Grip in use" percent={game.report.strain_percent}/>
 }

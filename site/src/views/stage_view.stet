@@ -6,7 +6,7 @@ import ../paint/pen { pen_for }
 import ../paint/scene { Painter }
 
 // A hidden tab gets no frames, and the bread shouldn't burn while nobody is looking.
-const longest_frame_ms = 100.0
+const longest_frame_ms = 250.0
 
 fn animate(canvas: HTMLCanvasElement) {
   var engine = Engine()

@@ -1,0 +1,120 @@
+// The third scene, in which the bread sags, bakes and, if it's left too long, peels off the wall.
+import ../motion/mesh
+import ../motion/sheet { Forces, Pin, Sheet, ticks_per_second }
+import ../motion/vector { Vector, ramp }
+import ../rules/patch { Heat, degree, dough_weight }
+import ../rules/wall { Leverage }
+import ./naan { Naan }
+import ./stage
+
+const gravity = 1500.0
+const ticks_per_bake = ticks_per_second / 10
+
+// The slap widens the bread by this much.
+const splat = 1.03
+
+// Dough slides down the wall for this long, until it has set.
+const setting_seconds = 4.0
+
+pub type Oven {
+  // Whether each patch is on the wall.
+  pub readonly stuck: List<Bool>,
+  // Where each point touches the wall.
+  anchors: List<Vector>,
+  ticks: Int = 0,
+}
+
+// Slaps the bread on the wall, in whatever shape it had been swung to.
+pub fn Oven.new(edit naan: Naan) -> Oven {
+  naan.sheet.give(1.0)
+  naan.sheet.move_by(onto_wall(naan.sheet))
+  for i in 0..mesh.patches.size { naan.sheet.spread(i, splat) }
+  middle = naan.sheet.middle()
+  anchors = naan.sheet.points.map(point => middle.toward(point, splat))
+  Oven { stuck: List.filled(mesh.patches.size, true), anchors }
+}
+
+// How far a bread has to be moved to be clear of the oven's sides and its coals.
+fn onto_wall(bread: Sheet) -> Vector {
+  box = bread.bounds()
+  margin = 16.0
+  Vector(
+    max(margin - box.left, 0.0) + min(stage.width - margin - box.right, 0.0),
+    max(min(stage.coals_top - margin - box.bottom, 0.0), margin - box.top),
+  )
+}
+
+pub fn Oven.seconds(self) -> Int { @ticks / ticks_per_second }
+
+// The percentage of the bread's grip that its weight is using up.
+pub fn Oven.strain_percent(self, naan: Naan) -> Int {
+  var grip = 0
+  for i, piece in naan.dough.patches {
+    if @stuck[i] { grip += wall.grip(piece) }
+  }
+
+  100 * dough_weight / max(grip, dough_weight)
+}
+
+pub fn Oven.tick(edit self, edit naan: Naan) {
+  @ticks += 1
+  naan.tick(Forces { pins: @pins(), gravity, drag: 3.0 })
+  @sag(edit naan)
+  if @ticks % ticks_per_bake == 0 {
+    naan.dough.bake(heats(naan.sheet))
+    @stuck = wall.peel(naan.dough, @stuck, @leverages(naan.sheet))
+  }
+}
+
+// For each point, the fraction of the patches around it that are stuck.
+fn Oven.holds(self) -> List<F64> {
+  mesh.at_points(i => if @stuck[i] { 1.0 } else { 0.0 })
+}
+
+fn Oven.pins(self) -> List<Pin> {
+  holds = @holds()
+  List.filled_by(holds.size, point => Pin {
+    point,
+    place: @anchors[point],
+    strength: 0.02 * holds[point],
+  })
+}
+
+// Soft dough slides, and the thick and low parts slide furthest.
+fn Oven.sag(edit self, edit naan: Naan) {
+  softness = ramp(F64(@ticks) / F64(ticks_per_second), setting_seconds, 0.0)
+  if softness == 0.0 { return }
+  box = naan.sheet.bounds()
+  thicknesses = mesh.at_points(i => min(naan.thickness(i), 8.0))
+  for point, thickness in thicknesses {
+    lowness = (@anchors[point].y - box.top) / box.height()
+    @anchors[point].y += softness * (0.01 + lowness * (0.05 + 0.004 * thickness))
+  }
+
+  naan.sheet.give(0.05 * softness)
+}
+
+// The wall is 350 °C at the top, and 450 °C by the coals.
+fn heats(bread: Sheet) -> List<Heat> {
+  var found = List<Heat>()
+  for i in 0..mesh.patches.size {
+    degrees = 350.0 + 100.0 * bread.patch(i).middle().y / stage.coals_top
+    found.push(degrees.to_int_clamped(350, 450) * degree)
+  }
+
+  found
+}
+
+// A hanging bread pulls hardest at its top, and wherever it has already begun to peel.
+fn Oven.leverages(self, bread: Sheet) -> List<Leverage> {
+  box = bread.bounds()
+  holds = @holds()
+  var found = List<Leverage>()
+  for i, corners in mesh.patches {
+    height = (box.bottom - bread.patch(i).middle().y) / box.height()
+    looseness = 3.0 - holds[corners.a] - holds[corners.b] - holds[corners.c]
+    found.push((100.0 + 130.0 * height.powi(3) + 25.0 * looseness).to_int_clamped(1, 1000))
+  }
+
+  found
+}

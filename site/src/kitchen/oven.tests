@@ -1,0 +1,54 @@
+import ./baker { patted, slapped }
+import ./kitchen { Kitchen }
+
+fn oven_of(game: Kitchen) -> Oven {
+  :oven(found) = game.scene else panic("the bread isn't in the oven")
+  found
+}
+
+test "a ball that was never patted out is too heavy for its grip" {
+  var game = slapped(Kitchen())
+  game.advance(0.6)
+  expect not oven_of(game).stuck.has(true)
+}
+
+test "a good naan sags, then holds still, and peels from the top once it has dried" {
+  set_time_limit(120s)
+  var game = slapped(patted())
+  game.advance(0.5)
+  landed = game.naan.sheet.bounds().bottom
+  game.advance(4.5)
+  set = game.naan.sheet.bounds().bottom
+  early_strain = oven_of(game).strain_percent(game.naan)
+  expect set > landed + 5.0
+
+  game.advance(20.0)
+  expect game.naan.sheet.bounds().bottom.is_near(set, 0.1) and not oven_of(game).stuck.has(false)
+  expect oven_of(game).strain_percent(game.naan) > early_strain + 15
+
+  while not oven_of(game).stuck.has(false) { game.advance(0.1) }
+  first = oven_of(game).stuck.find(false) else panic("the loop ends when one is loose")
+  expect game.naan.sheet.patch(first).middle().y < game.naan.sheet.middle().y
+}
+
+test "a fingerprint stays flat and browns faster, while the dough beside it blisters" {
+  set_time_limit(120s)
+  var game = patted()
+  baker.tap(edit game, :fingertip, game.naan.sheet.patch(0).middle())
+  game = slapped(game)
+  game.advance(20.0)
+  (print, beside) = (game.naan.dough.patches[0], game.naan.dough.patches[200])
+  expect print.steam == 0 and beside.rise() > 50
+  expect print.browning > beside.browning * 3 / 2
+}
+
+test "a bread that's let go at the end of a wild swing still lands on the wall" {
+  var game = patted()
+  game.make(:lift)
+  game.make(:press(:hand, stage.middle))
+  game.make(:drag(Vector(each(-9000.0, 9000.0), 9000.0)))
+  game.advance(0.8)
+  game.make(:release)
+  box = game.naan.sheet.bounds()
+  expect box.left > 0.0 and box.right < stage.width and box.bottom < stage.coals_top
+}
