@@ -11,7 +11,7 @@
   --hairline: rgb(255 226 190 / 0.13);
 }
 
-body, main { background: var(--soot) }
+html, body, main { background: var(--soot) }
 
 /* The stage is as large as the window's height allows, with the controls beside it. */
 main {
@@ -52,6 +52,7 @@ aside > footer { display: flex; flex-wrap: wrap; justify-content: space-between;
 .next { height: 46px; font-size: 1.05rem; font-weight: 600 }
 
 .panel { display: grid; gap: 12px }
+.panel p { margin: 0 }
 .how { min-height: 3em; color: #d9c6ae }
 .clock { font: 600 2.6rem/1 var(--font-heading); font-variant-numeric: tabular-nums lining-nums }
 
@@ -81,7 +82,7 @@ aside > footer { display: flex; flex-wrap: wrap; justify-content: space-between;
 .thickness { display: grid; gap: 12px; padding-top: 18px; border-top: 1px solid var(--hairline) }
 .thickness dl { display: grid; grid-template-columns: 1fr auto; gap: 2px }
 .thickness dt, .thickness dd { margin: 0 }
-.thickness dt { color: #d9c6ae }
+.thickness dt { font-size: 1rem; color: #d9c6ae }
 .thickness i { display: inline-block; width: 10px; height: 10px; margin-right: 8px; border-radius: 50% }
 
 /* These match the map's colors in crust/color.stet. */

@@ -2,6 +2,7 @@
 // the bread's pixels. Its state stays there, and each frame copies out a report and a picture.
 import ./crust/picture { Picture }
 import ./crust/shading { Look }
+import ./crust/skin { Skin }
 import ./kitchen/kitchen { Kitchen, Move }
 import ./kitchen/report { Report }
 
@@ -17,5 +18,11 @@ export fn Engine.play(edit self, moves: [Move], seconds: F64) -> Report {
 
 export fn Engine.picture(edit self, shows_map: Bool) -> Picture {
   @look.shows_map = shows_map
+  if @kitchen.scene is :bench(_) | :swing(_) {
+    @look.skin = Skin.smooth()
+  } else if @look.skin.is_smooth() {
+    @look.skin = Skin.blistered(@kitchen.naan)
+  }
+
   Picture(@kitchen.naan, @look)
 }

@@ -11,7 +11,7 @@ pub data Picture { image: Image, outline: List<Vector> }
 
 pub fn Picture.new(naan: Naan, look: Look) -> Picture {
   points = in_pixels(naan.sheet.points)
-  samples = surface.samples(naan)
+  samples = surface.samples(naan, look.skin)
   var image = Image.covering(bounds_of(points))
   for corners in mesh.patches {
     shape = triangle_at(points, corners)

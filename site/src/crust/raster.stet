@@ -2,6 +2,7 @@
 import ../motion/sheet { Bounds }
 import ../motion/triangle { Triangle }
 import ../motion/vector { Vector }
+import ./color { Color }
 import ./shading { Look }
 import ./surface { Sample }
 
@@ -37,10 +38,18 @@ pub fn Image.fill(edit self, shape: Triangle, a: Sample, b: Sample, c: Sample, l
     right = to.ceil().to_int_clamped(@left, @left + @width)
     var sample = a + per_row * (F64(y) - shape.a.y) + per_column * (F64(left) - shape.a.x)
     for x in left..right {
-      look.shade(sample, edit @pixels, ((y - @top) * @width + x - @left) * 4)
+      @put(x, y, look.shade(sample))
       sample += per_column
     }
   }
+}
+
+fn Image.put(edit self, x: Int, y: Int, color: Color) {
+  at = ((y - @top) * @width + x - @left) * 4
+  @pixels[at] = u8(color.r.to_int_clamped(0, 255))
+  @pixels[at + 1] = u8(color.g.to_int_clamped(0, 255))
+  @pixels[at + 2] = u8(color.b.to_int_clamped(0, 255))
+  @pixels[at + 3] = 255
 }
 
 // Where a row enters the triangle, and where it leaves.

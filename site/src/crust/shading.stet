@@ -1,29 +1,73 @@
 // Chooses the color of each pixel of the bread.
-import ../motion/vector { ramp }
-import ./color
+import ../motion/vector { Vector, ramp }
+import ./color { Color }
 import ./grain { Grain }
+import ./raster
+import ./skin { Skin }
 import ./surface { Sample }
 
-pub data Look { grain: Grain, shows_map: Bool = false }
+const wet_stain = Color(14.0, 24.0, 36.0)
+const flour = Color(255.0, 253.0, 248.0)
 
-pub fn Look.new() -> Look { Look { grain: Grain() } }
+pub data Look { grain: Grain, skin: Skin, shows_map: Bool = false }
 
-pub fn Look.shade(self, sample: Sample, edit pixels: [u8], at: Int) {
-  u = u16(sample.u.to_int_clamped(0, 958))
-  v = u16(sample.v.to_int_clamped(0, 798))
+pub fn Look.new() -> Look { Look { grain: Grain(), skin: Skin.smooth() } }
+
+pub fn Look.shade(self, sample: Sample) -> Color {
+  u = u16(sample.u.to_int_clamped(0, raster.width - 1))
+  v = u16(sample.v.to_int_clamped(0, raster.height - 1))
   noise = @grain.at(u, v)
-  slope_x = sample.slope_x + (@grain.at(u + 1, v) - noise) * 0.2
-  slope_y = sample.slope_y + (@grain.at(u, v + 1) - noise) * 0.2
-  base = if @shows_map { color.on_map(sample.thickness) } else { color.crust(0.02 + 0.03 * noise) }
+  roughness = Vector(@grain.at(u + 1, v) - noise, @grain.at(u, v + 1) - noise)
+  texel = @skin.at(u, v)
+  dome = Vector(F64(texel.slope_x), F64(texel.slope_y)) * sample.rise
+  slope = Vector(sample.slope_x, sample.slope_y) + dome + roughness * (0.2 + 0.3 * sample.rise)
+  if @shows_map { return lit(color.on_map(sample.thickness), slope, 0.0) }
 
-  // The lamp is above and to the left.
-  flatness = 1.0 / (1.0 + slope_x * slope_x + slope_y * slope_y).sqrt()
-  light = 0.5 + 0.62 * (0.4 * slope_x + 0.52 * slope_y + 0.75) * flatness
-  shine = ramp((0.21 * slope_x + 0.28 * slope_y + 0.937) * flatness, 0.95, 1.02) * 10.0
-  pixels[at] = byte(base.r * (0.12 + 0.88 * light) + shine)
-  pixels[at + 1] = byte(base.g * light + shine)
-  pixels[at + 2] = byte(base.b * (1.15 * light - 0.15) + shine)
-  pixels[at + 3] = 255
+  crust = color.crust(tone(sample, F64(texel.scorch) * sample.rise, noise))
+  if sample.dampness >= 0.0 {
+    return lit(
+      crust - wet_stain * sample.dampness,
+      slope + roughness * sample.dampness,
+      sample.dampness,
+    )
+  }
+
+  dusting = -sample.dampness * (0.7 + 0.5 * @grain.at(u * 3, v * 3))
+  lit(crust + (flour - crust) * dusting, slope, 0.0)
 }
 
-fn byte(level: F64) -> u8 { u8(level.to_int_clamped(0, 255)) }
+// A blister's top takes more than its share of the browning, and the hollows around it take less.
+fn tone(sample: Sample, scorch: F64, noise: F64) -> F64 {
+  top = ramp(scorch * (1.0 + 0.6 * noise), 0.0, 1.15)
+  flat = 0.3 - 0.12 * sample.rise
+  0.03 + 0.02 * noise + sample.browning * (flat * (1.0 + 0.4 * noise) + 0.62 * top)
+}
+
+// The lamp is above and to the left. Shadows lose more blue than red, as they do in real dough.
+fn lit(base: Color, slope: Vector, gloss: F64) -> Color {
+  flatness = 1.0 / (1.0 + slope.dot(slope)).sqrt()
+  light = 0.58 + 0.54 * (slope.dot(Vector(0.4, 0.52)) + 0.75) * flatness
+  glint =
+    ramp((slope.dot(Vector(0.21, 0.28)) + 0.937) * flatness, 0.95, 1.02) * (10.0 + 60.0 * gloss)
+  Color(
+    base.r * (0.15 + 0.85 * light) + glint,
+    base.g * light + glint,
+    base.b * (1.2 * light - 0.2) + glint,
+  )
+}
+
+const plain = Sample {
+  u: 0.0,
+  v: 0.0,
+  slope_x: 0.0,
+  slope_y: 0.0,
+  thickness: 3.0,
+  dampness: 0.0,
+  rise: 1.0,
+  browning: 0.0,
+}
+
+// A blister is no darker than the rest until the bread browns.
+expect tone(plain, 1.0, 0.0) == tone(plain, 0.0, 0.0)
+expect tone(Sample { ..plain, browning: 1.0 }, 1.0, 0.0) > 0.75
+expect tone(Sample { ..plain, browning: 1.0 }, 0.0, 0.0) < 0.25

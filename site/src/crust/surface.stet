@@ -2,7 +2,9 @@
 import ../kitchen/naan { Naan }
 import ../motion/mesh
 import ../motion/sheet { triangle_at }
-import ../motion/vector { Vector }
+import ../motion/vector { Vector, ramp }
+import ../rules/patch { Patch }
+import ./skin { Skin }
 
 pub data Sample {
   // Where this bit of dough is in its textures, in pixels.
@@ -11,32 +13,46 @@ pub data Sample {
   slope_x: F64,
   slope_y: F64,
   thickness: F64,
-  moisture: F64,
+  // From -1 where it has been floured to 1 where it's soaked.
+  dampness: F64,
+  // These are 1 for a full blister, and for a crust that's just right.
+  rise: F64,
+  browning: F64,
 }
 
 pub Sample is vector
 
-pub fn samples(naan: Naan) -> List<Sample> {
+pub fn samples(naan: Naan, skin: Skin) -> List<Sample> {
   patches = naan.dough.patches
   thicknesses = mesh.at_points(i => min(naan.thickness(i), 30.0))
-  moistures = mesh.at_points(i => F64(patches[i].moisture()))
-  slopes = slopes_of(naan.sheet.points, heights_of(thicknesses))
+  dampnesses = mesh.at_points(i => dampness_of(patches[i]))
+  rises = mesh.at_points(i => F64(patches[i].rise()) / 100.0)
+  brownings = mesh.at_points(i => (F64(patches[i].browning) / F64(patch.golden)).pow(0.8))
+  slopes = slopes_of(naan.sheet.points, heights_of(thicknesses, rises))
   List.filled_by(mesh.disc.size, point => Sample {
-    u: (mesh.disc[point].x + 1.0) * 170.0,
-    v: (mesh.disc[point].y + 1.0) * 170.0,
+    u: skin.places[point].x,
+    v: skin.places[point].y,
     slope_x: slopes[point].x,
     slope_y: slopes[point].y,
     thickness: thicknesses[point],
-    moisture: moistures[point],
+    dampness: dampnesses[point],
+    rise: rises[point],
+    browning: brownings[point],
   })
 }
 
+// Drying in the oven shouldn't look like flour, so this fades as the dough warms.
+fn dampness_of(piece: Patch) -> F64 {
+  coolness = ramp(F64(piece.heat / patch.degree), 150.0, 60.0)
+  F64(piece.moisture() - patch.fresh_moisture) / 200.0 * coolness
+}
+
 // The rim is rounded off, and dents are deepened a little so that they catch the light.
-fn heights_of(thicknesses: [F64]) -> List<F64> {
+fn heights_of(thicknesses: [F64], rises: [F64]) -> List<F64> {
   List.filled_by(thicknesses.size, point => {
     outwardness = max(mesh.disc[point].length() - 0.8, 0.0) / 0.205
-    (thicknesses[point] + 3.0 * thicknesses[point].sqrt())
-      * (1.0 - outwardness * outwardness).sqrt()
+    height = 0.6 * thicknesses[point] + 5.0 * thicknesses[point].sqrt() + 3.0 * rises[point]
+    height * (1.0 - outwardness * outwardness).sqrt()
   })
 }
 

@@ -38,7 +38,7 @@ fn pat(edit naan: Naan, under: [(Int, F64)]) {
 
 fn poke(edit naan: Naan, place: Vector, under: [(Int, F64)]) {
   thinnest = under.map(((i, _)) => naan.thickness(i)).min() else return
-  naan.sheet.dent(place, dent_radius, (thinnest / fingertip_gap).clamp(1.0, 3.6))
+  naan.sheet.dent(place, dent_radius, (thinnest / fingertip_gap).clamp(1.0, 4.4))
   naan.dough.work(8)
 }
 

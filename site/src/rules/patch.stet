@@ -30,6 +30,9 @@ const driest_blister = 250
 const boiling_point = 100 * degree
 const browning_point = 140 * degree
 
+// The browning of a crust that's just right.
+pub const golden = 10_000
+
 pub type Gauge = thin | right | thick
 
 pub type Patch {
@@ -39,7 +42,8 @@ pub type Patch {
   pub readonly water: Int,
   pub readonly steam: Int = 0,
   pub readonly heat: Heat = 25 * degree,
-  // The degrees by which the patch has passed its browning point, added up over every tick.
+  // The degrees by which the patch has passed its browning point, added up over every tick. They
+  // count double for thin dough, which has no crumb to soak up the heat.
   pub readonly browning: Int = 0,
 }
   claim @water >= 0 and @steam >= 0
@@ -96,7 +100,7 @@ pub fn Patch.bake(edit self, oven: Heat) {
   boiled = @boiling_water()
   if @gauge() == :right and @moisture() >= driest_blister { @steam += boiled }
   @water -= boiled
-  @browning += max(@heat - browning_point, 0) / degree
+  @browning += max(@heat - browning_point, 0) / degree * (if @gauge() == :thin { 2 } else { 1 })
   @heat += (oven - @heat) / @ticks_to_warm()
 }
 

@@ -1,0 +1,48 @@
+import ../kitchen/baker { patted, slapped, tap }
+import ./skin { Skin }
+
+fn channel(image: Image, place: Vector, offset: Int) -> Int {
+  x = (place.x * pixels_per_mm).to_int_clamped() - image.left
+  y = (place.y * pixels_per_mm).to_int_clamped() - image.top
+  image.pixels[(y * image.width + x) * 4 + offset]
+}
+
+fn green(image: Image, place: Vector) -> Int { channel(image, place, 1) }
+
+test "a ball is painted with no gaps between its patches, and nothing around it" {
+  image = Picture(Naan(), Look()).image
+  for y in -104..104 {
+    for x in -104..104 {
+      offset = Vector(F64(x), F64(y)) / 2.0
+      opacity = channel(image, Vector(240.0, 200.0) + offset, 3)
+      if offset.length() < 52.0 { expect opacity == 255 }
+      if offset.length() > 53.0 { expect opacity == 0 }
+    }
+  }
+}
+
+test "every fingerprint is dark on a bread that's mostly pale" {
+  set_time_limit(120s)
+  prints = [0, 400, 460, 1050, 1130]
+  var game = patted()
+  for index in prints {
+    tap(edit game, :fingertip, game.naan.sheet.patch(index).middle())
+  }
+
+  game = slapped(game)
+  game.advance(20.0)
+
+  image = Picture(game.naan, Look { ..Look(), skin: Skin.blistered(game.naan) }).image
+  for index in prints {
+    expect green(image, game.naan.sheet.patch(index).middle()) < 90
+  }
+
+  expect game.naan.sheet.points.count(point => green(image, point) > 150) > mesh.disc.size * 2 / 3
+}
+
+test "a bread that has left the stage still makes an image" {
+  var naan = Naan()
+  naan.sheet.move_by(Vector(each(-900.0, 0.0, 900.0), each(-900.0, 900.0)))
+  image = Picture(naan, Look()).image
+  expect image.height == 1 and image.pixels.size == 4 * image.width
+}
