@@ -7,10 +7,17 @@ import ./raster { Image, pixels_per_mm }
 import ./shading { Look }
 import ./surface
 
-pub data Picture { image: Image, outline: List<Vector> }
+pub data Picture { image: Image, outline: List<Vector>, prints: List<Mark> }
+
+// Something that lies on a patch, and turns with it.
+pub data Mark { place: Vector, angle: F64 }
+
+// Bread that has curled away from the wall droops in this direction.
+const droop = Vector(-0.15, 0.55)
 
 pub fn Picture.new(naan: Naan, look: Look) -> Picture {
-  points = in_pixels(naan.sheet.points)
+  places = List.filled_by(mesh.disc.size, i => naan.sheet.points[i] + droop * naan.curls[i])
+  points = in_pixels(places)
   samples = surface.samples(naan, look.skin)
   var image = Image.covering(bounds_of(points))
   for corners in mesh.patches {
@@ -18,7 +25,14 @@ pub fn Picture.new(naan: Naan, look: Look) -> Picture {
     image.fill(shape, samples[corners.a], samples[corners.b], samples[corners.c], look)
   }
 
-  Picture { image, outline: naan.sheet.points[mesh.rim_start..] }
+  var prints = List<Mark>()
+  for index in naan.prints { prints.push(mark_on(places, index)) }
+  Picture { image, outline: places[mesh.rim_start..], prints }
+}
+
+fn mark_on(places: [Vector], index: Int) -> Mark {
+  shape = triangle_at(places, mesh.patches[index])
+  Mark { place: shape.middle(), angle: (shape.b.y - shape.a.y).atan2(shape.b.x - shape.a.x) }
 }
 
 // The rim is painted a little too wide, so that clipping it leaves a smooth edge.

@@ -32,7 +32,10 @@ test "every fingerprint is dark on a bread that's mostly pale" {
   game = slapped(game)
   game.advance(20.0)
 
-  image = Picture(game.naan, Look { ..Look(), skin: Skin.blistered(game.naan) }).image
+  baked = Picture(game.naan, Look { ..Look(), skin: Skin.blistered(game.naan) })
+  expect baked.prints.map(mark => mark.place) == prints.map(i => game.naan.sheet.patch(i).middle())
+
+  image = baked.image
   for index in prints {
     expect green(image, game.naan.sheet.patch(index).middle()) < 90
   }

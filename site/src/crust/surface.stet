@@ -28,7 +28,7 @@ pub fn samples(naan: Naan, skin: Skin) -> List<Sample> {
   dampnesses = mesh.at_points(i => dampness_of(patches[i]))
   rises = mesh.at_points(i => F64(patches[i].rise()) / 100.0)
   brownings = mesh.at_points(i => (F64(patches[i].browning) / F64(patch.golden)).pow(0.8))
-  slopes = slopes_of(naan.sheet.points, heights_of(thicknesses, rises))
+  slopes = slopes_of(naan.sheet.points, heights_of(thicknesses, rises, naan.curls))
   List.filled_by(mesh.disc.size, point => Sample {
     u: skin.places[point].x,
     v: skin.places[point].y,
@@ -48,11 +48,11 @@ fn dampness_of(piece: Patch) -> F64 {
 }
 
 // The rim is rounded off, and dents are deepened a little so that they catch the light.
-fn heights_of(thicknesses: [F64], rises: [F64]) -> List<F64> {
+fn heights_of(thicknesses: [F64], rises: [F64], curls: [F64]) -> List<F64> {
   List.filled_by(thicknesses.size, point => {
     outwardness = max(mesh.disc[point].length() - 0.8, 0.0) / 0.205
     height = 0.6 * thicknesses[point] + 5.0 * thicknesses[point].sqrt() + 3.0 * rises[point]
-    height * (1.0 - outwardness * outwardness).sqrt()
+    height * (1.0 - outwardness * outwardness).sqrt() + curls[point]
   })
 }
 

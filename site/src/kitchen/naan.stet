@@ -9,7 +9,14 @@ import ./stage
 const ball_radius = 52.0
 const longest = 315.0
 
-pub data Naan { dough: Dough, sheet: Sheet }
+pub data Naan {
+  dough: Dough,
+  sheet: Sheet,
+  // The patch in the middle of each fingerprint.
+  prints: Set<Int> = Set(),
+  // How far each point has curled away from the wall, in millimeters.
+  curls: List<F64> = List.filled(mesh.disc.size, 0.0),
+}
 
 // A fresh ball, which is domed, so the patches in its middle get the largest shares.
 pub fn Naan.new() -> Naan {
@@ -35,11 +42,13 @@ fn areas_of(shape: Sheet) -> List<Area> {
   areas
 }
 
-// Moves the sheet on by a tick, and then measures it, so that the dough is as thin as it looks.
 pub fn Naan.tick(edit self, forces: Forces) {
   @sheet.tick(forces)
-  @dough.stretch_to(areas_of(@sheet))
+  @measure()
 }
+
+// Tells the dough how large its patches have become, so that it's as thin as it looks.
+pub fn Naan.measure(edit self) { @dough.stretch_to(areas_of(@sheet)) }
 
 // In millimeters.
 pub fn Naan.thickness(self, index: Int) -> F64 {

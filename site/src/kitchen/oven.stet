@@ -60,6 +60,7 @@ pub fn Oven.tick(edit self, edit naan: Naan) {
   @ticks += 1
   naan.tick(Forces { pins: @pins(), gravity, drag: 3.0 })
   @sag(edit naan)
+  if @stuck.has(false) { naan.curls = @curled(naan.curls) }
   if @ticks % ticks_per_bake == 0 {
     naan.dough.bake(heats(naan.sheet))
     @stuck = wall.peel(naan.dough, @stuck, @leverages(naan.sheet))
@@ -92,6 +93,15 @@ fn Oven.sag(edit self, edit naan: Naan) {
   }
 
   naan.sheet.give(0.05 * softness)
+}
+
+// A loose patch stands a little further out than its neighbors, so a long flap curls the most.
+fn Oven.curled(self, curls: [F64]) -> List<F64> {
+  mesh.at_points(i => {
+    corners = mesh.patches[i]
+    around = (curls[corners.a] + curls[corners.b] + curls[corners.c]) / 3.0
+    if @stuck[i] { 0.0 } else { 0.99 * around + 0.4 }
+  })
 }
 
 // The wall is 350 °C at the top, and 450 °C by the coals.

@@ -29,6 +29,8 @@ test "a good naan sags, then holds still, and peels from the top once it has dri
   while not oven_of(game).stuck.has(false) { game.advance(0.1) }
   first = oven_of(game).stuck.find(false) else panic("the loop ends when one is loose")
   expect game.naan.sheet.patch(first).middle().y < game.naan.sheet.middle().y
+  game.advance(0.2)
+  expect game.naan.curls[mesh.patches[first].a] > 0.0 and game.naan.curls[0] == 0.0
 }
 
 test "a fingerprint stays flat and browns faster, while the dough beside it blisters" {

@@ -37,8 +37,12 @@ fn pat(edit naan: Naan, under: [(Int, F64)]) {
 }
 
 fn poke(edit naan: Naan, place: Vector, under: [(Int, F64)]) {
-  thinnest = under.map(((i, _)) => naan.thickness(i)).min() else return
-  naan.sheet.dent(place, dent_radius, (thinnest / fingertip_gap).clamp(1.0, 4.4))
+  (nearest, _) =
+    under.min_by(((i, _)) => naan.sheet.patch(i).middle().distance_to(place)) else return
+  growth = (naan.thickness(nearest) / fingertip_gap).clamp(1.0, 4.4)
+  naan.sheet.dent(naan.sheet.patch(nearest).middle(), dent_radius, growth)
+  naan.measure()
+  naan.prints.add(nearest)
   naan.dough.work(8)
 }
 
