@@ -51,10 +51,15 @@ aside > footer { display: flex; flex-wrap: wrap; justify-content: space-between;
 
 .next { height: 46px; font-size: 1.05rem; font-weight: 600 }
 
-.panel { display: grid; gap: 12px }
+/* Every scene's panel is as tall as the rest, so the button below it stays under the pointer. */
+.panel { display: grid; gap: 12px; align-content: start; min-height: 222px }
 .panel p { margin: 0 }
 .how { min-height: 3em; color: #d9c6ae }
-.clock { font: 600 2.6rem/1 var(--font-heading); font-variant-numeric: tabular-nums lining-nums }
+h2 { font: 600 1.5rem/1.2 var(--font-heading); font-variant-numeric: tabular-nums lining-nums }
+
+.doneness { display: grid; grid-template-columns: repeat(3, 1fr); gap: 6px }
+.doneness div { padding: 8px 12px; border-radius: var(--radius); background: rgb(255 226 190 / 0.06) }
+.doneness dd { margin: 0; font-size: 1.35rem; text-align: left }
 
 .tools { display: grid; grid-template-columns: repeat(4, 1fr); gap: 6px }
 .tools button {
@@ -82,7 +87,7 @@ aside > footer { display: flex; flex-wrap: wrap; justify-content: space-between;
 .thickness { display: grid; gap: 12px; padding-top: 18px; border-top: 1px solid var(--hairline) }
 .thickness dl { display: grid; grid-template-columns: 1fr auto; gap: 2px }
 .thickness dt, .thickness dd { margin: 0 }
-.thickness dt { font-size: 1rem; color: #d9c6ae }
+.thickness dt { font-size: inherit; color: #d9c6ae }
 .thickness i { display: inline-block; width: 10px; height: 10px; margin-right: 8px; border-radius: 50% }
 
 /* These match the map's colors in crust/color.stet. */

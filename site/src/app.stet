@@ -2,7 +2,7 @@ import icons { Icon }
 import site
 import ./game
 import ./views/gauges { Thickness }
-import ./views/panels { BenchPanel, OvenPanel, SwingPanel }
+import ./views/panels { BenchPanel, OvenPanel, PlatePanel, SwingPanel }
 import ./views/steps { NextButton, Steps }
 import ./views/stage_view { Stage }
 
@@ -21,6 +21,7 @@ view Page() {
           :pat => <BenchPanel/>
           :swing => <SwingPanel/>
           :bake => <OvenPanel/>
+          :eat => <PlatePanel/>
         }
       </section>
       <NextButton/>

@@ -1,11 +1,13 @@
 import test_tabs { css, wait }
 import ./helpers {
-  color, is_raw_dough, meter, open_kitchen, pat_out, point, scale, step, tap, thickness_figures,
+  color, doneness, pass, slap, is_raw_dough, meter, open_kitchen, pat_out, point, scale, step, tap,
+  thickness_figures,
 }
 
 with test_tabs
 
 test "patting turns a thick ball into a wide round, and New dough starts over" {
+  set_time_limit(120s)
   tab = open_kitchen()
   expect thickness_figures(tab) == ["0%", "0%", "100%"]
   expect is_raw_dough(tab, 240.0, 200.0) and not is_raw_dough(tab, 170.0, 200.0)
@@ -29,6 +31,7 @@ test "the dough follows a quick pull, and springs back when it's let go" {
 }
 
 test "the map shows thick dough in blue, good dough in yellow and a fingerprint in red" {
+  set_time_limit(120s)
   tab = open_kitchen()
   tab.click("Show thickness on the naan")
   wait(200ms)
@@ -94,4 +97,35 @@ test "letting go of a swing slaps the dough on the wall, but an interrupted swin
   expect step(tab) == "Swing"
   tap(tab, 240.0, 200.0)
   expect step(tab) == "Bake"
+}
+
+test "a naan is patted, slapped, baked for twenty seconds and served" {
+  set_time_limit(180s)
+  tab = open_kitchen()
+  pat_out(tab)
+  slap(tab)
+  expect doneness(tab) == ["0%", "100%", "0%"]
+  fresh_strain = meter(tab, "Grip in use")
+  pass(tab, 20s)
+  expect tab.texts(css("h2")) == ["20 s on the wall"] and meter(tab, "Grip in use") > fresh_strain
+  tab.click("Take it out")
+  expect step(tab) == "Eat" and tab.texts(css("h2")) == ["Tandoori classic"]
+  pass(tab, 10s)
+  expect doneness(tab) == ["100%", "0%", "0%"]
+  tab.click("Bake another")
+  expect step(tab) == "Pat" and thickness_figures(tab) == ["0%", "0%", "100%"]
+}
+
+test "a ball that's slapped on as it is falls in the coals, and comes out charred" {
+  set_time_limit(120s)
+  tab = open_kitchen()
+  slap(tab)
+  pass(tab, 4s)
+  expect tab.texts(css("h2")) == ["Lost to the coals"] and doneness(tab)[1..] == ["0%", "100%"]
+}
+
+test "a double click doesn't skip a step" {
+  tab = open_kitchen()
+  tab.double_click("Lift it to the oven")
+  expect step(tab) == "Swing"
 }

@@ -18,7 +18,8 @@ pub fn go_on() {
   match @report.step {
     :pat => make(:lift)
     :swing => make(:slap)
-    :bake => start_over()
+    :bake => make(:take_out)
+    :eat => start_over()
   }
 }
 

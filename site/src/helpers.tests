@@ -50,3 +50,20 @@ pub fn step(tab: BrowserTab) -> Text {
   wait(100ms)
   tab.texts(css("[aria-current=step]")).join(",")
 }
+
+// Waits with as few frames as the page can keep time by.
+pub fn pass(tab: BrowserTab, time: Duration) {
+  tab.set_frame_rate(4)
+  wait(time)
+  tab.set_frame_rate(10)
+  wait(300ms)
+}
+
+pub fn slap(tab: BrowserTab) {
+  tab.click("Lift it to the oven")
+  pass(tab, 1s)
+  tab.click("Slap it on the wall")
+  wait(100ms)
+}
+
+pub fn doneness(tab: BrowserTab) -> List<Text> { tab.texts(css(".doneness dd")) }

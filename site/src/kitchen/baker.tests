@@ -10,15 +10,18 @@ pub fn tap(edit kitchen: Kitchen, tool: Tool, place: Vector) {
   kitchen.advance(0.3)
 }
 
-// Pats around the ball, and then lets it relax. Fourteen pats make an even round.
-pub fn patted(pats: Int = 14) -> Kitchen {
-  var kitchen = Kitchen()
-  for pat in 0..pats {
+pub fn pat_around(edit kitchen: Kitchen) {
+  for pat in 0..14 {
     offset = Vector.at_angle(F64(pat) * 2.4) * (kitchen.naan.sheet.length() * 0.28)
     tap(edit kitchen, :hand, stage.middle + offset)
     kitchen.advance(0.8)
   }
+}
 
+// An even round, which has had a moment to relax.
+pub fn patted() -> Kitchen {
+  var kitchen = Kitchen()
+  pat_around(edit kitchen)
   kitchen.advance(4.0)
   kitchen
 }

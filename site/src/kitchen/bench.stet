@@ -71,7 +71,7 @@ pub fn Bench.tick(edit self, edit naan: Naan) {
     pins = held.pins()
     naan.dough.work(2)
   } else {
-    naan.sheet.move_by((stage.middle - naan.sheet.bounds().middle()) * 0.06)
+    naan.drift_to_middle()
     naan.dough.rest(1)
   }
 

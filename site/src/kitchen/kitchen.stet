@@ -4,6 +4,7 @@ import ../motion/vector { Vector }
 import ./bench { Bench }
 import ./naan { Naan }
 import ./oven { Oven }
+import ./plate { Plate }
 import ./swing { Swing }
 import ./touches { Tool }
 
@@ -15,9 +16,10 @@ pub type Move =
   | cancel
   | lift
   | slap
+  | take_out
   | start_over
 
-pub type Scene = bench(Bench) | swing(Swing) | oven(Oven)
+pub type Scene = bench(Bench) | swing(Swing) | oven(Oven) | plate(Plate)
 
 pub type Kitchen {
   pub readonly naan: Naan,
@@ -43,7 +45,9 @@ fn Kitchen.tick(edit self) {
   match edit @scene {
     :bench(bench) => bench.tick(edit @naan)
     :swing(swing) => swing.tick(edit @naan)
-    :oven(oven) => oven.tick(edit @naan)
+    :oven(_) if oven.is_in_coals(@naan) => @scene = :plate(Plate(edit @naan, has_fallen: true))
+    :oven(wall) => wall.tick(edit @naan)
+    :plate(_) => @naan.drift_to_middle()
   }
 }
 
@@ -54,6 +58,7 @@ pub fn Kitchen.make(edit self, move: Move) {
     :bench(bench) => bench.make(edit @naan, move)
     :swing(swing) if swing.is_ended_by(move) => @scene = :oven(Oven(edit @naan))
     :swing(swing) => swing.make(move)
-    :oven(_) => return
+    :oven(_) => if move is :take_out { @scene = :plate(Plate(edit @naan)) }
+    :plate(_) => return
   }
 }

@@ -3,7 +3,7 @@ import ../motion/mesh
 import ../motion/sheet { Forces, Sheet }
 import ../motion/vector { Vector, ramp }
 import ../rules/dough { Dough }
-import ../rules/patch { Area, Patch }
+import ../rules/patch { Area }
 import ./stage
 
 const ball_radius = 52.0
@@ -63,11 +63,9 @@ pub fn Naan.slackness(self) -> F64 {
 // This falls from 1 to 0 as the bread grows too long for the oven's wall.
 pub fn Naan.room_to_grow(self) -> F64 { ramp(@sheet.length(), longest, longest - 70.0) }
 
-// The percentage of the bread's area that passes a test.
-pub fn Naan.percent(self, passes: fn(Patch) -> Bool) -> Int {
-  whole = @dough.patches.sum(piece => piece.area)
-  part = @dough.patches.sum(piece => if passes(piece) { piece.area } else { 0 })
-  (part * 100 + whole / 2) / whole
+// Slides the bread a little of the way to the middle of the stage.
+pub fn Naan.drift_to_middle(edit self) {
+  @sheet.move_by((stage.middle - @sheet.bounds().middle()) * 0.06)
 }
 
 test "a fresh ball is too thick to blister, and thickest in the middle" {

@@ -44,6 +44,9 @@ fn onto_wall(bread: Sheet) -> Vector {
   )
 }
 
+// It's left to fall well out of sight, so that there's a moment to see what has happened.
+pub fn is_in_coals(naan: Naan) -> Bool { naan.sheet.bounds().top > 2.0 * stage.height }
+
 pub fn Oven.seconds(self) -> Int { @ticks / ticks_per_second }
 
 // The percentage of the bread's grip that its weight is using up.

@@ -1,21 +1,26 @@
 // All that the page is told about the kitchen.
 import ../motion/vector { Vector }
+import ../rules/verdict { Tasting }
 import ./kitchen { Kitchen }
+import ./plate { Plate }
 
 pub table Step | label: Str | way_on: Str {
   pat          | "Pat"      | "Lift it to the oven"
   swing        | "Swing"    | "Slap it on the wall"
   bake         | "Bake"     | "Take it out"
+  eat          | "Eat"      | "Bake another"
 }
 
 pub data Report {
   step: Step,
   tightness_percent: Int,
   gauge_percents: List<Int>,
+  tasting: Tasting,
   // Where the dough hangs from, while it's being swung.
   pinch: Vector? = none,
   seconds_baked: Int = 0,
   strain_percent: Int = 0,
+  plate: Plate? = none,
 }
 
 pub fn Report.on(kitchen: Kitchen) -> Report {
@@ -24,6 +29,7 @@ pub fn Report.on(kitchen: Kitchen) -> Report {
     step: :pat,
     tightness_percent: dough.tightness / 10,
     gauge_percents: dough.gauge_percents(),
+    tasting: Tasting.of(dough),
   }
 
   match kitchen.scene {
@@ -35,6 +41,7 @@ pub fn Report.on(kitchen: Kitchen) -> Report {
       seconds_baked: oven.seconds(),
       strain_percent: oven.strain_percent(kitchen.naan),
     }
+    :plate(plate) => Report { ..basics, step: :eat, plate }
   }
 }
 

@@ -10,8 +10,8 @@ pub table Tool | label: Str  | radius: F64 {
 }
 
 // The thinnest that a palm and a fingertip can press the dough, in millimeters.
-const palm_gap = 1.3
-const fingertip_gap = 0.9
+const palm_gap = 0.8
+const fingertip_gap = 0.7
 
 const dent_radius = 6.0
 

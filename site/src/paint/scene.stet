@@ -7,11 +7,12 @@ import ../motion/vector { Vector }
 import ./board
 import ./bread
 import ./hand
-import ./tandoor
 import ./pen { Pen, lay, new_layer, stroke, trace_circle }
+import ./tandoor
+import ./thali
 
 // Holds whatever is too slow to make again for every frame.
-pub type Painter { pen: Pen, spare: Pen, board: Pen, wall: Pen, coals: Pen }
+pub type Painter { pen: Pen, spare: Pen, board: Pen, wall: Pen, coals: Pen, thali: Pen }
 
 pub fn Painter.new(pen: Pen) -> Painter {
   Painter {
@@ -20,15 +21,20 @@ pub fn Painter.new(pen: Pen) -> Painter {
     board: board.backdrop(),
     wall: tandoor.backdrop(),
     coals: tandoor.coals(),
+    thali: thali.backdrop(),
   }
 }
 
 pub fn Painter.paint(self, report: Report, picture: Picture, seconds: F64) {
-  is_in_oven = report.step != :pat
-  lay(@pen, if is_in_oven { @wall } else { @board })
+  match report.step {
+    :pat => lay(@pen, @board)
+    :swing | :bake => lay(@pen, @wall)
+    :eat => lay(@pen, @thali)
+  }
+
   bread.draw(@pen, @spare, picture)
   if report.pinch is some(pinch) { hand.draw(@pen, pinch) }
-  if is_in_oven {
+  if report.step is :swing | :bake {
     lay(@pen, @coals)
     tandoor.draw_fire(@pen, seconds)
   }

@@ -20,7 +20,7 @@ pub type Heat = Int where 0 <= it <= 600 * degree
 
 // Moisture is in thousandths of the dough's own weight.
 pub const fresh_moisture = 400
-const floured_moisture = 200
+const floured_moisture = 240
 const soaked_moisture = 600
 
 // Thinner dough lets its steam out, and thicker dough is too heavy for steam to lift.

@@ -41,6 +41,6 @@ test "no amount of water or flour takes the moisture past its limits" (changes: 
   var patch = Patch(60, 2000)
   for change in changes {
     patch.change_moisture(change)
-    expect 200 <= patch.moisture() <= 600
+    expect 240 <= patch.moisture() <= 600
   }
 }

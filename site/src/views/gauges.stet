@@ -42,3 +42,13 @@ pub view Thickness() {
     </label>
   </section>
 }
+
+pub view Doneness() {
+  live tasting = game.report.tasting
+
+  <dl class="doneness">
+    <div><dt>"Blistered"</dt><dd>"{@tasting.blistered}%"</dd></div>
+    <div><dt>"Doughy"</dt><dd>"{@tasting.doughy}%"</dd></div>
+    <div><dt>"Charred"</dt><dd>"{@tasting.charred}%"</dd></div>
+  </dl>
+}

@@ -2,7 +2,8 @@
 import icons { Icon }
 import ../game
 import ../kitchen/touches { Tool }
-import ./gauges { Meter }
+import ./gauges { Doneness, Meter }
+import ./verdicts
 
 fn icon_of(tool: Tool) -> icons.Drawing {
   match tool {
@@ -21,6 +22,7 @@ table how_to_use(tool: Tool) -> Str {
 }
 
 pub view BenchPanel() {
+  <h2>"Pat it out"</h2>
   <div class="tools" role="group" aria-label="Tool">
     for tool in Tool.all {
       <button aria-pressed={tool == game.tool} on.click={game.choose(tool)}>
@@ -34,6 +36,7 @@ pub view BenchPanel() {
 }
 
 pub view SwingPanel() {
+  <h2>"Swing it long"</h2>
   <p class="how">
     "Drag from side to side, and its own weight draws it into a teardrop. Let go to slap it on the wall."
   </p>
@@ -41,9 +44,18 @@ pub view SwingPanel() {
 }
 
 pub view OvenPanel() {
-  <p class="clock">"{game.report.seconds_baked} s"</p>
+  <h2>"{game.report.seconds_baked} s on the wall"</h2>
   <p class="how">
     "Take it out when you like the look of it. As it dries, it loses its grip on the wall."
   </p>
+  <Doneness/>
   <Meter label="Grip in use" percent={game.report.strain_percent}/>
+}
+
+pub view PlatePanel() {
+  served = game.report.plate else return
+
+  <h2>{verdicts.title(served.verdict)}</h2>
+  <p class="how">{verdicts.remark(served.verdict)}</p>
+  <Doneness/>
 }

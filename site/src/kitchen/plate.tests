@@ -1,0 +1,57 @@
+// Each of these follows the recipe that the page gives for a verdict.
+import ../motion/vector { Vector }
+import ./baker { patted, slapped, tap }
+import ./kitchen { Kitchen }
+
+fn verdict_after(take shaped: Kitchen, seconds: F64) -> Verdict {
+  var game = slapped(shaped)
+  game.advance(seconds)
+  game.make(:take_out)
+  :plate(served) = game.scene else panic("the bread wasn't served")
+  served.verdict
+}
+
+test "an even naan passes through six verdicts as it bakes" {
+  set_time_limit(120s)
+  (seconds, expected) = each(
+    (8.0, Verdict.raw),
+    (14.0, Verdict.pillow),
+    (20.0, Verdict.classic),
+    (25.0, Verdict.leopard),
+    (30.0, Verdict.burnt),
+    (45.0, Verdict.fallen),
+  )
+  expect verdict_after(patted(), seconds) == expected
+}
+
+test "five fingerprints make a signature" {
+  set_time_limit(120s)
+  var game = patted()
+  for i in 0..5 {
+    tap(edit game, :fingertip, Vector(180.0 + 30.0 * F64(i), 220.0))
+  }
+
+  expect verdict_after(game, 20.0) == :signature
+}
+
+test "flour all over makes a flatbread" {
+  set_time_limit(120s)
+  var game = patted()
+  for y in 100..=300 by 25 {
+    game.make(:press(:flour, Vector(120.0, F64(y))))
+    game.make(:drag(Vector(360.0, F64(y))))
+  }
+
+  expect verdict_after(game, 15.0) == :flatbread
+}
+
+test "patting and resting for long enough makes a cracker" {
+  set_time_limit(120s)
+  var game = patted()
+  for _ in 0..2 {
+    game.advance(15.0)
+    baker.pat_around(edit game)
+  }
+
+  expect verdict_after(game, 13.0) == :cracker
+}

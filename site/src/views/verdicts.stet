@@ -1,0 +1,26 @@
+// What the page says about each kind of bread.
+import ../rules/verdict { Verdict }
+
+pub table title(verdict: Verdict) -> Str {
+  :classic   => "Tandoori classic"
+  :leopard   => "Leopard spots"
+  :pillow    => "Soft pillow"
+  :signature => "Signed by the baker"
+  :cracker   => "Nearly a papad"
+  :flatbread => "Plain flatbread"
+  :raw       => "Warm dough"
+  :burnt     => "Charcoal"
+  :fallen    => "Lost to the coals"
+}
+
+pub table remark(verdict: Verdict) -> Str {
+  :classic   => "Blistered, golden and cooked through. Somebody fetch the dal."
+  :leopard   => "Smoky and spotted, and taken out just in time."
+  :pillow    => "Pale and tender, and still a little doughy where it's thickest."
+  :signature => "Your fingerprints are all over this one."
+  :cracker   => "Too thin to hold its steam, so it snaps where it should tear."
+  :flatbread => "It trapped little steam, but it'll still mop a plate."
+  :raw       => "Most of it never cooked. Pat it thinner, or leave it in longer."
+  :burnt     => "It held on to the wall far longer than was good for it."
+  :fallen    => "Its weight beat its grip. Thick dough drops at once, and dry bread in the end."
+}
