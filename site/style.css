@@ -45,6 +45,22 @@ aside > footer { display: flex; flex-wrap: wrap; justify-content: space-between;
 }
 .stage canvas:active { cursor: grabbing }
 
+.advice {
+  position: absolute;
+  inset: auto 12px 16px;
+  width: fit-content;
+  margin: 0 auto;
+  padding: 0.4em 1.1em;
+  border-radius: 2em;
+  background: rgb(22 12 6 / 0.82);
+  color: #fbe9c8;
+  font: italic 1.25rem/1.3 var(--font-heading);
+  text-align: center;
+  pointer-events: none;
+  user-select: none;
+}
+.advice.silent { opacity: 0 }
+
 .steps { display: flex; gap: 6px; margin: 0; padding: 0; list-style: none }
 .steps li { flex: 1; margin: 0; padding-top: 5px; border-top: 3px solid var(--hairline); color: #a8937c; font-size: 0.85rem }
 .steps [aria-current="step"] { border-color: var(--saffron); color: var(--saffron); font-weight: 600 }
@@ -55,7 +71,11 @@ aside > footer { display: flex; flex-wrap: wrap; justify-content: space-between;
 .panel { display: grid; gap: 12px; align-content: start; min-height: 222px }
 .panel p { margin: 0 }
 .how { min-height: 3em; color: #d9c6ae }
-h2 { font: 600 1.5rem/1.2 var(--font-heading); font-variant-numeric: tabular-nums lining-nums }
+.beside { display: flex; gap: 8px; align-items: center }
+.beside > :first-child { flex: 1 }
+.beside button { border-color: rgb(255 226 190 / 0.3); background: rgb(255 226 190 / 0.06) }
+.beside button:hover { background: rgb(255 226 190 / 0.14) }
+h2 { margin: 0; font: 600 1.5rem/1.2 var(--font-heading); font-variant-numeric: tabular-nums lining-nums }
 
 .doneness { display: grid; grid-template-columns: repeat(3, 1fr); gap: 6px }
 .doneness div { padding: 8px 12px; border-radius: var(--radius); background: rgb(255 226 190 / 0.06) }
@@ -98,5 +118,6 @@ h2 { font: 600 1.5rem/1.2 var(--font-heading); font-variant-numeric: tabular-num
 @media (max-width: 860px) and (orientation: portrait), (max-width: 560px) {
   main { grid-template: "header" "stage" "side" / minmax(0, 1fr); padding: 14px }
   h1 { font-size: 1.9rem }
+  .advice { bottom: 6px; font-size: 0.95rem }
   .stage { position: relative; top: 0 }
 }

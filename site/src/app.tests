@@ -129,3 +129,21 @@ test "a double click doesn't skip a step" {
   tab.double_click("Lift it to the oven")
   expect step(tab) == "Swing"
 }
+
+test "tight dough asks for a rest, can't be patted under the cloth, and comes out relaxed" {
+  set_time_limit(120s)
+  tab = open_kitchen()
+  expect tab.texts(css(".advice")) == ["Tap the dough to pat it, or give it a pull."]
+  for _ in 0..10 { tab.press_in(css("canvas"), "space") }
+  expect meter(tab, "Tightness") == 99
+  expect tab.texts(css(".advice")) == ["It's tight, and fighting back. Let it rest."]
+
+  tab.click("Rest it")
+  wait(1s)
+  expect color(tab, 100.0, 100.0).r > 130
+  before = meter(tab, "Tightness")
+  for _ in 0..3 { tab.press_in(css("canvas"), "space") }
+  expect meter(tab, "Tightness") < before
+  wait(1s)
+  expect meter(tab, "Tightness") == 0 and color(tab, 100.0, 100.0).r < 130
+}

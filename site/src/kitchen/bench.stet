@@ -1,6 +1,6 @@
 // The first scene, in which the dough is patted, pulled and marked.
 import ../motion/sheet { Forces, Pin, tick_seconds }
-import ../motion/vector { Vector }
+import ../motion/vector { Vector, ramp }
 import ./kitchen { Move }
 import ./naan { Naan }
 import ./pull { Pull }
@@ -15,16 +15,22 @@ const pull_distance = 9.0
 
 const mark_spacing = 20.0
 
+// Time passes faster under the cloth, so that one rest relaxes the tightest dough.
+const rest_ticks = 125
+const ease_under_cloth = 8
+
 // Relaxed dough keeps this much of a stretch each second.
 const yield_rate = 1.0
 
 type Gesture = idle | pressing(start: Vector) | pulling(Pull) | marking(tool: Tool, last: Vector)
 
-pub type Bench { gesture: Gesture = :idle }
+pub type Bench { gesture: Gesture = :idle, rest_ticks_left: Int = 0 }
 
 pub fn Bench.new() -> Bench { Bench {} }
 
 pub fn Bench.make(edit self, edit naan: Naan, move: Move) {
+  if @rest_ticks_left > 0 { return }
+  if move is :rest { @rest_ticks_left = rest_ticks }
   match move {
     :press(tool, place) => @press(edit naan, tool, place)
     :drag(place) => @drag(edit naan, place)
@@ -63,6 +69,11 @@ fn Bench.release(edit self, edit naan: Naan) {
 
 fn Bench.cancel(edit self) { @gesture = :idle }
 
+// How far the cloth has been drawn over the dough, from 0 to 1.
+pub fn Bench.cloth(self) -> F64 {
+  ramp(F64(min(@rest_ticks_left, rest_ticks - @rest_ticks_left)), 0.0, 25.0)
+}
+
 pub fn Bench.tick(edit self, edit naan: Naan) {
   var yielded = yield_rate * naan.slackness() * tick_seconds, pins = List<Pin>()
   if edit @gesture is :pulling(held) {
@@ -72,7 +83,8 @@ pub fn Bench.tick(edit self, edit naan: Naan) {
     naan.dough.work(2)
   } else {
     naan.drift_to_middle()
-    naan.dough.rest(1)
+    naan.dough.rest(if @rest_ticks_left > 0 { ease_under_cloth } else { 1 })
+    @rest_ticks_left = max(@rest_ticks_left - 1, 0)
   }
 
   naan.tick(Forces { pins, drag: 9.0 })

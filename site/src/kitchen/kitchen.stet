@@ -14,6 +14,7 @@ pub type Move =
   | drag(Vector)
   | release
   | cancel
+  | rest
   | lift
   | slap
   | take_out

@@ -16,6 +16,8 @@ pub data Report {
   tightness_percent: Int,
   gauge_percents: List<Int>,
   tasting: Tasting,
+  // How far the cloth covers the dough, from 0 to 1.
+  cloth: F64 = 0.0,
   // Where the dough hangs from, while it's being swung.
   pinch: Vector? = none,
   seconds_baked: Int = 0,
@@ -33,7 +35,7 @@ pub fn Report.on(kitchen: Kitchen) -> Report {
   }
 
   match kitchen.scene {
-    :bench(_) => basics
+    :bench(bench) => Report { ..basics, cloth: bench.cloth() }
     :swing(swing) => Report { ..basics, step: :swing, pinch: swing.hand }
     :oven(oven) => Report {
       ..basics,

@@ -6,6 +6,7 @@ import ../kitchen/touches { Tool }
 import ../motion/vector { Vector }
 import ./board
 import ./bread
+import ./cloth
 import ./hand
 import ./pen { Pen, lay, new_layer, stroke, trace_circle }
 import ./tandoor
@@ -33,6 +34,7 @@ pub fn Painter.paint(self, report: Report, picture: Picture, seconds: F64) {
   }
 
   bread.draw(@pen, @spare, picture)
+  if report.cloth > 0.0 { cloth.draw(@pen, report.cloth) }
   if report.pinch is some(pinch) { hand.draw(@pen, pinch) }
   if report.step is :swing | :bake {
     lay(@pen, @coals)

@@ -32,7 +32,10 @@ pub view BenchPanel() {
     }
   </div>
   <p class="how">{how_to_use(game.tool)}</p>
-  <Meter label="Tightness" percent={game.report.tightness_percent}/>
+  <div class="beside">
+    <Meter label="Tightness" percent={game.report.tightness_percent}/>
+    <button class="small" on.click={game.make(:rest)}>"Rest it"</button>
+  </div>
 }
 
 pub view SwingPanel() {
@@ -45,9 +48,7 @@ pub view SwingPanel() {
 
 pub view OvenPanel() {
   <h2>"{game.report.seconds_baked} s on the wall"</h2>
-  <p class="how">
-    "Take it out when you like the look of it. As it dries, it loses its grip on the wall."
-  </p>
+  <p class="how">"It needs about twenty seconds. As it dries, it loses its grip on the wall."</p>
   <Doneness/>
   <Meter label="Grip in use" percent={game.report.strain_percent}/>
 }

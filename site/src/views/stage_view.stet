@@ -4,6 +4,7 @@ import ../engine { Engine }
 import ../game
 import ../paint/pen { pen_for }
 import ../paint/scene { Painter }
+import ./advice
 
 // A hidden tab gets no frames, and the bread shouldn't burn while nobody is looking.
 const longest_frame_ms = 250.0
@@ -45,5 +46,8 @@ pub view Stage() {
       on.keyup={controls.key_up(event)}
       on.blur={controls.drop_everything()}
     ></canvas>
+    <p class="advice" class.silent={game.report.step == :eat} role="status">
+      {advice.about(game.report)}
+    </p>
   </div>
 }

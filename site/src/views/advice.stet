@@ -1,0 +1,47 @@
+// The baker's word of advice, which follows the state of the bread.
+import ../kitchen/report { Report }
+import ../rules/verdict
+
+pub fn about(now: Report) -> Str {
+  match now.step {
+    :pat => at_bench(now)
+    :swing => if thick_percent(now) > 80 {
+      "That's heavy dough for a wall. Brave."
+    } else {
+      "Drag to swing it. Let go to slap it!"
+    }
+    :bake => in_oven(now)
+    :eat => ""
+  }
+}
+
+fn thick_percent(now: Report) -> Int { now.gauge_percents[2] }
+
+fn at_bench(now: Report) -> Str {
+  if now.cloth > 0.0 { return "Shh. It's resting." }
+  if now.tightness_percent >= 75 { return "It's tight, and fighting back. Let it rest." }
+  if thick_percent(now) >= 99 { return "Tap the dough to pat it, or give it a pull." }
+  if thick_percent(now) >= 8 { return "Keep going, and work out toward the thick edges." }
+  if now.tasting.thin >= 30 { return "It's getting too thin to blister." }
+  "That's ready. Add some fingerprints, or lift it to the oven."
+}
+
+fn in_oven(now: Report) -> Str {
+  if now.strain_percent >= 90 { return "There it goes!" }
+  if now.strain_percent >= 50 { return "It's losing its grip!" }
+  if now.tasting.charred >= 25 { return "It's charring fast." }
+  if now.tasting.doughy < 10 { return "It's cooked through. Take it out when you like." }
+  if now.tasting.blistered >= 5 { return "Here come the blisters." }
+  if now.seconds_baked < 4 {
+    "It sags, and then it grips."
+  } else {
+    "It's heating up, and the thin spots are first."
+  }
+}
+
+const fresh = report.first_report
+const cooked = Report { ..fresh, step: :bake, tasting: verdict.Tasting { blistered: 90 } }
+
+expect about(Report { ..fresh, gauge_percents: [0, 100, 0] }).starts_with("That's ready.")
+expect about(cooked).starts_with("It's cooked through.")
+expect about(Report { ..cooked, strain_percent: 55 }) == "It's losing its grip!"
