@@ -1,4 +1,4 @@
-import test_tabs { css, wait }
+import test_tabs { becomes_true, css, wait }
 import ./helpers {
   color, doneness, pass, slap, is_raw_dough, meter, open_kitchen, pat_out, point, scale, step, tap,
   thickness_figures,
@@ -99,7 +99,7 @@ test "letting go of a swing slaps the dough on the wall, but an interrupted swin
   expect step(tab) == "Bake"
 }
 
-test "a naan is patted, slapped, baked for twenty seconds and served" {
+test "a naan is patted, slapped, baked for twenty seconds, served and photographed" {
   set_time_limit(180s)
   tab = open_kitchen()
   pat_out(tab)
@@ -112,6 +112,15 @@ test "a naan is patted, slapped, baked for twenty seconds and served" {
   expect step(tab) == "Eat" and tab.texts(css("h2")) == ["Tandoori classic"]
   pass(tab, 10s)
   expect doneness(tab) == ["100%", "0%", "0%"]
+
+  plain = color(tab, 180.0, 220.0)
+  tab.click("Garlic butter")
+  wait(200ms)
+  expect color(tab, 180.0, 220.0).b < plain.b - 10
+  tab.click("Save a picture")
+  expect becomes_true(5s, () => tab.downloads().size == 1)
+  expect tab.downloads()[0].name == "naan.png" and tab.downloads()[0].body[1..].starts_with("PNG")
+
   tab.click("Bake another")
   expect step(tab) == "Pat" and thickness_figures(tab) == ["0%", "0%", "100%"]
 }

@@ -16,8 +16,9 @@ export fn Engine.play(edit self, moves: [Move], seconds: F64) -> Report {
   Report.on(@kitchen)
 }
 
-export fn Engine.picture(edit self, shows_map: Bool) -> Picture {
+export fn Engine.picture(edit self, shows_map: Bool, is_buttered: Bool) -> Picture {
   @look.shows_map = shows_map
+  @look.is_buttered = is_buttered
   if @kitchen.scene is :bench(_) | :swing(_) {
     @look.skin = Skin.smooth()
   } else if @look.skin.is_smooth() {

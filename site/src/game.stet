@@ -7,11 +7,13 @@ import ./kitchen/touches { Tool }
 pub var report = first_report
 pub var tool = Tool.hand
 pub var shows_map = false
+pub var is_buttered = false
 
 var waiting_moves: List<Move> = []
 
 pub fn choose(choice: Tool) { @tool = choice }
 pub fn show_map(is_shown: Bool) { @shows_map = is_shown }
+pub fn butter(is_wanted: Bool) { @is_buttered = is_wanted }
 pub fn make(move: Move) { @waiting_moves.push(move) }
 
 pub fn go_on() {
@@ -26,6 +28,7 @@ pub fn go_on() {
 pub fn start_over() {
   make(:start_over)
   @tool = :hand
+  @is_buttered = false
 }
 
 pub fn play_frame(edit engine: Engine, seconds: F64) {

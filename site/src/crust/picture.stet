@@ -1,4 +1,5 @@
 // The bread as the page needs it in order to draw it.
+import random
 import ../kitchen/naan { Naan }
 import ../motion/mesh
 import ../motion/sheet { bounds_of, triangle_at }
@@ -7,7 +8,7 @@ import ./raster { Image, pixels_per_mm }
 import ./shading { Look }
 import ./surface
 
-pub data Picture { image: Image, outline: List<Vector>, prints: List<Mark> }
+pub data Picture { image: Image, outline: List<Vector>, prints: List<Mark>, garnish: List<Mark> }
 
 // Something that lies on a patch, and turns with it.
 pub data Mark { place: Vector, angle: F64 }
@@ -27,7 +28,17 @@ pub fn Picture.new(naan: Naan, look: Look) -> Picture {
 
   var prints = List<Mark>()
   for index in naan.prints { prints.push(mark_on(places, index)) }
-  Picture { image, outline: places[mesh.rim_start..], prints }
+  garnish = if look.is_buttered and not look.shows_map { scatter(places) } else { List<Mark>() }
+  Picture { image, outline: places[mesh.rim_start..], prints, garnish }
+}
+
+fn scatter(places: [Vector]) -> List<Mark> {
+  var rng = random.new(1), marks = List<Mark>()
+  for _ in 0..90 {
+    marks.push(mark_on(places, rng.below(mesh.patches.size * 3 / 4)))
+  }
+
+  marks
 }
 
 fn mark_on(places: [Vector], index: Int) -> Mark {

@@ -1,10 +1,11 @@
 // The whole game, apart from the page: one bread, and the scene that it has reached.
 import ../motion/sheet { tick_seconds }
 import ../motion/vector { Vector }
+import ../rules/verdict { Verdict }
 import ./bench { Bench }
 import ./naan { Naan }
 import ./oven { Oven }
-import ./plate { Plate }
+import ./plate
 import ./swing { Swing }
 import ./touches { Tool }
 
@@ -20,7 +21,7 @@ pub type Move =
   | take_out
   | start_over
 
-pub type Scene = bench(Bench) | swing(Swing) | oven(Oven) | plate(Plate)
+pub type Scene = bench(Bench) | swing(Swing) | oven(Oven) | plate(Verdict)
 
 pub type Kitchen {
   pub readonly naan: Naan,
@@ -46,7 +47,8 @@ fn Kitchen.tick(edit self) {
   match edit @scene {
     :bench(bench) => bench.tick(edit @naan)
     :swing(swing) => swing.tick(edit @naan)
-    :oven(_) if oven.is_in_coals(@naan) => @scene = :plate(Plate(edit @naan, has_fallen: true))
+    :oven(_) if oven.is_in_coals(@naan) =>
+      @scene = :plate(plate.serve(edit @naan, has_fallen: true))
     :oven(wall) => wall.tick(edit @naan)
     :plate(_) => @naan.drift_to_middle()
   }
@@ -59,7 +61,7 @@ pub fn Kitchen.make(edit self, move: Move) {
     :bench(bench) => bench.make(edit @naan, move)
     :swing(swing) if swing.is_ended_by(move) => @scene = :oven(Oven(edit @naan))
     :swing(swing) => swing.make(move)
-    :oven(_) => if move is :take_out { @scene = :plate(Plate(edit @naan)) }
+    :oven(_) => if move is :take_out { @scene = :plate(plate.serve(edit @naan)) }
     :plate(_) => return
   }
 }

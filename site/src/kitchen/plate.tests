@@ -8,7 +8,7 @@ fn verdict_after(take shaped: Kitchen, seconds: F64) -> Verdict {
   game.advance(seconds)
   game.make(:take_out)
   :plate(served) = game.scene else panic("the bread wasn't served")
-  served.verdict
+  served
 }
 
 test "an even naan passes through six verdicts as it bakes" {

@@ -1,8 +1,7 @@
 // All that the page is told about the kitchen.
 import ../motion/vector { Vector }
-import ../rules/verdict { Tasting }
+import ../rules/verdict { Tasting, Verdict }
 import ./kitchen { Kitchen }
-import ./plate { Plate }
 
 pub table Step | label: Str | way_on: Str {
   pat          | "Pat"      | "Lift it to the oven"
@@ -22,7 +21,7 @@ pub data Report {
   pinch: Vector? = none,
   seconds_baked: Int = 0,
   strain_percent: Int = 0,
-  plate: Plate? = none,
+  verdict: Verdict? = none,
 }
 
 pub fn Report.on(kitchen: Kitchen) -> Report {
@@ -43,7 +42,7 @@ pub fn Report.on(kitchen: Kitchen) -> Report {
       seconds_baked: oven.seconds(),
       strain_percent: oven.strain_percent(kitchen.naan),
     }
-    :plate(plate) => Report { ..basics, step: :eat, plate }
+    :plate(judged) => Report { ..basics, step: :eat, verdict: judged }
   }
 }
 

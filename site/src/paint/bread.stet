@@ -1,7 +1,25 @@
 // Draws the bread itself, with its shadow.
 import browser
+import math { tau }
 import ../crust/picture { Mark, Picture }
+import ../motion/vector { Vector }
 import ./pen { Pen, lay, stroke, trace_line }
+
+const coriander = jagged([4.2, 2.0, 2.9, 1.3, 1.8, 3.4, 1.2, 2.6, 2.8, 1.9])
+const garlic = jagged([2.0, 1.5, 1.7, 1.9, 1.3])
+const nigella = jagged([1.3, 0.6, 0.7, 1.0, 0.7, 0.6])
+
+const garnishes = [
+  (coriander, "#3f7a26"),
+  (garlic, "#fff0bd"),
+  (coriander, "#62992f"),
+  (nigella, "#1c1410"),
+]
+
+// A shape whose corners are these distances from its middle.
+fn jagged(radii: [F64]) -> List<Vector> {
+  List.filled_by(radii.size, i => Vector.at_angle(tau * F64(i) / F64(radii.size)) * radii[i])
+}
 
 // Pixels can't be clipped as they're put on a canvas, so they go by way of a spare one.
 pub fn draw(pen: Pen, spare: Pen, picture: Picture) {
@@ -18,7 +36,19 @@ pub fn draw(pen: Pen, spare: Pen, picture: Picture) {
   pen.clip()
   lay(pen, spare)
   for mark in picture.prints { draw_whorl(pen, mark) }
+  for i, mark in picture.garnish { draw_garnish(pen, mark, i) }
   pen.restore()
+}
+
+fn draw_garnish(pen: Pen, mark: Mark, number: Int) {
+  (shape, color) = garnishes[number % garnishes.size]
+  turn = Vector.at_angle(mark.angle) * (0.7 + 0.12 * F64(number % 7))
+  corners = shape.map(corner => mark.place + corner.turned(turn))
+  for (offset, fill) in [(Vector(0.4, 0.6), "rgb(70 36 0 / 0.45)"), (Vector {}, color)] {
+    trace_line(pen, corners.map(corner => corner + offset))
+    pen.fill_style = fill
+    pen.fill()
+  }
 }
 
 // The ridges of a fingerprint, in a color that shows on both raw dough and char.

@@ -3,6 +3,7 @@ import icons { Icon }
 import ../game
 import ../kitchen/touches { Tool }
 import ./gauges { Doneness, Meter }
+import ./stage_view { save_picture }
 import ./verdicts
 
 fn icon_of(tool: Tool) -> icons.Drawing {
@@ -54,9 +55,23 @@ pub view OvenPanel() {
 }
 
 pub view PlatePanel() {
-  served = game.report.plate else return
+  served = game.report.verdict else return
 
-  <h2>{verdicts.title(served.verdict)}</h2>
-  <p class="how">{verdicts.remark(served.verdict)}</p>
+  <h2>{verdicts.title(served)}</h2>
+  <p class="how">{verdicts.remark(served)}</p>
   <Doneness/>
+  <div class="beside">
+    <label>
+      <input
+        type="checkbox"
+        role="switch"
+        checked={game.is_buttered}
+        on.change={game.butter(checked)}
+      />
+      "Garlic butter"
+    </label>
+    <button class="small" on.click={await save_picture()}>
+      <Icon name={icons.camera}/>"Save a picture"
+    </button>
+  </div>
 }

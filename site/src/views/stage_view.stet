@@ -14,7 +14,11 @@ fn animate(canvas: HTMLCanvasElement) {
   painter = Painter(pen_for(canvas))
   var last_frame = await Window.next_frame()
   loop {
-    painter.paint(game.report, engine.picture(game.shows_map), last_frame / 1000.0)
+    painter.paint(
+      game.report,
+      engine.picture(game.shows_map, game.is_buttered),
+      last_frame / 1000.0,
+    )
     if game.report.step == :pat and controls.hand is some(place) {
       painter.show_reach(game.tool, place)
     }
@@ -25,6 +29,12 @@ fn animate(canvas: HTMLCanvasElement) {
     controls.follow_arrows(seconds)
     game.play_frame(edit engine, seconds)
   }
+}
+
+pub fn save_picture() {
+  canvas = document.element("canvas#stage")
+  png = await canvas.blob("image/png") else panic("the browser couldn't make a picture")
+  Files.download(File([png], "naan.png"))
 }
 
 pub view Stage() {
