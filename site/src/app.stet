@@ -1,6 +1,7 @@
 import icons { Icon }
 import site
 import ./game
+import ./sounds
 import ./views/gauges { Thickness }
 import ./views/panels { BenchPanel, OvenPanel, PlatePanel, SwingPanel }
 import ./views/steps { NextButton, Steps }
@@ -29,6 +30,9 @@ view Page() {
       <footer>
         <button class="ghost small" on.click={game.start_over()}>
           <Icon name={icons.rotate_ccw}/>"New dough"
+        </button>
+        <button class="ghost small" aria-pressed={sounds.is_on} on.click={sounds.toggle()}>
+          <Icon name={if sounds.is_on { icons.volume_2 } else { icons.volume_x }}/>"Sound"
         </button>
       </footer>
     </aside>

@@ -156,3 +156,11 @@ test "tight dough asks for a rest, can't be patted under the cloth, and comes ou
   wait(1s)
   expect meter(tab, "Tightness") == 0 and color(tab, 100.0, 100.0).r < 130
 }
+
+test "the sound can be turned off and on" {
+  tab = open_kitchen()
+  tab.click("Sound")
+  expect tab.attribute("Sound", "aria-pressed") == "false"
+  tab.click("Sound")
+  expect tab.attribute("Sound", "aria-pressed") == "true"
+}

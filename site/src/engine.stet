@@ -3,7 +3,7 @@
 import ./crust/picture { Picture }
 import ./crust/shading { Look }
 import ./crust/skin { Skin }
-import ./kitchen/kitchen { Kitchen, Move }
+import ./kitchen/kitchen { Cue, Kitchen, Move }
 import ./kitchen/report { Report }
 
 pub unique type Engine { kitchen: Kitchen, look: Look }
@@ -15,6 +15,8 @@ export fn Engine.play(edit self, moves: [Move], seconds: F64) -> Report {
   @kitchen.advance(seconds)
   Report.on(@kitchen)
 }
+
+export fn Engine.take_cues(edit self) -> List<Cue> { @kitchen.take_cues() }
 
 export fn Engine.picture(edit self, shows_map: Bool, is_buttered: Bool) -> Picture {
   @look.shows_map = shows_map

@@ -3,6 +3,7 @@ import ./engine { Engine }
 import ./kitchen/kitchen { Move }
 import ./kitchen/report { first_report }
 import ./kitchen/touches { Tool }
+import ./sounds
 
 pub var report = first_report
 pub var tool = Tool.hand
@@ -14,7 +15,11 @@ var waiting_moves: List<Move> = []
 pub fn choose(choice: Tool) { @tool = choice }
 pub fn show_map(is_shown: Bool) { @shows_map = is_shown }
 pub fn butter(is_wanted: Bool) { @is_buttered = is_wanted }
-pub fn make(move: Move) { @waiting_moves.push(move) }
+
+pub fn make(move: Move) {
+  @waiting_moves.push(move)
+  sounds.wake()
+}
 
 pub fn go_on() {
   match @report.step {

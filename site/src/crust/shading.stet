@@ -41,7 +41,7 @@ fn tone(sample: Sample, scorch: F64, noise: F64) -> F64 {
   browning = sample.browning
   top = ramp(scorch * (1.0 + 0.6 * noise), 0.0, 1.15) * browning / (0.7 + browning)
   flat = (0.25 - 0.11 * sample.rise + 0.03 * browning * browning) * browning
-  0.03 + 0.02 * noise + flat * (1.0 + 0.4 * noise) + top
+  0.03 + 0.02 * noise + min(flat, 0.84) * (1.0 + 0.4 * noise) + top
 }
 
 // The lamp is above and to the left. Shadows lose more blue than red, as they do in real dough.

@@ -1,11 +1,11 @@
 // The first scene, in which the dough is patted, pulled and marked.
 import ../motion/sheet { Forces, Pin, tick_seconds }
 import ../motion/vector { Vector, ramp }
-import ./kitchen { Move }
+import ./kitchen { Cue, Move }
 import ./naan { Naan }
 import ./pull { Pull }
 import ./stage
-import ./touches { Tool, touch }
+import ./touches { Tool }
 
 // A press this near to the dough counts as being on it.
 const reach = 10.0
@@ -24,7 +24,7 @@ const yield_rate = 1.0
 
 type Gesture = idle | pressing(start: Vector) | pulling(Pull) | marking(tool: Tool, last: Vector)
 
-pub type Bench { gesture: Gesture = :idle, rest_ticks_left: Int = 0 }
+pub type Bench { gesture: Gesture = :idle, rest_ticks_left: Int = 0, pub cues: List<Cue> = [] }
 
 pub fn Bench.new() -> Bench { Bench {} }
 
@@ -45,8 +45,13 @@ fn Bench.press(edit self, edit naan: Naan, tool: Tool, place: Vector) {
 }
 
 fn Bench.mark(edit self, edit naan: Naan, tool: Tool, place: Vector) {
-  if naan.sheet.distance_to(place) < 0.8 * tool.radius { touch(edit naan, tool, place) }
+  if naan.sheet.distance_to(place) < 0.8 * tool.radius { @touch(edit naan, tool, place) }
   @gesture = :marking(tool, place)
+}
+
+fn Bench.touch(edit self, edit naan: Naan, tool: Tool, place: Vector) {
+  touches.touch(edit naan, tool, place)
+  @cues.push(:touch(tool, place))
 }
 
 fn Bench.drag(edit self, edit naan: Naan, place: Vector) {
@@ -63,7 +68,7 @@ fn Bench.drag(edit self, edit naan: Naan, place: Vector) {
 }
 
 fn Bench.release(edit self, edit naan: Naan) {
-  if @gesture is :pressing(place) { touch(edit naan, :hand, place) }
+  if @gesture is :pressing(place) { @touch(edit naan, :hand, place) }
   @cancel()
 }
 

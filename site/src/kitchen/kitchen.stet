@@ -21,6 +21,9 @@ pub type Move =
   | take_out
   | start_over
 
+// Something that has just happened, for the page to mark with a sound or a puff.
+pub type Cue = touch(tool: Tool, place: Vector) | slap | fall
+
 pub type Scene = bench(Bench) | swing(Swing) | oven(Oven) | plate(Verdict)
 
 pub type Kitchen {
@@ -28,9 +31,12 @@ pub type Kitchen {
   pub readonly scene: Scene,
   // Time that has passed, but doesn't yet make up a tick.
   spare_seconds: F64 = 0.0,
+  cues: List<Cue> = [],
 }
 
 pub fn Kitchen.new() -> Kitchen { Kitchen { naan: Naan(), scene: :bench(Bench()) } }
+
+pub fn Kitchen.take_cues(edit self) -> List<Cue> { replace(edit @cues, []) }
 
 // Ticks are all the same length, so the dough behaves alike at any frame rate.
 pub fn Kitchen.advance(edit self, seconds: F64) {
@@ -47,8 +53,10 @@ fn Kitchen.tick(edit self) {
   match edit @scene {
     :bench(bench) => bench.tick(edit @naan)
     :swing(swing) => swing.tick(edit @naan)
-    :oven(_) if oven.is_in_coals(@naan) =>
+    :oven(_) if oven.is_in_coals(@naan) => {
       @scene = :plate(plate.serve(edit @naan, has_fallen: true))
+      @cues.push(:fall)
+    }
     :oven(wall) => wall.tick(edit @naan)
     :plate(_) => @naan.drift_to_middle()
   }
@@ -58,8 +66,14 @@ pub fn Kitchen.make(edit self, move: Move) {
   if move is :start_over { self = Kitchen() }
   match edit @scene {
     :bench(_) if move is :lift => @scene = :swing(Swing(@naan))
-    :bench(bench) => bench.make(edit @naan, move)
-    :swing(swing) if swing.is_ended_by(move) => @scene = :oven(Oven(edit @naan))
+    :bench(bench) => {
+      bench.make(edit @naan, move)
+      @cues.append(replace(edit bench.cues, []))
+    }
+    :swing(swing) if swing.is_ended_by(move) => {
+      @scene = :oven(Oven(edit @naan))
+      @cues.push(:slap)
+    }
     :swing(swing) => swing.make(move)
     :oven(_) => if move is :take_out { @scene = :plate(plate.serve(edit @naan)) }
     :plate(_) => return

@@ -3,12 +3,14 @@ import ../motion/mesh
 import ../rules/patch { Heat, degree }
 import ../rules/verdict { Tasting, Verdict, judge }
 import ./naan { Naan }
+import ./stage
 
 const coals_heat: Heat = 600 * degree
 
 // A bread that fell is fished out of the coals, but not before it has burned all over.
 pub fn serve(edit naan: Naan, has_fallen: Bool = false) -> Verdict {
   if has_fallen {
+    naan.sheet.move_by(stage.middle - naan.sheet.bounds().middle())
     heats = List.filled(mesh.patches.size, coals_heat)
     while Tasting.of(naan.dough).charred < 100 {
       for _ in 0..100 { naan.dough.bake(heats) }

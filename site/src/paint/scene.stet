@@ -1,6 +1,7 @@
 // Puts a whole frame together.
 import browser
 import ../crust/picture { Picture }
+import ../kitchen/kitchen { Cue }
 import ../kitchen/report { Report }
 import ../kitchen/touches { Tool }
 import ../motion/vector { Vector }
@@ -9,11 +10,21 @@ import ./bread
 import ./cloth
 import ./hand
 import ./pen { Pen, lay, new_layer, stroke, trace_circle }
+import ./puffs { Puffs }
 import ./tandoor
 import ./thali
 
 // Holds whatever is too slow to make again for every frame.
-pub type Painter { pen: Pen, spare: Pen, board: Pen, wall: Pen, coals: Pen, thali: Pen }
+pub type Painter {
+  pen: Pen,
+  spare: Pen,
+  board: Pen,
+  wall: Pen,
+  coals: Pen,
+  thali: Pen,
+  puffs: Puffs = Puffs(),
+  seconds: F64 = 0.0,
+}
 
 pub fn Painter.new(pen: Pen) -> Painter {
   Painter {
@@ -26,7 +37,14 @@ pub fn Painter.new(pen: Pen) -> Painter {
   }
 }
 
-pub fn Painter.paint(self, report: Report, picture: Picture, seconds: F64) {
+pub fn Painter.advance(edit self, report: Report, picture: Picture, cues: [Cue], seconds: F64) {
+  @seconds += seconds
+  @puffs.drift(seconds)
+  for cue in cues { @puffs.answer(cue, picture.outline) }
+  if report.step is :bake | :eat { @puffs.steam(picture.outline, seconds) }
+}
+
+pub fn Painter.paint(self, report: Report, picture: Picture) {
   match report.step {
     :pat => lay(@pen, @board)
     :swing | :bake => lay(@pen, @wall)
@@ -34,11 +52,12 @@ pub fn Painter.paint(self, report: Report, picture: Picture, seconds: F64) {
   }
 
   bread.draw(@pen, @spare, picture)
+  @puffs.draw(@pen)
   if report.cloth > 0.0 { cloth.draw(@pen, report.cloth) }
   if report.pinch is some(pinch) { hand.draw(@pen, pinch) }
   if report.step is :swing | :bake {
     lay(@pen, @coals)
-    tandoor.draw_fire(@pen, seconds)
+    tandoor.draw_fire(@pen, @seconds)
   }
 }
 

@@ -4,30 +4,35 @@ import ../engine { Engine }
 import ../game
 import ../paint/pen { pen_for }
 import ../paint/scene { Painter }
+import ../sounds
 import ./advice
 
 // A hidden tab gets no frames, and the bread shouldn't burn while nobody is looking.
 const longest_frame_ms = 250.0
 
 fn animate(canvas: HTMLCanvasElement) {
-  var engine = Engine()
-  painter = Painter(pen_for(canvas))
+  var engine = Engine(), painter = Painter(pen_for(canvas))
   var last_frame = await Window.next_frame()
   loop {
-    painter.paint(
-      game.report,
-      engine.picture(game.shows_map, game.is_buttered),
-      last_frame / 1000.0,
-    )
-    if game.report.step == :pat and controls.hand is some(place) {
-      painter.show_reach(game.tool, place)
-    }
-
     now = await Window.next_frame()
     seconds = min(now - last_frame, longest_frame_ms) / 1000.0
     last_frame = now
     controls.follow_arrows(seconds)
     game.play_frame(edit engine, seconds)
+    present(edit engine, edit painter, seconds)
+  }
+}
+
+fn present(edit engine: Engine, edit painter: Painter, seconds: F64) {
+  cues = engine.take_cues()
+  for cue in cues { sounds.play(cue) }
+  if game.report.step == :bake { sounds.crackle(seconds) }
+
+  picture = engine.picture(game.shows_map, game.is_buttered)
+  painter.advance(game.report, picture, cues, seconds)
+  painter.paint(game.report, picture)
+  if game.report.step == :pat and controls.hand is some(place) {
+    painter.show_reach(game.tool, place)
   }
 }
 
@@ -38,7 +43,7 @@ pub fn save_picture() {
 }
 
 pub view Stage() {
-  <div class="stage">
+  <div class="stage" data-step={game.report.step.name}>
     <canvas
       id="stage"
       width="960"
