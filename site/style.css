@@ -122,6 +122,13 @@ h2 { margin: 0; font: 600 1.5rem/1.2 var(--font-heading); font-variant-numeric: 
 .gauge-right { background: rgb(244 200 96) }
 .gauge-thick { background: rgb(104 156 206) }
 
+dialog { background: #261912 }
+.breads { display: grid; gap: 10px; margin: 18px 0; padding: 0; list-style: none }
+.breads li { display: flex; gap: 12px; align-items: center; margin: 0 }
+.breads svg { flex: none; width: 22px; height: 22px; color: #a8937c }
+.breads small { display: block; color: #d9c6ae }
+.breads .baked :is(svg, b) { color: var(--saffron) }
+
 @media (max-width: 860px) and (orientation: portrait), (max-width: 560px) {
   main { grid-template: "header" "stage" "side" / minmax(0, 1fr); padding: 14px }
   h1 { font-size: 1.9rem }

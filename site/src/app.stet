@@ -3,6 +3,7 @@ import site
 import ./game
 import ./sounds
 import ./views/gauges { Thickness }
+import ./views/menu { Menu }
 import ./views/panels { BenchPanel, OvenPanel, PlatePanel, SwingPanel }
 import ./views/steps { NextButton, Steps }
 import ./views/stage_view { Stage }
@@ -31,6 +32,7 @@ view Page() {
         <button class="ghost small" on.click={game.start_over()}>
           <Icon name={icons.rotate_ccw}/>"New dough"
         </button>
+        <Menu/>
         <button class="ghost small" aria-pressed={sounds.is_on} on.click={sounds.toggle()}>
           <Icon name={if sounds.is_on { icons.volume_2 } else { icons.volume_x }}/>"Sound"
         </button>

@@ -1,4 +1,4 @@
-import test_tabs { becomes_true, css, wait }
+import test_tabs { BrowserTab, becomes_true, css, wait }
 import ./helpers {
   color, doneness, pass, slap, is_raw_dough, meter, open_kitchen, pat_out, point, scale, step, tap,
   thickness_figures,
@@ -163,4 +163,48 @@ test "the sound can be turned off and on" {
   expect tab.attribute("Sound", "aria-pressed") == "false"
   tab.click("Sound")
   expect tab.attribute("Sound", "aria-pressed") == "true"
+}
+
+fn serve_raw(tab: BrowserTab) {
+  slap(tab)
+  tab.click("Take it out")
+  wait(200ms)
+}
+
+test "the menu ticks off each kind of bread once, and remembers it after a reload" {
+  set_time_limit(120s)
+  tab = open_kitchen()
+  expect tab.is_visible("Menu 0/9")
+  for _ in 0..2 {
+    serve_raw(tab)
+    tab.click("Bake another")
+    wait(200ms)
+  }
+
+  tab.reload()
+  tab.click("Menu 1/9")
+  expect tab.count(css(".breads li")) == 9 and tab.texts(css(".baked b")) == ["Warm dough"]
+  tab.click("Back to the kitchen")
+  expect tab.count(css(".breads li")) == 0
+}
+
+test "the kitchen goes on working when the menu can't be saved" {
+  tab = open_kitchen()
+  tab.set_storage_full(true)
+  serve_raw(tab)
+  tab.click("Bake another")
+  expect step(tab) == "Pat"
+}
+
+test "time stands still while the menu is open, and while the tab is hidden" {
+  tab = open_kitchen()
+  for _ in 0..5 { tab.press_in(css("canvas"), "space") }
+  tab.click("Menu 0/9")
+  wait(2s)
+  tab.press("escape")
+  expect meter(tab, "Tightness") == 49
+  tab.hide()
+  wait(1m)
+  tab.show()
+  expect meter(tab, "Tightness") == 47
 }

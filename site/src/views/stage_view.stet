@@ -6,6 +6,7 @@ import ../paint/pen { pen_for }
 import ../paint/scene { Painter }
 import ../sounds
 import ./advice
+import ./menu
 
 // A hidden tab gets no frames, and the bread shouldn't burn while nobody is looking.
 const longest_frame_ms = 250.0
@@ -15,7 +16,7 @@ fn animate(canvas: HTMLCanvasElement) {
   var last_frame = await Window.next_frame()
   loop {
     now = await Window.next_frame()
-    seconds = min(now - last_frame, longest_frame_ms) / 1000.0
+    seconds = if menu.is_open { 0.0 } else { min(now - last_frame, longest_frame_ms) / 1000.0 }
     last_frame = now
     controls.follow_arrows(seconds)
     game.play_frame(edit engine, seconds)

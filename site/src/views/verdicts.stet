@@ -24,3 +24,15 @@ pub table remark(verdict: Verdict) -> Str {
   :burnt     => "It held on to the wall far longer than was good for it."
   :fallen    => "Its weight beat its grip. Thick dough drops at once, and dry bread in the end."
 }
+
+pub table recipe(verdict: Verdict) -> Str {
+  :classic   => "Pat it evenly, and bake it for twenty seconds."
+  :leopard   => "Hold your nerve until it starts to char."
+  :pillow    => "Take it out while it's still a little doughy."
+  :signature => "Leave five fingerprints or more."
+  :cracker   => "Pat and rest until it's thin, and bake it briefly."
+  :flatbread => "Flour it all over, and watch its grip."
+  :raw       => "Be far too impatient."
+  :burnt     => "Wait until the very last moment."
+  :fallen    => "Slap on a whole ball, or just walk away."
+}
