@@ -80,6 +80,10 @@ test "lifted dough hangs from the hand, which follows a drag" {
   tab.click("Lift it to the oven")
   wait(2s)
   expect step(tab) == "Swing" and is_raw_dough(tab, 240.0, 130.0)
+
+  // It hangs from 50 mm, and ends near 175.
+  expect is_raw_dough(tab, 240.0, 160.0) and not is_raw_dough(tab, 240.0, 185.0)
+  expect tab.texts(css("h2")) == ["Swing it: 13 cm long"]
   point(tab, 100.0, 300.0)
   tab.pointer_down()
   point(tab, 200.0, 300.0)

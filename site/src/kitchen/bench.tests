@@ -56,6 +56,14 @@ test "a pat tightens the dough, and it relaxes when it's left alone" {
   expect ball.dough.tightness == 0
 }
 
+// They do more than ten slow pats, since the dough has no time to spread out from under the palm.
+test "ten pats in one frame don't flatten the dough to paper" {
+  var ball = Naan(), bench = Bench()
+  for _ in 0..10 { touches.touch(edit ball, :hand, stage.middle) }
+  run(edit bench, edit ball, 60)
+  expect ball.dough.gauge_percents()[0] == 0
+}
+
 test "a press that misses the dough, or is interrupted, isn't a pat" {
   var ball = Naan(), bench = Bench()
   tap(edit ball, each(Tool.all), Vector(330.0, 200.0))

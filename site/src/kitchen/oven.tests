@@ -54,3 +54,27 @@ test "a bread that's let go at the end of a wild swing still lands on the wall" 
   box = game.naan.sheet.bounds()
   expect box.left > 0.0 and box.right < stage.width and box.bottom < stage.coals_top
 }
+
+test "a fingerprint that's made in the ball is still there once it has been patted out" {
+  var game = Kitchen()
+  baker.tap(edit game, :fingertip, game.naan.sheet.patch(0).middle())
+  baker.pat_around(edit game)
+  patches = slapped(game).naan.dough.patches
+  expect patches[0].gauge() == :thin and patches[200].gauge() == :right
+}
+
+test "fresh dough grips with 12.5 mg a square millimeter, and wet dough with half as much again" {
+  var round = Naan { ..Naan(), sheet: Sheet(stage.middle, 100.0) }
+  round.measure()
+  on_wall = Oven(edit round)
+
+  // The round is 31,400 square millimeters, so 120 g hangs from a grip of 392 g, and then 589 g.
+  expect on_wall.strain_percent(round) == 30
+  for i in 0..mesh.patches.size { round.dough.change_moisture(i, 200) }
+  expect on_wall.strain_percent(round) == 20
+}
+
+test "the wall is hotter toward the coals" {
+  expect heats(Sheet(Vector(240.0, 40.0), 1.0))[0] == 360 * degree
+  expect heats(Sheet(Vector(240.0, 336.0), 1.0))[0] == 440 * degree
+}

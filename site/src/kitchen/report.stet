@@ -13,6 +13,7 @@ pub table Step | label: Str | way_on: Str {
 pub data Report {
   step: Step,
   tightness_percent: Int,
+  length_cm: Int,
   gauge_percents: List<Int>,
   tasting: Tasting,
   // How far the cloth covers the dough, from 0 to 1.
@@ -29,6 +30,7 @@ pub fn Report.on(kitchen: Kitchen) -> Report {
   basics = Report {
     step: :pat,
     tightness_percent: dough.tightness / 10,
+    length_cm: (kitchen.naan.sheet.length() / 10.0).round().to_int_clamped(),
     gauge_percents: dough.gauge_percents(),
     tasting: Tasting.of(dough),
   }

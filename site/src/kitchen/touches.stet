@@ -29,7 +29,9 @@ pub fn touch(edit naan: Naan, tool: Tool, place: Vector) {
 fn pat(edit naan: Naan, under: [(Int, F64)]) {
   strength = 0.4 * naan.slackness() * naan.room_to_grow()
   for (i, firmness) in under {
-    excess = max(naan.thickness(i) - palm_gap, 0.0)
+    // The last pat may still be spreading, so this goes by the thickness that it will settle at.
+    thickness = F64(naan.dough.patches[i].share) / naan.sheet.resting_area(i)
+    excess = max(thickness - palm_gap, 0.0)
     naan.sheet.spread(i, 1.0 + strength * firmness * excess / (excess + 7.0))
   }
 
@@ -37,6 +39,7 @@ fn pat(edit naan: Naan, under: [(Int, F64)]) {
 }
 
 fn poke(edit naan: Naan, place: Vector, under: [(Int, F64)]) {
+  if naan.room_to_grow() == 0.0 { return }
   (nearest, _) =
     under.min_by(((i, _)) => naan.sheet.patch(i).middle().distance_to(place)) else return
   growth = (naan.thickness(nearest) / fingertip_gap).clamp(1.0, 4.4)

@@ -109,6 +109,8 @@ pub fn Sheet.move_by(edit self, offset: Vector) {
   for edit point in @last_points { point += offset }
 }
 
+pub fn Sheet.resting_area(self, index: Int) -> F64 { @shapes[index].area() }
+
 // Makes a patch want to be larger, as a press does. Its neighbors then have to make room.
 pub fn Sheet.spread(edit self, index: Int, scale: F64) {
   @learn(index, @shapes[index].scaled(scale))

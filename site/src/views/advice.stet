@@ -19,6 +19,7 @@ fn thick_percent(now: Report) -> Int { now.gauge_percents[2] }
 
 fn at_bench(now: Report) -> Str {
   if now.cloth > 0.0 { return "Shh. It's resting." }
+  if now.length_cm >= 31 { return "That's as big as the oven can take." }
   if now.tightness_percent >= 75 { return "It's tight, and fighting back. Let it rest." }
   if thick_percent(now) >= 99 { return "Tap the dough to pat it, or give it a pull." }
   if thick_percent(now) >= 8 { return "Keep going, and work out toward the thick edges." }
@@ -43,5 +44,6 @@ const fresh = report.first_report
 const cooked = Report { ..fresh, step: :bake, tasting: verdict.Tasting { blistered: 90 } }
 
 expect about(Report { ..fresh, gauge_percents: [0, 100, 0] }).starts_with("That's ready.")
+expect about(Report { ..fresh, length_cm: 32 }) == "That's as big as the oven can take."
 expect about(cooked).starts_with("It's cooked through.")
 expect about(Report { ..cooked, strain_percent: 55 }) == "It's losing its grip!"

@@ -40,7 +40,7 @@ pub view BenchPanel() {
 }
 
 pub view SwingPanel() {
-  <h2>"Swing it long"</h2>
+  <h2>"Swing it: {game.report.length_cm} cm long"</h2>
   <p class="how">
     "Drag from side to side, and its own weight draws it into a teardrop. Let go to slap it on the wall."
   </p>
