@@ -26,7 +26,7 @@ main {
 }
 
 main > header { grid-area: header; display: grid; gap: 12px }
-h1 { font-size: 2.5rem; line-height: 1; color: #fbe9c8 }
+h1 { margin: 0; font-size: 2.5rem; line-height: 1; color: #fbe9c8 }
 h1 em { font-weight: 400; color: var(--saffron) }
 aside { grid-area: side; display: flex; flex-direction: column; gap: 16px }
 aside > footer { display: flex; flex-wrap: wrap; justify-content: space-between; margin-top: auto }
@@ -37,7 +37,7 @@ aside > footer { display: flex; flex-wrap: wrap; justify-content: space-between;
   width: 100%;
   height: auto;
   border-radius: 18px;
-  box-shadow: 0 0 0 1px var(--hairline), 0 20px 60px rgb(0 0 0 / 0.5);
+  box-shadow: 0 0 0 1px var(--hairline);
   cursor: grab;
   touch-action: none;
   user-select: none;
@@ -76,13 +76,13 @@ aside > footer { display: flex; flex-wrap: wrap; justify-content: space-between;
 
 /* Every scene's panel is as tall as the rest, so the button below it stays under the pointer. */
 .panel { display: grid; gap: 12px; align-content: start; min-height: 222px }
-.panel p { margin: 0 }
+.panel :is(h2, p) { margin: 0 }
 .how { min-height: 3em; color: #d9c6ae }
 .beside { display: flex; gap: 8px; align-items: center }
 .beside > :first-child { flex: 1 }
 .beside button { border-color: rgb(255 226 190 / 0.3); background: rgb(255 226 190 / 0.06) }
 .beside button:hover { background: rgb(255 226 190 / 0.14) }
-h2 { margin: 0; font: 600 1.5rem/1.2 var(--font-heading); font-variant-numeric: tabular-nums lining-nums }
+h2 { font: 600 1.5rem/1.2 var(--font-heading); font-variant-numeric: tabular-nums lining-nums }
 
 .doneness { display: grid; grid-template-columns: repeat(3, 1fr); gap: 6px }
 .doneness div { padding: 8px 12px; border-radius: var(--radius); background: rgb(255 226 190 / 0.06) }

@@ -212,3 +212,27 @@ test "time stands still while the menu is open, and while the tab is hidden" {
   tab.show()
   expect meter(tab, "Tightness") == 47
 }
+
+test "on a phone, the page fits and a finger finds the dough" {
+  tab = open_kitchen()
+  tab.resize(360, 740)
+  next = tab.bounding_box("Lift it to the oven")
+  expect not tab.overflows_horizontally(css("html")) and next.y + next.height < 740.0
+  tab.tap(css("canvas"))
+  expect meter(tab, "Tightness") == 9
+}
+
+test "the smoke from a fallen bread doesn't hang over the next ball" {
+  set_time_limit(120s)
+  tab = open_kitchen()
+
+  // Both balls are read at the same age, since the least drift changes a pixel of their grain.
+  tab.click("New dough")
+  wait(300ms)
+  clean = color(tab, 200.0, 200.0)
+  slap(tab)
+  expect becomes_true(5s, () => tab.is_visible("Bake another"))
+  tab.click("Bake another")
+  wait(300ms)
+  expect color(tab, 200.0, 200.0) == clean
+}

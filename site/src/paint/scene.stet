@@ -2,7 +2,7 @@
 import browser
 import ../crust/picture { Picture }
 import ../kitchen/kitchen { Cue }
-import ../kitchen/report { Report }
+import ../kitchen/report { Report, Step }
 import ../kitchen/touches { Tool }
 import ../motion/vector { Vector }
 import ./board
@@ -23,6 +23,7 @@ pub type Painter {
   coals: Pen,
   thali: Pen,
   puffs: Puffs = Puffs(),
+  step: Step = :pat,
   seconds: F64 = 0.0,
 }
 
@@ -38,6 +39,8 @@ pub fn Painter.new(pen: Pen) -> Painter {
 }
 
 pub fn Painter.advance(edit self, report: Report, picture: Picture, cues: [Cue], seconds: F64) {
+  if report.step != @step { @puffs = Puffs() }
+  @step = report.step
   @seconds += seconds
   @puffs.drift(seconds)
   for cue in cues { @puffs.answer(cue, picture.outline) }

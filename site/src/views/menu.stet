@@ -1,15 +1,19 @@
 // The kinds of bread that there are to bake, and which of them this baker has made.
 import icons { Icon }
+import json { Json }
 import storage
 import widgets/dialog
 import ../game
 import ../rules/verdict { Verdict }
 import ./verdicts
 
+data Progress { names: List<Text> = [] }
+Progress is Json
+
 pub var is_open = false
 
-live saved_names = storage.slot("baked", List<Text>())
-live baked = Verdict.all.filter(kind => @saved_names.value.has(kind.name))
+live progress = storage.slot("baked", Progress {})
+live baked = Verdict.all.filter(kind => @progress.value.names.has(kind.name))
 live served = game.report.verdict
 
 pub view Menu() {
@@ -17,7 +21,7 @@ pub view Menu() {
     restart on @served
 
     kind = @served else return
-    @saved_names.change(names => if not names.has(kind.name) { names.push(kind.name) })
+    @progress.change(it => if not it.names.has(kind.name) { it.names.push(kind.name) })
   }
 
   <button class="ghost small" on.click={@is_open = true}>
