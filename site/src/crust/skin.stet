@@ -1,5 +1,5 @@
 // The shapes that blisters will take. The rules say how far each patch rises, and this only rounds
-// that rise into domes, so it can't show a blister where there's no steam.
+// that rise into domes.
 import random
 import ../kitchen/naan { Naan }
 import ../motion/mesh

@@ -49,11 +49,18 @@ pub type Patch {
   claim @water >= 0 and @steam >= 0
 
 pub fn Patch.new(share: Share, area: Area) -> Patch {
+  claim result.steam == 0
+
   Patch { share, area, water: share * fresh_moisture }
 }
 
 // Thickness is never stored, so it can't disagree with the share and the area.
-pub fn Patch.thickness(self) -> Int { @share * 100 * millimeter / @area }
+pub fn Patch.thickness(self) -> Int {
+  // Thickness times area is the share's volume, to the nearest nanometer below.
+  claim result * @area <= @share * 100_000_000 < (result + 1) * @area
+
+  @share * 100 * millimeter / @area
+}
 
 pub fn Patch.gauge(self) -> Gauge {
   if @thickness() < thinnest_blister { return :thin }
@@ -63,7 +70,11 @@ pub fn Patch.gauge(self) -> Gauge {
 pub fn Patch.moisture(self) -> Int { @water / @share }
 
 // How far its blister has risen, where 100 is as far as fresh dough can. It slows as it swells.
-pub fn Patch.rise(self) -> Int { 160 * @steam / (@steam + 90 * @share) }
+pub fn Patch.rise(self) -> Int {
+  claim @steam > 0 or result == 0
+
+  160 * @steam / (@steam + 90 * @share)
+}
 
 pub fn Patch.stretch_to(edit self, area: Area) {
   claim identical(self, Patch { ..old self, area })

@@ -40,9 +40,24 @@ pub fn peel(dough: Dough, stuck: [Bool], leverages: [Leverage]) -> List<Bool> {
     if stuck[i] { (not result[i]) == (load > grip(dough.patches[i])) }
   }
 
+  // The bread never hangs by less grip than its weight: if nothing peels, the grips are enough.
+  claim if stuck.has(true) and result == stuck { grips(dough, stuck).sum() >= dough_weight }
+
   // A patch that has peeled never sticks again.
   claim every i, is_stuck in result { stuck[i] or not is_stuck }
 
   borne = loads(dough, stuck, leverages)
+  proof sums_keep_order(borne, grips(dough, stuck))
   List.filled_by(stuck.size, i => stuck[i] and borne[i] <= grip(dough.patches[i]))
+}
+
+spec fn grips(dough: Dough, stuck: [Bool]) -> [Int] {
+  range_list(0, stuck.size).map(i => if stuck[i] { grip(dough.patches[i]) } else { 0 })
+}
+
+proof fn sums_keep_order(low: [Int], high: [Int]) {
+  require low.size == high.size
+  claim if (every i, item in low { item <= high[i] }) { low.sum() <= high.sum() }
+
+  if low.size > 0 { sums_keep_order(low[1..], high[1..]) }
 }
