@@ -54,6 +54,16 @@ test "Space pats where the arrow keys have put the hand" {
   expect meter(tab, "Tightness") == 0
 }
 
+test "the bars are as long as their figures say" {
+  tab = open_kitchen()
+  whole = tab.bounding_box(css(".thickness .track")).width
+  expect tab.bounding_box(css(".track .gauge-thick")).width == whole
+  for _ in 0..3 { tab.press_in(css("canvas"), "space") }
+  expect meter(tab, "Tightness") == 29
+  track = tab.bounding_box(css(".meter .track")).width
+  expect tab.bounding_box(css(".meter .track div")).width.is_near(0.29 * track, 0.5)
+}
+
 test "a press is dropped when the stage loses the focus, and the next one works" {
   tab = open_kitchen()
   tab.focus(css("canvas"))
@@ -103,19 +113,34 @@ test "letting go of a swing slaps the dough on the wall, but an interrupted swin
   expect step(tab) == "Bake"
 }
 
+// Looks at 25 places in the middle of the bread.
+fn count_toasted_spots(tab: BrowserTab) -> Int {
+  var count = 0
+  for i in 0..25 {
+    if color(tab, 200.0 + 20.0 * F64(i % 5), 130.0 + 25.0 * F64(i / 5)).g < 150 { count += 1 }
+  }
+
+  count
+}
+
 test "a naan is patted, slapped, baked for twenty seconds, served and photographed" {
   set_time_limit(180s)
   tab = open_kitchen()
   pat_out(tab)
   slap(tab)
   expect doneness(tab) == ["0%", "100%", "0%"]
+
+  // A round of about 20 cm grips with about 400 g, and the dough weighs 120.
   fresh_strain = meter(tab, "Grip in use")
+  expect 26 <= fresh_strain <= 32 and count_toasted_spots(tab) == 0
   pass(tab, 20s)
   expect tab.texts(css("h2")) == ["20 s on the wall"] and meter(tab, "Grip in use") > fresh_strain
   tab.click("Take it out")
   expect step(tab) == "Eat" and tab.texts(css("h2")) == ["Tandoori classic"]
   pass(tab, 10s)
   expect doneness(tab) == ["100%", "0%", "0%"]
+
+  expect 3 <= count_toasted_spots(tab) <= 15
 
   plain = color(tab, 180.0, 220.0)
   tab.click("Garlic butter")
@@ -127,6 +152,8 @@ test "a naan is patted, slapped, baked for twenty seconds, served and photograph
 
   tab.click("Bake another")
   expect step(tab) == "Pat" and thickness_figures(tab) == ["0%", "0%", "100%"]
+  serve_raw(tab)
+  expect not tab.is_checked("Garlic butter")
 }
 
 test "a ball that's slapped on as it is falls in the coals, and comes out charred" {
