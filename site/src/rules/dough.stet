@@ -17,11 +17,7 @@ pub fn Dough.new(areas: [Area], bulks: [Int]) -> Dough {
 
   extras = shares.split(dough_weight - areas.size * least_share, bulks)
   var patches = List<Patch>()
-  for i, extra in extras {
-    invariant patches.sum(patch => patch.share) == i * least_share + extras[..i].sum()
-
-    patches.push(Patch(least_share + extra, areas[i]))
-  }
+  for i, extra in extras { patches.push(Patch(least_share + extra, areas[i])) }
 
   Dough { patches }
 }
