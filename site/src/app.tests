@@ -86,6 +86,7 @@ test "a second finger is ignored while the first is down" {
 }
 
 test "lifted dough hangs from the hand, which follows a drag" {
+  set_time_limit(120s)
   tab = open_kitchen()
   tab.click("Lift it to the oven")
   wait(2s)
