@@ -1,7 +1,7 @@
 import test_tabs { BrowserTab, becomes_true, css, wait }
 import ./helpers {
-  color, doneness, pass, slap, is_raw_dough, meter, open_kitchen, pat_out, point, scale, step, tap,
-  thickness_figures,
+  color, doneness, flour, pass, slap, is_raw_dough, meter, open_kitchen, pat_out, point, scale,
+  step, tap, thickness_figures,
 }
 
 with test_tabs
@@ -163,6 +163,40 @@ test "a ball that's slapped on as it is falls in the coals, and comes out charre
   slap(tab)
   pass(tab, 4s)
   expect tab.texts(css("h2")) == ["Lost to the coals"] and doneness(tab)[1..] == ["0%", "100%"]
+}
+
+test "a ball that's taken out a second and a half after the slap is lost to the coals" {
+  set_time_limit(120s)
+  tab = open_kitchen()
+  slap(tab)
+  wait(1400ms)
+  tab.click("Take it out")
+  expect step(tab) == "Eat" and tab.texts(css("h2")) == ["Lost to the coals"]
+  expect doneness(tab)[2] == "100%"
+}
+
+// Looks down the middle of the wall, as far as the flames.
+fn is_wall_bare(tab: BrowserTab) -> Bool {
+  [60.0, 120.0, 180.0, 240.0, 300.0].all(y => color(tab, 240.0, y).g < 130)
+}
+
+test "a round that has dropped out of sight is lost to the coals, and the menu ticks only that" {
+  set_time_limit(180s)
+  tab = open_kitchen()
+  pat_out(tab)
+  flour(tab, bottom: 200)
+  slap(tab)
+  pass(tab, 12s)
+  expect not is_wall_bare(tab)
+  while meter(tab, "Grip in use") < 100 { wait(100ms) }
+  wait(1200ms)
+  expect is_wall_bare(tab) and tab.texts(css(".advice")) == ["There it goes!"]
+
+  tab.click("Take it out")
+  expect step(tab) == "Eat" and tab.texts(css("h2")) == ["Lost to the coals"]
+  expect doneness(tab)[2] == "100%"
+  tab.click("Menu 1/9")
+  expect tab.texts(css(".baked b")) == ["Lost to the coals"]
 }
 
 test "a double click doesn't skip a step" {

@@ -36,6 +36,17 @@ pub fn pat_out(tab: BrowserTab) {
   }
 }
 
+// Flours a round all over, or else from its top down to about `bottom`. Its middle is at 200.
+pub fn flour(tab: BrowserTab, bottom: Int = 325) {
+  tab.click("Flour")
+  for y in 100..bottom by 25 {
+    point(tab, 120.0, F64(y))
+    tab.pointer_down()
+    point(tab, 360.0, F64(y))
+    tab.pointer_up()
+  }
+}
+
 // A move is played in the next frame, so this waits for one.
 pub fn meter(tab: BrowserTab, label: Str) -> Int {
   wait(100ms)

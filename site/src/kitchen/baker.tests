@@ -1,6 +1,7 @@
 // Steps that the kitchen's tests share.
 import ../motion/vector { Vector }
 import ./kitchen { Kitchen }
+import ./oven { Oven }
 import ./stage
 import ./touches { Tool }
 
@@ -26,6 +27,16 @@ pub fn patted() -> Kitchen {
   kitchen
 }
 
+// Flours a round all over, or else from its top down to about `bottom`. Its middle is at 200.
+pub fn floured(take kitchen: Kitchen, bottom: Int = 325) -> Kitchen {
+  for y in 100..bottom by 25 {
+    kitchen.make(:press(:flour, Vector(120.0, F64(y))))
+    kitchen.make(:drag(Vector(360.0, F64(y))))
+  }
+
+  kitchen
+}
+
 // Swings from side to side once a second, and doesn't let go.
 pub fn swing_for(edit kitchen: Kitchen, seconds: Int) {
   kitchen.make(:press(:hand, stage.middle))
@@ -42,4 +53,9 @@ pub fn slapped(take kitchen: Kitchen) -> Kitchen {
   kitchen.advance(2.0)
   kitchen.make(:release)
   kitchen
+}
+
+pub fn oven_of(kitchen: Kitchen) -> Oven {
+  :oven(found) = kitchen.scene else panic("the bread isn't in the oven")
+  found
 }

@@ -1,10 +1,5 @@
-import ./baker { patted, slapped }
+import ./baker { oven_of, patted, slapped }
 import ./kitchen { Kitchen }
-
-fn oven_of(game: Kitchen) -> Oven {
-  :oven(found) = game.scene else panic("the bread isn't in the oven")
-  found
-}
 
 test "a ball that was never patted out is too heavy for its grip" {
   var game = slapped(Kitchen())

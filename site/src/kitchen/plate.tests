@@ -36,13 +36,7 @@ test "five fingerprints make a signature" {
 
 test "flour all over makes a flatbread" {
   set_time_limit(120s)
-  var game = patted()
-  for y in 100..=300 by 25 {
-    game.make(:press(:flour, Vector(120.0, F64(y))))
-    game.make(:drag(Vector(360.0, F64(y))))
-  }
-
-  expect verdict_after(game, 15.0) == :flatbread
+  expect verdict_after(baker.floured(patted()), 15.0) == :flatbread
 }
 
 test "patting and resting for long enough makes a cracker" {

@@ -1,0 +1,41 @@
+// What becomes of a bread on either side of the moment that it leaves the wall.
+import ../motion/sheet { tick_seconds }
+import ../rules/verdict { Tasting }
+import ./baker { floured, oven_of, patted, slapped }
+import ./kitchen { Kitchen }
+import ./stage
+
+fn count_stuck(game: Kitchen) -> Int { oven_of(game).stuck.count(is_stuck => is_stuck) }
+
+// Bakes until no more than `left` patches are on the wall, and forgets the cues so far.
+fn peeled(take shaped: Kitchen, left: Int = 0) -> Kitchen {
+  var game = slapped(shaped)
+  while count_stuck(game) > left { game.advance(tick_seconds) }
+  _ = game.take_cues()
+  game
+}
+
+test "a bread that's taken out as it falls is lost, whether or not it's still in view" {
+  set_time_limit(120s)
+  (seconds, is_in_view) = each((0.0, true), (1.2, false))
+  var game = peeled(floured(patted(), bottom: 200))
+  game.advance(seconds)
+  expect (game.naan.sheet.bounds().top < stage.height) == is_in_view and game.scene is :oven(_)
+
+  game.make(:take_out)
+  expect game.scene == :plate(:fallen) and Tasting.of(game.naan.dough).charred == 100
+  game.advance(3.0)
+  expect game.take_cues() == [:fall]
+}
+
+test "a bread whose top has peeled is judged as it is, while its bottom still holds" {
+  set_time_limit(120s)
+  var game = peeled(floured(patted(), bottom: 200), left: 1200)
+  expect count_stuck(game) > 0
+  dough = game.naan.dough
+
+  game.make(:take_out)
+  game.advance(3.0)
+  expect game.scene == :plate(:classic) and game.naan.dough == dough
+  expect game.take_cues().is_empty()
+}
