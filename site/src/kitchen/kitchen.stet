@@ -1,7 +1,7 @@
 // The whole game, apart from the page: one bread, and the scene that it has reached.
 import ../motion/sheet { tick_seconds }
 import ../motion/vector { Vector }
-import ../rules/verdict { Verdict }
+import ../rules/verdict { Tasting, Verdict, judge }
 import ./bench { Bench }
 import ./naan { Naan }
 import ./oven { Oven }
@@ -26,6 +26,15 @@ pub type Cue = touch(tool: Tool, place: Vector) | slap | fall
 
 pub type Scene = bench(Bench) | swing(Swing) | oven(Oven) | plate(Verdict)
 
+// A bread is lost from the moment that no patch of it is on the wall.
+spec fn is_lost(scene: Scene) -> Bool {
+  match scene {
+    :bench(_) | :swing(_) => false
+    :oven(wall) => every is_stuck in wall.stuck { not is_stuck }
+    :plate(served) => served == :fallen
+  }
+}
+
 pub type Kitchen {
   pub readonly naan: Naan,
   pub readonly scene: Scene,
@@ -33,6 +42,12 @@ pub type Kitchen {
   spare_seconds: F64 = 0.0,
   cues: List<Cue> = [],
 }
+  // Nothing rescues a lost bread. A baker can only go back to the bench, with new dough.
+  claim every method {
+    if is_lost(old @scene) { is_lost(@scene) or @scene is :bench(_) }
+  }
+  // It's always served charred all over.
+  claim if @scene is :plate(:fallen) { Tasting.of(@naan.dough).charred >= 100 }
 
 pub fn Kitchen.new() -> Kitchen { Kitchen { naan: Naan(), scene: :bench(Bench()) } }
 
@@ -50,6 +65,9 @@ pub fn Kitchen.advance(edit self, seconds: F64) {
 }
 
 fn Kitchen.tick(edit self) {
+  // Only a lost bread reaches the plate by itself.
+  claim if @scene is :plate(_) { identical(@scene, old @scene) or is_lost(old @scene) }
+
   match edit @scene {
     :bench(bench) => bench.tick(edit @naan)
     :swing(swing) => swing.tick(edit @naan)
@@ -63,6 +81,19 @@ fn Kitchen.tick(edit self) {
 }
 
 pub fn Kitchen.make(edit self, move: Move) {
+  // Once a bread has been slapped on, no move decides whether it's lost.
+  claim if old @scene is :oven(_) | :plate(_) and move is not :start_over {
+    is_lost(@scene) == is_lost(old @scene)
+  }
+
+  // It can always be taken out, and while any of it holds, it's judged just as it is.
+  spec is_taken_out = old @scene is :oven(_) and move is :take_out
+  claim if is_taken_out { @scene is :plate(_) }
+  claim if is_taken_out and not is_lost(old @scene) {
+    identical(@naan.dough, old @naan.dough)
+      and @scene == :plate(judge(Tasting.of(@naan.dough), old @naan.prints.size, false))
+  }
+
   if move is :start_over { self = Kitchen() }
   match edit @scene {
     :bench(_) if move is :lift => @scene = :swing(Swing(@naan))
