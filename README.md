@@ -15,6 +15,8 @@ experimental, and this one has only been tried in Chromium.
 2. **Swing.** Lift it to the oven and drag from side to side, which draws it into a teardrop. Let go
    to slap it on the wall.
 3. **Bake.** It takes about twenty seconds. Much longer, and it dries, peels and falls in the coals.
+   It has fallen from the moment that its last patch leaves the wall, and then *Take it out* can't
+   save it.
 4. **Eat.** Butter it and save a picture. *Show thickness on the naan* reveals why it baked as it
    did, and the *Menu* remembers which of the nine breads you've made.
 
@@ -35,7 +37,11 @@ The dough is 120,000 mg, shared among 2,400 triangular patches. These are proved
   the bread's weight between them, so if none peels, their grips add up to at least that weight.
   Peeling never sticks a patch back on.
 - **Work tightens the dough and rest relaxes it,** until it's fully tight or fully slack.
-- **A bread that fell, or is measured as mostly raw or mostly charred, is never praised.**
+- **A bread is lost to the coals exactly when no patch of it is left on the wall.** From then on it
+  can only be served as lost, with its char measured at the full 100%, whether you take it out or
+  wait. (*New dough* throws it away unjudged, as it does any bread.) While any patch holds, you can
+  take the bread out, which changes none of its dough. It's judged by its figures, and never as lost.
+- **A bread that's measured as mostly raw or mostly charred is never praised.**
 
 The proofs say nothing about a call that panics, and it isn't proved that none can.
 
@@ -45,6 +51,9 @@ These are only tested:
   tight dough resists, that swinging makes a teardrop, and that the bread sags.
 - What's fed to the rules: each patch's area, the wall's heat, and which gestures count as work.
 - The formulas for grip, for each patch's part of the load, and for how fast dough warms and browns.
+- That a falling bread is seen to drop, and reaches the plate if you press nothing. That its smoke
+  and sound are called for once, and that the page shows its verdict and ticks it off on the menu.
+- How the figures for blisters, dough and char are measured, which is by area, to the nearest percent.
 - That fingerprints bake flat and dark, and that each of the nine breads can be made.
 - The controls, the figures and the picture. The rules decide how far each patch rises and browns,
   but the painter blends neighboring patches and chooses the outline of each blister.

@@ -71,10 +71,7 @@ fn Kitchen.tick(edit self) {
   match edit @scene {
     :bench(bench) => bench.tick(edit @naan)
     :swing(swing) => swing.tick(edit @naan)
-    :oven(_) if oven.is_in_coals(@naan) => {
-      @scene = :plate(plate.serve(edit @naan, has_fallen: true))
-      @cues.push(:fall)
-    }
+    :oven(wall) if wall.has_fallen() and oven.is_in_coals(@naan) => @take_out()
     :oven(wall) => wall.tick(edit @naan)
     :plate(_) => @naan.drift_to_middle()
   }
@@ -106,7 +103,15 @@ pub fn Kitchen.make(edit self, move: Move) {
       @cues.push(:slap)
     }
     :swing(swing) => swing.make(move)
-    :oven(_) => if move is :take_out { @scene = :plate(plate.serve(edit @naan)) }
+    :oven(_) => if move is :take_out { @take_out() }
     :plate(_) => return
   }
+}
+
+// This is the only way to the plate, whether the baker asks for the bread or its fall has ended.
+fn Kitchen.take_out(edit self) {
+  :oven(wall) = @scene else panic("the bread isn't in the oven")
+  has_fallen = wall.has_fallen()
+  @scene = :plate(plate.serve(edit @naan, has_fallen))
+  if has_fallen { @cues.push(:fall) }
 }

@@ -44,6 +44,9 @@ fn onto_wall(bread: Sheet) -> Vector {
   )
 }
 
+// A bread has fallen as soon as its last patch lets go, though it's still in view for a while.
+pub fn Oven.has_fallen(self) -> Bool { not @stuck.has(true) }
+
 // It's left to fall well out of sight, so that there's a moment to see what has happened.
 pub fn is_in_coals(naan: Naan) -> Bool { naan.sheet.bounds().top > 2.0 * stage.height }
 

@@ -8,7 +8,7 @@ import ./stage
 const coals_heat: Heat = 600 * degree
 
 // A bread that fell is fished out of the coals, but not before it has burned all over.
-pub fn serve(edit naan: Naan, has_fallen: Bool = false) -> Verdict {
+pub fn serve(edit naan: Naan, has_fallen: Bool) -> Verdict {
   if has_fallen {
     naan.sheet.move_by(stage.middle - naan.sheet.bounds().middle())
     heats = List.filled(mesh.patches.size, coals_heat)
