@@ -199,6 +199,26 @@ test "a round that has dropped out of sight is lost to the coals, and the menu t
   expect tab.texts(css(".baked b")) == ["Lost to the coals"]
 }
 
+test "the seconds stop when a floured round lets go, and it's seen to fall before it's served" {
+  set_time_limit(180s)
+  tab = open_kitchen()
+  pat_out(tab)
+  flour(tab)
+  slap(tab)
+  pass(tab, 12s)
+  expect tab.texts(css("h2")) == ["12 s on the wall"]
+  while meter(tab, "Grip in use") < 100 { wait(100ms) }
+
+  // The last few patches give way within this time.
+  wait(200ms)
+  heading = tab.texts(css("h2"))
+  expect not is_wall_bare(tab)
+  wait(1200ms)
+  expect is_wall_bare(tab) and tab.texts(css("h2")) == heading
+  wait(1s)
+  expect tab.texts(css("h2")) == ["Lost to the coals"] and doneness(tab)[2] == "100%"
+}
+
 test "a double click doesn't skip a step" {
   tab = open_kitchen()
   tab.double_click("Lift it to the oven")

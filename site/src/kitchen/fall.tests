@@ -39,3 +39,23 @@ test "a bread whose top has peeled is judged as it is, while its bottom still ho
   expect game.scene == :plate(:classic) and game.naan.dough == dough
   expect game.take_cues().is_empty()
 }
+
+test "the seconds stop at the last patch, and a bread that's left alone falls all the way" {
+  set_time_limit(120s)
+  var game = slapped(each(Kitchen(), floured(patted()))), ticks_held = 0
+  _ = game.take_cues()
+  while count_stuck(game) > 0 {
+    game.advance(tick_seconds)
+    ticks_held += 1
+  }
+
+  var depth = 0.0
+  while game.scene is :oven(wall) {
+    expect wall.seconds() == ticks_held / 60
+    depth = game.naan.sheet.bounds().top
+    game.advance(tick_seconds)
+  }
+
+  expect depth > stage.height and game.take_cues() == [:fall]
+  expect game.scene == :plate(:fallen) and Tasting.of(game.naan.dough).charred == 100
+}
