@@ -23,6 +23,10 @@ pub type Oven {
   anchors: List<Vector>,
   ticks: Int = 0,
 }
+  // The seconds on the wall keep time until the bread has fallen, and then they stand still.
+  claim every method {
+    @seconds() == if old @has_fallen() { old @seconds() } else { @ticks / ticks_per_second }
+  }
 
 // Slaps the bread on the wall, in whatever shape it had been swung to.
 pub fn Oven.new(edit naan: Naan) -> Oven {
