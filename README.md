@@ -41,6 +41,7 @@ The dough is 120,000 mg, shared among 2,400 triangular patches. These are proved
   can only be served as lost, with its char measured at the full 100%, whether you take it out or
   wait. (*New dough* throws it away unjudged, as it does any bread.) While any patch holds, you can
   take the bread out, which changes none of its dough. It's judged by its figures, and never as lost.
+- **The count of seconds on the wall stops when the bread has fallen,** and not before.
 - **A bread that's measured as mostly raw or mostly charred is never praised.**
 
 The proofs say nothing about a call that panics, and it isn't proved that none can.

@@ -21,8 +21,11 @@ pub type Oven {
   pub readonly stuck: List<Bool>,
   // Where each point touches the wall.
   anchors: List<Vector>,
+  // The ticks since the slap, and how many of them the bread has spent on the wall.
   ticks: Int = 0,
+  ticks_on_wall: Int = 0,
 }
+  claim @has_fallen() or @ticks_on_wall == @ticks
   // The seconds on the wall keep time until the bread has fallen, and then they stand still.
   claim every method {
     @seconds() == if old @has_fallen() { old @seconds() } else { @ticks / ticks_per_second }
@@ -54,7 +57,7 @@ pub fn Oven.has_fallen(self) -> Bool { not @stuck.has(true) }
 // It's left to fall well out of sight, so that there's a moment to see what has happened.
 pub fn is_in_coals(naan: Naan) -> Bool { naan.sheet.bounds().top > 2.0 * stage.height }
 
-pub fn Oven.seconds(self) -> Int { @ticks / ticks_per_second }
+pub fn Oven.seconds(self) -> Int { @ticks_on_wall / ticks_per_second }
 
 // The percentage of the bread's grip that its weight is using up.
 pub fn Oven.strain_percent(self, naan: Naan) -> Int {
@@ -67,6 +70,7 @@ pub fn Oven.strain_percent(self, naan: Naan) -> Int {
 }
 
 pub fn Oven.tick(edit self, edit naan: Naan) {
+  if not @has_fallen() { @ticks_on_wall += 1 }
   @ticks += 1
   naan.tick(Forces { pins: @pins(), gravity, drag: 3.0 })
   @sag(edit naan)
