@@ -43,6 +43,16 @@ test "the map shows thick dough in blue, good dough in yellow and a fingerprint 
   expect good.g > 170 and good.b < 130 and print.r > 170 and print.g < 120
 }
 
+test "the thickness figures have the same labels at every step" {
+  set_time_limit(120s)
+  tab = open_kitchen()
+  labels: List<Text> = ["Under 2 mm chars", "2 to 6 mm blisters", "Over 6 mm cooks slowly"]
+  for name in ["Pat", "Swing", "Bake", "Eat"] {
+    expect step(tab) == name and tab.texts(css(".thickness dt")) == labels
+    tab.click(css(".next"))
+  }
+}
+
 test "Space pats where the arrow keys have put the hand" {
   tab = open_kitchen()
   tab.press_in(css("canvas"), "space")
