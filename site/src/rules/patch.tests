@@ -37,6 +37,16 @@ test "thin or dry dough browns first" {
   expect baked(2000).browning > baked(2000, moisture_change: 200).browning
 }
 
+// At these areas, a patch of 60 mg is from 30 mm thick down to just over 6 mm.
+type ThickArea = Int where 200 <= it < 1000
+
+test "dough over 6 mm cooks slowly, but it's golden in the end" (area: ThickArea) {
+  var patch = baked(area)
+  expect patch.gauge() == :thick and patch.browning < golden <= baked(2000).browning
+  for _ in 0..1500 { patch.bake(400 * degree) }
+  expect patch.browning >= golden
+}
+
 test "no amount of water or flour takes the moisture past its limits" (changes: List<i16>) {
   var patch = Patch(60, 2000)
   for change in changes {
