@@ -13,7 +13,7 @@ pub view Meter(label: Str, percent: Int) {
 table gauge_label(gauge: Gauge) -> Str {
   :thin  => "Under 2 mm chars"
   :right => "2 to 6 mm blisters"
-  :thick => "Over 6 mm stays doughy"
+  :thick => "Over 6 mm cooks slowly"
 }
 
 pub view Thickness() {
