@@ -25,7 +25,7 @@ Without a pointer, Tab to the picture. The arrow keys move your hand, and Space 
 ## The rules
 
 The dough is 120,000 mg, shared among 2,400 triangular patches. These are proved, in
-`site/src/rules`:
+`site/src/rules` and `site/src/kitchen`:
 
 - **Each patch keeps its whole-number share.** The shares always add up to 120,000 mg, and
   stretching, working, resting, wetting and baking change none of them. A patch that's given more
@@ -40,11 +40,12 @@ The dough is 120,000 mg, shared among 2,400 triangular patches. These are proved
 - **A bread is lost to the coals exactly when no patch of it is left on the wall.** From then on it
   can only be served as lost, with its char measured at the full 100%, whether you take it out or
   wait. (*New dough* throws it away unjudged, as it does any bread.) While any patch holds, you can
-  take the bread out, which changes none of its dough. It's judged by its figures, and never as lost.
+  take the bread out, which changes none of its dough. It's judged by its figures, and is never
+  called lost.
 - **The count of seconds on the wall stops when the bread has fallen,** and not before.
 - **A bread that's measured as mostly raw or mostly charred is never praised.**
 
-The proofs say nothing about a call that panics, and it isn't proved that none can.
+The proofs say nothing about a call that panics or never ends, and it isn't proved that none can.
 
 These are only tested:
 
@@ -53,11 +54,13 @@ These are only tested:
 - What's fed to the rules: each patch's area, the wall's heat, and which gestures count as work.
 - The formulas for grip, for each patch's part of the load, and for how fast dough warms and browns.
 - That a falling bread is seen to drop, and reaches the plate if you press nothing. That its smoke
-  and sound are called for once, and that the page shows its verdict and ticks it off on the menu.
-- How the figures for blisters, dough and char are measured, which is by area, to the nearest percent.
+  and sound are called for once, that the page shows its seconds and its verdict, and that the menu
+  ticks only that bread.
+- The figures for blisters, dough and char. They go by area, to the nearest percent, so a bread
+  that's 100% charred may still have a speck that isn't.
 - That fingerprints bake flat and dark, and that each of the nine breads can be made.
-- The controls, the figures and the picture. The rules decide how far each patch rises and browns,
-  but the painter blends neighboring patches and chooses the outline of each blister.
+- The controls, the other figures and the picture. The rules decide how far each patch rises and
+  browns, but the painter blends neighboring patches and chooses the outline of each blister.
 
 The sounds run during the tests, but nobody has listened to them.
 
