@@ -7,7 +7,10 @@ import ../rules/patch { Area }
 import ./stage
 
 const ball_radius = 52.0
-const longest = 315.0
+
+// Growth slows from the first of these lengths, and ends just before the sheet would be taut.
+const large_length = 245.0
+const full_length = sheet.longest - 1.0
 
 pub data Naan {
   dough: Dough,
@@ -61,7 +64,7 @@ pub fn Naan.slackness(self) -> F64 {
 }
 
 // This falls from 1 to 0 as the bread grows too long for the oven's wall.
-pub fn Naan.room_to_grow(self) -> F64 { ramp(@sheet.length(), longest, longest - 70.0) }
+pub fn Naan.room_to_grow(self) -> F64 { ramp(@sheet.length(), full_length, large_length) }
 
 // Slides the bread a little of the way to the middle of the stage.
 pub fn Naan.drift_to_middle(edit self) {

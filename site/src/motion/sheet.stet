@@ -17,6 +17,12 @@ const area_stiffness = 0.6
 const least_learned_area = 1.0
 const most_learned_area = 70.0
 
+// In millimeters. No force draws the sheet out further than this.
+pub const longest = 314.0
+
+// A sheet that's too long is brought back to a little less, so that rounding can't leave it over.
+const taut_length = longest - 0.1
+
 // Draws a point toward a place. A strength of 1 holds it there.
 pub data Pin { point: Int, place: Vector, strength: F64 }
 
@@ -67,16 +73,19 @@ pub fn bounds_of(points: [Vector]) -> Bounds {
 
 pub fn Sheet.bounds(self) -> Bounds { bounds_of(@points) }
 
-// The distance between the two points of its rim that are farthest apart, to within a few patches.
-pub fn Sheet.length(self) -> F64 {
-  var longest = 0.0
-  for one in mesh.rim_start..@points.size by 3 {
-    for other in one..@points.size by 3 {
-      longest = max(longest, @points[one].distance_to(@points[other]))
+pub fn Sheet.length(self) -> F64 { longest_span(@points).length() }
+
+// The line between the two points of the rim that are farthest apart, to within a few patches.
+fn longest_span(points: [Vector]) -> Vector {
+  var found = Vector {}
+  for one in mesh.rim_start..points.size by 3 {
+    for other in one..points.size by 3 {
+      span = points[other] - points[one]
+      if span.dot(span) > found.dot(found) { found = span }
     }
   }
 
-  longest
+  found
 }
 
 pub fn Sheet.nearest_point(self, place: Vector) -> Int {
@@ -158,7 +167,33 @@ pub fn Sheet.tick(edit self, forces: Forces) {
     for pin in forces.pins {
       @points[pin.point] = @points[pin.point].toward(pin.place, pin.strength)
     }
+
+    while @length() > longest { @shorten_toward(@held_place(forces.pins)) }
   }
+}
+
+// Draws the sheet in evenly along its length, so that no patch is crushed. It would shake if this
+// changed its speed, or tugged at whatever holds it.
+fn Sheet.shorten_toward(edit self, place: Vector) {
+  span = longest_span(@points)
+  along = span.direction()
+  excess = 1.0 - taut_length / span.length()
+  for i in 0..@points.size {
+    shift = along * ((place - @points[i]).dot(along) * excess)
+    @points[i] += shift
+    @last_points[i] += shift
+  }
+}
+
+// The middle of the pinned points, by their pins' strength, or of the sheet if nothing holds it.
+fn Sheet.held_place(self, pins: [Pin]) -> Vector {
+  var sum = Vector {}, strength = 0.0
+  for pin in pins {
+    sum += @points[pin.point] * pin.strength
+    strength += pin.strength
+  }
+
+  if strength > 0.0 { sum / strength } else { @middle() }
 }
 
 // This is Verlet's method, in which a point's speed is how far it came in the last step.

@@ -28,3 +28,12 @@ test "a dropped sheet falls as far as gravity says" {
   for _ in 0..60 { sheet.tick(Forces { gravity: 200.0, drag: 0.0 }) }
   expect sheet.middle().distance_to(Vector(0.0, 100.0)) < 0.5
 }
+
+test "a sheet that's too large every way is drawn in to where it's held, or else to its middle" {
+  (point, strength) = each((0, 0.0), (mesh.rim_start, 1.0))
+  var sheet = Sheet(Vector {}, 170.0)
+  place = sheet.points[point]
+  sheet.tick(Forces { pins: [Pin { point, place, strength }], drag: 9.0 })
+  expect sheet.length().is_near(314.0, 0.2) and sheet.points[point].distance_to(place) < 1.0
+  expect sheet.bounds().width() < 315.0 and sheet.bounds().height() < 315.0
+}
