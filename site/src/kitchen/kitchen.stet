@@ -1,6 +1,7 @@
 // The whole game, apart from the page: one bread, and the scene that it has reached.
 import ../motion/sheet { tick_seconds }
 import ../motion/vector { Vector }
+import ../rules/dough { keeps_shares }
 import ../rules/verdict { Tasting, Verdict, judge }
 import ./bench { Bench }
 import ./naan { Naan }
@@ -42,6 +43,8 @@ pub type Kitchen {
   spare_seconds: F64 = 0.0,
   cues: List<Cue> = [],
 }
+  // Through a whole game, each patch has the share that it has in a fresh ball.
+  claim keeps_shares(Naan().dough.patches, @naan.dough.patches)
   // Nothing rescues a lost bread. A baker can only go back to the bench, with new dough.
   claim every method {
     if is_lost(old @scene) { is_lost(@scene) or @scene is :bench(_) }

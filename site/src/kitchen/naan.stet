@@ -76,3 +76,8 @@ test "a fresh ball is too thick to blister, and thickest in the middle" {
   expect naan.dough.gauge_percents() == [0, 0, 100]
   expect naan.thickness(0) > 2.0 * naan.thickness(mesh.patches.size - 1)
 }
+
+test "a fresh ball is 120,000 mg, in 2,400 patches" {
+  patches = Naan().dough.patches
+  expect patches.size == 2400 and patches.sum(piece => piece.share) == 120_000
+}

@@ -9,6 +9,8 @@ pub type Tightness = Int where 0 <= it <= most_tightness
 pub type Dough { pub readonly patches: List<Patch>, pub readonly tightness: Tightness = 0 }
   // No dough is ever made or lost.
   claim @patches.sum(patch => patch.share) == dough_weight
+  // Nor does any pass from one patch to another.
+  claim every method { keeps_shares(old @patches, @patches) }
 
 // Makes a patch for each area. Each gets the least share, and the rest goes by their bulk.
 pub fn Dough.new(areas: [Area], bulks: [Int]) -> Dough {
@@ -31,13 +33,12 @@ pub fn Dough.gauge_percents(self) -> List<Int> {
   shares.split(100, areas)
 }
 
-spec fn keeps_shares(before: [Patch], after: [Patch]) -> Bool {
+pub spec fn keeps_shares(before: [Patch], after: [Patch]) -> Bool {
   after.size == before.size and every i, patch in after { patch.share == before[i].share }
 }
 
 pub fn Dough.stretch_to(edit self, areas: [Area]) {
   require areas.size == @patches.size
-  claim keeps_shares(old @patches, @patches)
   claim every i, patch in @patches { patch.area == areas[i] }
   claim every i, before in old @patches {
     if areas[i] > before.area { @patches[i].thickness() < before.thickness() }
@@ -61,15 +62,12 @@ pub fn Dough.rest(edit self, ease: Size) {
 }
 
 pub fn Dough.change_moisture(edit self, index: Int, change: i16) {
-  claim keeps_shares(old @patches, @patches)
-
   @patches[index].change_moisture(change)
 }
 
 // Bakes for one tick, given how hot the oven is at each patch.
 pub fn Dough.bake(edit self, heats: [Heat]) {
   require heats.size == @patches.size
-  claim keeps_shares(old @patches, @patches)
   claim every i, before in old @patches {
     (@patches[i].steam > before.steam) == patch.allows_steam(before)
   }

@@ -47,6 +47,7 @@ pub type Patch {
   pub readonly browning: Int = 0,
 }
   claim @water >= 0 and @steam >= 0
+  claim every method { @share == old @share }
 
 pub fn Patch.new(share: Share, area: Area) -> Patch {
   claim result.steam == 0
