@@ -22,7 +22,7 @@ pub fn split(total: Int, weights: [Int]) -> List<Int> {
   parts
 }
 
-spec fn is_rounding(part: Int, numerator: Int, denominator: Int) -> Bool {
+pub spec fn is_rounding(part: Int, numerator: Int, denominator: Int) -> Bool {
   numerator - denominator < part * denominator < numerator + denominator
 }
 

@@ -10,6 +10,15 @@ pub type Leverage = Int where 1 <= it <= 1000
 pub fn grip(patch: Patch) -> Int {
   claim result >= 0
 
+  // Rounded down, it's 12.5 mg a square millimeter at 40% water, and in proportion to both.
+  spec exact = 125 * patch.area * (patch.water / patch.share)
+  claim result * 400_000 <= exact < (result + 1) * 400_000
+
+  // Fresh dough that has been patted out to 6 mm can always hold twice its own weight.
+  claim if patch.water >= 400 * patch.share and 100 * patch.share <= 6 * patch.area {
+    result >= 2 * patch.share
+  }
+
   patch.area * patch.moisture() / 3200
 }
 
@@ -20,6 +29,14 @@ pub fn loads(dough: Dough, stuck: [Bool], leverages: [Leverage]) -> List<Int> {
   claim if stuck.has(true) { result.sum() == dough_weight }
   claim every i, load in result { load >= 0 and (stuck[i] or load == 0) }
 
+  // They carry it in proportion to share times leverage, to within a milligram.
+  spec pulls = pulls_on_wall(dough, stuck, leverages)
+  claim every i, load in result {
+    if stuck[i] {
+      shares.is_rounding(load, dough_weight * pulls[i], pulls.sum())
+    }
+  }
+
   if not stuck.has(true) { return List.filled(stuck.size, 0) }
   bearings = List.filled_by(stuck.size, i => if stuck[i] {
     dough.patches[i].share * leverages[i]
@@ -28,6 +45,13 @@ pub fn loads(dough: Dough, stuck: [Bool], leverages: [Leverage]) -> List<Int> {
   })
 
   shares.split(dough_weight, bearings)
+}
+
+spec fn pulls_on_wall(dough: Dough, stuck: [Bool], leverages: [Leverage]) -> [Int] {
+  require stuck.size == dough.patches.size and leverages.size == stuck.size
+
+  range_list(0, stuck.size)
+    .map(i => if stuck[i] { dough.patches[i].share * leverages[i] } else { 0 })
 }
 
 // Returns which patches are still stuck a tick later.

@@ -18,6 +18,12 @@ test "the weight of loose patches falls on the rest, by their leverage" {
   expect loads(dough, [false, false, false], [1, 1, 1]) == [0, 0, 0]
 }
 
+test "a heavier patch carries more, by its share times its leverage" {
+  dough = Dough([100, 100, 100], [19_980, 39_980, 59_980])
+  expect loads(dough, [true, true, true], [1, 1, 1]) == [20_000, 40_000, 60_000]
+  expect loads(dough, [true, true, true], [5, 2, 1]) == [50_000, 40_000, 30_000]
+}
+
 test "one floured patch can bring down a bread that was only just holding" {
   var dough = even_dough(960)
   dough.change_moisture(7, -200)
