@@ -49,6 +49,12 @@ pub type Kitchen {
   claim every method {
     if is_lost(old @scene) { is_lost(@scene) or @scene is :bench(_) }
   }
+  // A patch that has peeled never sticks again.
+  claim every method {
+    if old @scene is :oven(before) and @scene is :oven(after) {
+      every i, is_stuck in after.stuck { before.stuck[i] or not is_stuck }
+    }
+  }
   // It's always served charred all over.
   claim if @scene is :plate(:fallen) { Tasting.of(@naan.dough).charred >= 100 }
 
@@ -71,6 +77,11 @@ fn Kitchen.tick(edit self) {
   // Only a lost bread reaches the plate by itself.
   claim if @scene is :plate(_) { identical(@scene, old @scene) or is_lost(old @scene) }
 
+  // Until then it stays in the oven, where a patch peels only when its load exceeds its grip.
+  claim if old @scene is :oven(before) and not is_lost(old @scene) {
+    @scene is :oven(after) and oven.peels_by_load(before, after, @naan)
+  }
+
   match edit @scene {
     :bench(bench) => bench.tick(edit @naan)
     :swing(swing) => swing.tick(edit @naan)
@@ -84,6 +95,11 @@ pub fn Kitchen.make(edit self, move: Move) {
   // Once a bread has been slapped on, no move decides whether it's lost.
   claim if old @scene is :oven(_) | :plate(_) and move is not :start_over {
     is_lost(@scene) == is_lost(old @scene)
+  }
+
+  // No other move disturbs a bread in the oven, so none loosens a patch or sticks one back on.
+  claim if old @scene is :oven(_) and move is not :start_over | :take_out {
+    identical(self, old self)
   }
 
   // It can always be taken out, and while any of it holds, it's judged just as it is.

@@ -25,14 +25,31 @@ pub type Oven {
   ticks: Int = 0,
   ticks_on_wall: Int = 0,
 }
+  claim @stuck.size == mesh.patches.size
   claim @has_fallen() or @ticks_on_wall == @ticks
   // The seconds on the wall keep time until the bread has fallen, and then they stand still.
   claim every method {
     @seconds() == if old @has_fallen() { old @seconds() } else { @ticks / ticks_per_second }
   }
+  // Only a tick can change which patches are on the wall.
+  claim every method except [tick] { @stuck == old @stuck }
+
+// What a tick may do to the patches, given the bread as it left it. They're weighed ten times a
+// second. One peels if its load then exceeds its grip, and otherwise each stays as it was.
+pub spec fn peels_by_load(before: Oven, after: Oven, naan: Naan) -> Bool {
+  if naan.dough.patches.size != before.stuck.size { return false }
+  loads = wall.loads(naan.dough, before.stuck, leverages(before.stuck, naan.sheet))
+  is_weighed = after.ticks % 6 == 0
+  after.ticks == before.ticks + 1 and every i, was_stuck in before.stuck {
+    after.stuck[i]
+      == (was_stuck and not (is_weighed and loads[i] > wall.grip(naan.dough.patches[i])))
+  }
+}
 
 // Slaps the bread on the wall, in whatever shape it had been swung to.
 pub fn Oven.new(edit naan: Naan) -> Oven {
+  claim not result.stuck.has(false)
+
   naan.sheet.give(1.0)
   naan.sheet.move_by(onto_wall(naan.sheet))
   for i in 0..mesh.patches.size { naan.sheet.spread(i, splat) }
@@ -70,6 +87,8 @@ pub fn Oven.strain_percent(self, naan: Naan) -> Int {
 }
 
 pub fn Oven.tick(edit self, edit naan: Naan) {
+  claim peels_by_load(old self, self, naan)
+
   if not @has_fallen() { @ticks_on_wall += 1 }
   @ticks += 1
   naan.tick(Forces { pins: @pins(), gravity, drag: 3.0 })
@@ -77,17 +96,17 @@ pub fn Oven.tick(edit self, edit naan: Naan) {
   if @stuck.has(false) { naan.curls = @curled(naan.curls) }
   if @ticks % ticks_per_bake == 0 {
     naan.dough.bake(heats(naan.sheet))
-    @stuck = wall.peel(naan.dough, @stuck, @leverages(naan.sheet))
+    @stuck = wall.peel(naan.dough, @stuck, leverages(@stuck, naan.sheet))
   }
 }
 
 // For each point, the fraction of the patches around it that are stuck.
-fn Oven.holds(self) -> List<F64> {
-  mesh.at_points(i => if @stuck[i] { 1.0 } else { 0.0 })
+fn holds_of(stuck: [Bool]) -> List<F64> {
+  mesh.at_points(i => if stuck[i] { 1.0 } else { 0.0 })
 }
 
 fn Oven.pins(self) -> List<Pin> {
-  holds = @holds()
+  holds = holds_of(@stuck)
   List.filled_by(holds.size, point => Pin {
     point,
     place: @anchors[point],
@@ -130,9 +149,9 @@ fn heats(bread: Sheet) -> List<Heat> {
 }
 
 // A hanging bread pulls hardest at its top, and wherever it has already begun to peel.
-fn Oven.leverages(self, bread: Sheet) -> List<Leverage> {
+fn leverages(stuck: [Bool], bread: Sheet) -> List<Leverage> {
   box = bread.bounds()
-  holds = @holds()
+  holds = holds_of(stuck)
   var found = List<Leverage>()
   for i, corners in mesh.patches {
     height = (box.bottom - bread.patch(i).middle().y) / box.height()

@@ -73,3 +73,16 @@ test "the wall is hotter toward the coals" {
   expect heats(Sheet(Vector(240.0, 40.0), 1.0))[0] == 360 * degree
   expect heats(Sheet(Vector(240.0, 336.0), 1.0))[0] == 440 * degree
 }
+
+test "a bread pulls hardest at its top, and beside a patch that has peeled" {
+  round = Sheet(stage.middle, 100.0)
+  downward = List.filled_by(2400, i => i).sorted_by(i => round.patch(i).middle().y.to_int_clamped())
+  var stuck = List.filled(2400, true)
+  whole = leverages(stuck, round)
+  expect whole[downward[2399]] == 100 and whole[0] == 115 and 225 <= whole[downward[0]] <= 230
+
+  // Patch 1 shares two corners with patch 0, and each of those loses a sixth of its hold.
+  stuck[0] = false
+  torn = leverages(stuck, round)
+  expect 8 <= torn[1] - whole[1] <= 9 and torn[24..] == whole[24..]
+}
