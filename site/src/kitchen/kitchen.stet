@@ -45,6 +45,10 @@ pub type Kitchen {
 }
   // Through a whole game, each patch has the share that it has in a fresh ball.
   claim keeps_shares(Naan().dough.patches, @naan.dough.patches)
+  // Nothing blisters before it has reached the oven.
+  claim if @scene is :bench(_) | :swing(_) {
+    every piece in @naan.dough.patches { piece.steam == 0 }
+  }
   // Nothing rescues a lost bread. A baker can only go back to the bench, with new dough.
   claim every method {
     if is_lost(old @scene) { is_lost(@scene) or @scene is :bench(_) }
@@ -81,6 +85,9 @@ fn Kitchen.tick(edit self) {
   claim if old @scene is :oven(before) and not is_lost(old @scene) {
     @scene is :oven(after) and oven.peels_by_load(before, after, @naan)
   }
+
+  // There it gains steam exactly where its thickness, moisture and heat allow.
+  claim if @scene is :oven(after) { oven.steams_where_allowed(old @naan, @naan, after) }
 
   match edit @scene {
     :bench(bench) => bench.tick(edit @naan)

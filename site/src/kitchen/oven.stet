@@ -34,12 +34,25 @@ pub type Oven {
   // Only a tick can change which patches are on the wall.
   claim every method except [tick] { @stuck == old @stuck }
 
-// What a tick may do to the patches, given the bread as it left it. They're weighed ten times a
-// second. One peels if its load then exceeds its grip, and otherwise each stays as it was.
+// The patches are baked and then weighed at every sixth tick, which is ten times a second.
+spec fn has_just_baked(oven: Oven) -> Bool { oven.ticks % 6 == 0 }
+
+// What a tick may do to the steam. A patch gains some if it's baked where steam can be trapped, and
+// otherwise keeps what it has.
+pub spec fn steams_where_allowed(before: Naan, after: Naan, oven: Oven) -> Bool {
+  after.dough.patches.size == before.dough.patches.size and every i, now in after.dough.patches {
+    was = before.dough.patches[i]
+    is_trapped = has_just_baked(oven) and patch.allows_steam_at(was, now.area)
+    if is_trapped { now.steam > was.steam } else { now.steam == was.steam }
+  }
+}
+
+// What a tick may do to the wall, given the bread as it left it. A patch peels if it's weighed and
+// its load exceeds its grip, and otherwise stays as it was.
 pub spec fn peels_by_load(before: Oven, after: Oven, naan: Naan) -> Bool {
   if naan.dough.patches.size != before.stuck.size { return false }
   loads = wall.loads(naan.dough, before.stuck, leverages(before.stuck, naan.sheet))
-  is_weighed = after.ticks % 6 == 0
+  is_weighed = has_just_baked(after)
   after.ticks == before.ticks + 1 and every i, was_stuck in before.stuck {
     after.stuck[i]
       == (was_stuck and not (is_weighed and loads[i] > wall.grip(naan.dough.patches[i])))
@@ -88,6 +101,7 @@ pub fn Oven.strain_percent(self, naan: Naan) -> Int {
 
 pub fn Oven.tick(edit self, edit naan: Naan) {
   claim peels_by_load(old self, self, naan)
+  claim steams_where_allowed(old naan, naan, self)
 
   if not @has_fallen() { @ticks_on_wall += 1 }
   @ticks += 1

@@ -72,5 +72,7 @@ pub fn Dough.bake(edit self, heats: [Heat]) {
     (@patches[i].steam > before.steam) == patch.allows_steam(before)
   }
 
+  claim every i, before in old @patches { @patches[i].steam >= before.steam }
+
   for i, heat in heats { @patches[i].bake(heat) }
 }

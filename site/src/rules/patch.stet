@@ -48,6 +48,7 @@ pub type Patch {
 }
   claim @water >= 0 and @steam >= 0
   claim every method { @share == old @share }
+  claim every method except [bake] { @steam == old @steam }
 
 pub fn Patch.new(share: Share, area: Area) -> Patch {
   claim result.steam == 0
@@ -74,7 +75,20 @@ pub fn Patch.moisture(self) -> Int { @water / @share }
 pub fn Patch.rise(self) -> Int {
   claim @steam > 0 or result == 0
 
+  // Steam that weighs a thousandth of the patch lifts it, and 3% makes a proper blister.
+  claim if @steam >= @share { result > 0 }
+  claim (result >= 40) == (@steam >= 30 * @share)
+
   160 * @steam / (@steam + 90 * @share)
+}
+
+pub proof fn more_steam_never_lowers_a_blister(less: Patch, more: Patch) {
+  require less.share == more.share and less.steam <= more.steam
+  claim less.rise() <= more.rise()
+
+  prove less.rise() < 160
+  prove less.rise() * 90 * less.share <= (160 - less.rise()) * less.steam
+  prove less.rise() * (more.steam + 90 * more.share) <= 160 * more.steam
 }
 
 pub fn Patch.stretch_to(edit self, area: Area) {
@@ -98,10 +112,18 @@ pub spec fn allows_steam(patch: Patch) -> Bool {
   is_2_to_6_mm_thick and patch.water >= 250 * patch.share and patch.heat >= 100_000
 }
 
+// The same rule, for a patch that's stretched to this area before it's baked.
+pub spec fn allows_steam_at(patch: Patch, area: Area) -> Bool {
+  allows_steam(Patch { ..patch, area })
+}
+
 // Bakes the patch for one tick, which is a tenth of a second.
 pub fn Patch.bake(edit self, oven: Heat) {
   claim @share == old @share and @area == old @area
   claim if allows_steam(old self) { @steam > old @steam } else { @steam == old @steam }
+
+  // Two seconds of that are always enough to lift it.
+  claim if allows_steam(old self) { 20 * (@steam - old @steam) >= @share }
 
   // Steam comes only from the patch's own water.
   claim @water + @steam <= old @water + old @steam

@@ -22,6 +22,10 @@ test "only dough from 2 to 6 mm thick blisters" {
   expect baked(999).steam == 0 and baked(3001).steam == 0
 }
 
+test "fresh dough rises into a proper blister in twenty seconds" {
+  expect 40 <= baked(each(1000, 2000, 3000)).rise() <= 100
+}
+
 test "floured dough traps no steam, and wet dough traps more" {
   expect baked(2000, moisture_change: -200).steam == 0
   expect baked(2000, moisture_change: 200).steam > baked(2000).steam
