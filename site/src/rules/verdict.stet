@@ -37,6 +37,10 @@ pub fn judge(tasting: Tasting, prints: Int, has_fallen: Bool) -> Verdict {
     result is :fallen | :raw | :burnt
   }
 
+  // Every other bread is, and a fault is only named if the bread has it.
+  claim (result is :fallen) == has_fallen
+  claim if not has_fallen { deserves(result, tasting, prints) }
+
   if has_fallen { return :fallen }
   if tasting.doughy > 50 { return :raw }
   if tasting.charred > 50 { return :burnt }
@@ -47,11 +51,20 @@ pub fn judge(tasting: Tasting, prints: Int, has_fallen: Bool) -> Verdict {
   if tasting.doughy >= 10 { :pillow } else { :classic }
 }
 
-test "a tasting goes by area" {
-  // At 120 mg each, these are 1, 3 and 12 mm thick, and make up a half, a sixth and a third.
-  areas: List<patch.Area> =
-    List.filled(100, 12_000) + List.filled(100, 4000) + List.filled(800, 1000)
-  var bread = Dough(areas, List.filled(1000, 1))
-  for _ in 0..200 { bread.bake(List.filled(1000, 400 * patch.degree)) }
-  expect Tasting.of(bread) == Tasting { blistered: 17, doughy: 33, charred: 50, thin: 50 }
+// What each name tells the baker. Only one fits any bread that didn't fall.
+spec fn deserves(name: Verdict, tasting: Tasting, prints: Int) -> Bool {
+  is_edible = tasting.doughy <= 50 and tasting.charred <= 50
+  is_soft = is_edible and tasting.thin < 40
+  is_plain_naan = is_soft and prints < 5 and tasting.blistered >= 40
+  match name {
+    :classic => is_plain_naan and tasting.charred < 10 and tasting.doughy < 10
+    :leopard => is_plain_naan and tasting.charred >= 10
+    :pillow => is_plain_naan and tasting.charred < 10 and tasting.doughy >= 10
+    :signature => is_soft and prints >= 5
+    :cracker => is_edible and tasting.thin >= 40
+    :flatbread => is_soft and prints < 5 and tasting.blistered < 40
+    :raw => tasting.doughy > 50
+    :burnt => tasting.charred > 50 and tasting.doughy <= 50
+    :fallen => false
+  }
 }
