@@ -1,6 +1,7 @@
 // The first scene, in which the dough is patted, pulled and marked.
 import ../motion/sheet { Forces, Pin, tick_seconds }
 import ../motion/vector { Vector, ramp }
+import ../rules/dough { has_relaxed, has_tightened }
 import ./kitchen { Cue, Move }
 import ./naan { Naan }
 import ./pull { Pull }
@@ -80,6 +81,13 @@ pub fn Bench.cloth(self) -> F64 {
 }
 
 pub fn Bench.tick(edit self, edit naan: Naan) {
+  // Dough tightens for as long as it's pulled, and otherwise relaxes.
+  claim if old @gesture is :pulling(_) {
+    has_tightened(old naan.dough, naan.dough)
+  } else {
+    has_relaxed(old naan.dough, naan.dough)
+  }
+
   var yielded = yield_rate * naan.slackness() * tick_seconds, pins = List<Pin>()
   if edit @gesture is :pulling(held) {
     yielded *= naan.room_to_grow()

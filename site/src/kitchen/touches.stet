@@ -1,5 +1,6 @@
 // What one touch of each tool does to the dough.
 import ../motion/vector { Vector }
+import ../rules/dough { has_tightened }
 import ./naan { Naan }
 
 pub table Tool | label: Str  | radius: F64 {
@@ -16,6 +17,13 @@ const fingertip_gap = 0.7
 const dent_radius = 6.0
 
 pub fn touch(edit naan: Naan, tool: Tool, place: Vector) {
+  // A pat is work, and so is any fingertip that leaves a mark. Water and flour aren't.
+  claim match tool {
+    :hand => has_tightened(old naan.dough, naan.dough)
+    :fingertip => has_tightened(old naan.dough, naan.dough) or identical(naan, old naan)
+    :water | :flour => naan.dough.tightness == old naan.dough.tightness
+  }
+
   under = naan.sheet.patches_under(place, tool.radius)
   match tool {
     :hand => pat(edit naan, under)

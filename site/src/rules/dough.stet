@@ -47,16 +47,24 @@ pub fn Dough.stretch_to(edit self, areas: [Area]) {
   for i, area in areas { @patches[i].stretch_to(area) }
 }
 
+pub spec fn has_tightened(before: Dough, after: Dough) -> Bool {
+  after.tightness > before.tightness or after.tightness == most_tightness
+}
+
+pub spec fn has_relaxed(before: Dough, after: Dough) -> Bool {
+  after.tightness < before.tightness or after.tightness == 0
+}
+
 pub fn Dough.work(edit self, effort: Size) {
   claim identical(@patches, old @patches) and @tightness >= old @tightness
-  claim if effort > 0 { @tightness > old @tightness or @tightness == most_tightness }
+  claim if effort > 0 { has_tightened(old self, self) }
 
   @tightness = min(@tightness + effort, most_tightness)
 }
 
 pub fn Dough.rest(edit self, ease: Size) {
   claim identical(@patches, old @patches) and @tightness <= old @tightness
-  claim if ease > 0 { @tightness < old @tightness or @tightness == 0 }
+  claim if ease > 0 { has_relaxed(old self, self) }
 
   @tightness = max(@tightness - ease, 0)
 }
