@@ -89,6 +89,9 @@ fn Kitchen.tick(edit self) {
   // There it gains steam exactly where its thickness, moisture and heat allow.
   claim if @scene is :oven(after) { oven.steams_where_allowed(old @naan, @naan, after) }
 
+  // No tick leaves the dough longer than the wall can take. On the plate it only slides.
+  claim @scene is :plate(_) or not (@naan.sheet.length() > 314.0)
+
   match edit @scene {
     :bench(bench) => bench.tick(edit @naan)
     :swing(swing) => swing.tick(edit @naan)

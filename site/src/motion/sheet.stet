@@ -161,6 +161,8 @@ fn Sheet.learn(edit self, index: Int, shape: Triangle) {
 }
 
 pub fn Sheet.tick(edit self, forces: Forces) {
+  claim not (@length() > longest)
+
   for _ in 0..steps_per_tick {
     @coast(forces)
     @spring()
