@@ -53,14 +53,18 @@ pub type Kitchen {
   claim every method {
     if is_lost(old @scene) { is_lost(@scene) or @scene is :bench(_) }
   }
+  // It's always served charred all over.
+  claim if @scene is :plate(:fallen) { Tasting.of(@naan.dough).charred == 100 }
   // A patch that has peeled never sticks again.
   claim every method {
     if old @scene is :oven(before) and @scene is :oven(after) {
       every i, is_stuck in after.stuck { before.stuck[i] or not is_stuck }
     }
   }
-  // It's always served charred all over.
-  claim if @scene is :plate(:fallen) { Tasting.of(@naan.dough).charred >= 100 }
+  // The verdict on the plate always fits the figures that are shown beside it.
+  claim if @scene is :plate(served) and served != :fallen {
+    served == judge(Tasting.of(@naan.dough), @naan.prints.size, false)
+  }
 
 pub fn Kitchen.new() -> Kitchen { Kitchen { naan: Naan(), scene: :bench(Bench()) } }
 

@@ -15,6 +15,8 @@ pub fn Tasting.of(dough: Dough) -> Tasting {
 }
 
 fn percent(dough: Dough, passes: fn(Patch) -> Bool) -> Int {
+  claim 0 <= result <= 100
+
   whole = dough.patches.sum(piece => piece.area)
   part = dough.patches.sum(piece => if passes(piece) { piece.area } else { 0 })
   (part * 100 + whole / 2) / whole
