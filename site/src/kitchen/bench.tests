@@ -80,6 +80,12 @@ test "a fingertip thins only the dough that's under it" {
   expect ball.thickness(1200).is_near(Naan().thickness(1200), 0.5)
 }
 
+test "a fingertip leaves dough about a quarter as thick" {
+  var ball = Naan()
+  tap(edit ball, :fingertip, ball.sheet.patch(0).middle())
+  expect (ball.thickness(0) / Naan().thickness(0)).is_near(0.25, 0.03)
+}
+
 test "one quick stroke of water wets its whole path, and nothing else" {
   var ball = Naan(), bench = Bench()
   bench.press(edit ball, :water, Vector(240.0, 20.0))

@@ -60,6 +60,22 @@ test "scribbling with a fingertip can't spread the dough beyond the oven" {
   expect_sound(baker.slapped(game).naan)
 }
 
+test "only the oven dries the dough" {
+  var game = Kitchen()
+  baker.tap(edit game, :water, stage.middle)
+  waters = game.naan.dough.patches.map(piece => piece.water)
+  baker.tap(edit game, :fingertip, stage.middle)
+  baker.pat_around(edit game)
+  make_stroke(edit game, Stroke { tool: :hand, from: (100, 0), to: (30, 0), ticks: 20 })
+  game.make(:rest)
+  game.advance(2.2)
+  game = baker.slapped(game)
+  expect game.naan.dough.patches.map(piece => piece.water) == waters
+
+  game.advance(10.0)
+  for i, piece in game.naan.dough.patches { expect piece.water < waters[i] }
+}
+
 test "the frame rate makes no difference to the dough" {
   var smooth = Kitchen()
   baker.tap(edit smooth, :hand, stage.middle)

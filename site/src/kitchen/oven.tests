@@ -69,6 +69,16 @@ test "fresh dough grips with 12.5 mg a square millimeter, and wet dough with hal
   expect on_wall.strain_percent(round) == 20
 }
 
+test "patches that have peeled add nothing to the grip" {
+  var round = Naan { ..Naan(), sheet: Sheet(stage.middle, 100.0) }
+  round.measure()
+  var on_wall = Oven(edit round)
+
+  // The first 600 patches are the middle quarter of the round, which leaves a grip of 294 g.
+  for i in 0..600 { on_wall.stuck[i] = false }
+  expect on_wall.strain_percent(round) == 40
+}
+
 test "the wall is hotter toward the coals" {
   expect heats(Sheet(Vector(240.0, 40.0), 1.0))[0] == 360 * degree
   expect heats(Sheet(Vector(240.0, 336.0), 1.0))[0] == 440 * degree
