@@ -25,25 +25,37 @@ Without a pointer, Tab to the picture. The arrow keys move your hand, and Space 
 ## The rules
 
 The dough is 120,000 mg, shared among 2,400 triangular patches. These are proved, in
-`site/src/rules` and `site/src/kitchen`:
+`site/src/rules`, `site/src/kitchen` and `site/src/motion`:
 
-- **Each patch keeps its whole-number share.** The shares always add up to 120,000 mg, and
-  stretching, working, resting, wetting and baking change none of them. A patch that's given more
-  area always gets thinner.
-- **Blisters rise where steam can be trapped.** A baking patch gains steam exactly when it's 2 to
-  6 mm thick, holds at least 25% of its weight in water and has reached 100 °C. The steam comes from
-  its own water, and a patch with none doesn't rise.
-- **A patch peels when its load exceeds its grip, and only then.** The stuck patches carry exactly
-  the bread's weight between them, so if none peels, their grips add up to at least that weight.
-  Peeling never sticks a patch back on.
-- **Work tightens the dough and rest relaxes it,** until it's fully tight or fully slack.
+- **Each patch keeps its whole-number share.** Through a whole game, whatever the moves and however
+  long it runs, each has the share that it has in a fresh ball, and they add up to the ball's
+  weight. A patch that's given more area always gets thinner.
+- **Blisters rise where steam can be trapped.** There's no steam before the slap. In the oven a
+  patch is baked ten times a second, and gains steam exactly when it's 2 to 6 mm thick, holds at
+  least 25% of its weight in water and has reached 100 °C. The steam comes from its own water, and
+  stays. A patch with none doesn't rise, two seconds of steaming always lift it, and more steam
+  never lowers it.
+- **A patch peels when its load exceeds its grip, and only then.** The slap sticks every patch, and
+  they're weighed after each baking. No move or tick loosens one in any other way, or sticks one
+  back on.
+- **Loads go by share, and grips by area and moisture.** The stuck patches carry exactly the bread's
+  weight, each in proportion to its share times its leverage, to within a milligram. So if none
+  peels, their grips add up to at least that weight. Grip is 12.5 mg a square millimeter at 40%
+  water, and in proportion to both, so fresh dough of up to 6 mm can hold twice its own weight.
+- **Work tightens the dough and rest relaxes it,** until it's fully tight or fully slack. On the
+  bench, it tightens with each pat, each fingerprint and each tick of a pull, and relaxes with every
+  other tick. Water and flour do neither.
+- **Dough stops growing at about 31 cm.** No tick on the bench, in the swing or in the oven leaves
+  it measuring over 31.4 cm. It's measured at every step of its motion, and drawn in until it fits.
 - **A bread is lost to the coals exactly when no patch of it is left on the wall.** From then on it
   can only be served as lost, with its char measured at the full 100%, whether you take it out or
   wait. (*New dough* throws it away unjudged, as it does any bread.) While any patch holds, you can
   take the bread out, which changes none of its dough. It's judged by its figures, and is never
   called lost.
 - **The count of seconds on the wall stops when the bread has fallen,** and not before.
-- **A bread that's measured as mostly raw or mostly charred is never praised.**
+- **A bread that's measured as mostly raw or mostly charred is never praised,** and any other that
+  didn't fall always is. It gets the one name that fits its figures and its fingerprints, as
+  `deserves` in `rules/verdict.stet` lists them, and that name fits for as long as it's on the plate.
 
 The proofs say nothing about a call that panics or never ends, and it isn't proved that none can.
 
@@ -51,8 +63,12 @@ These are only tested:
 
 - The motion, which is in floating point: that quick pulls spring back and slow ones stay, that
   tight dough resists, that swinging makes a teardrop, and that the bread sags.
-- What's fed to the rules: each patch's area, the wall's heat, and which gestures count as work.
-- The formulas for grip, for each patch's part of the load, and for how fast dough warms and browns.
+- What's fed to the rules: each patch's area and leverage, the wall's heat, and whether a gesture is
+  a pat or a pull.
+- That swinging tightens the dough, and that it relaxes while it hangs still.
+- Measuring the length, which goes by every third point of the rim and can be a centimeter short.
+  That the longest dough hangs without shaking, and fits on the wall above the coals.
+- How fast dough warms and browns, what water and flour do, and how deep a fingerprint is.
 - That a falling bread is seen to drop, and reaches the plate if you press nothing. That its smoke
   and sound are called for once, that the page shows its seconds and its verdict, and that the menu
   ticks only that bread.
@@ -66,7 +82,8 @@ The sounds run during the tests, but nobody has listened to them.
 
 ## Choices that the brief left open
 
-- Dough never tears. It stops growing at about 31 cm, which is as much as the wall can take.
+- Dough never tears. It stops growing at about 31 cm, which is as much as the wall can take. There
+  it's taut, so no pull, swing or sag makes it longer.
 - Areas are measured to a hundredth of a square millimeter, up to 400 mm² for a patch.
 - Water and flour change a patch's moisture, but not its weight. Only the oven dries it otherwise.
 - A fingertip leaves dough about a quarter as thick, so a print in very thick dough chars only if
