@@ -46,6 +46,8 @@ fn areas_of(shape: Sheet) -> List<Area> {
 }
 
 pub fn Naan.tick(edit self, forces: Forces) {
+  claim @dough.patches.size == mesh.patches.size
+
   @sheet.tick(forces)
   @measure()
 }
