@@ -87,8 +87,6 @@ pub proof fn more_steam_never_lowers_a_blister(less: Patch, more: Patch) {
   claim less.rise() <= more.rise()
 
   prove less.rise() < 160
-  prove less.rise() * 90 * less.share <= (160 - less.rise()) * less.steam
-  prove less.rise() * (more.steam + 90 * more.share) <= 160 * more.steam
 }
 
 pub fn Patch.stretch_to(edit self, area: Area) {
