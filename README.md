@@ -43,8 +43,8 @@ The dough is 120,000 mg, shared among 2,400 triangular patches. These are proved
   peels, their grips add up to at least that weight. Grip is 12.5 mg a square millimeter at 40%
   water, and in proportion to both, so fresh dough of up to 6 mm can hold twice its own weight.
 - **Work tightens the dough and rest relaxes it,** until it's fully tight or fully slack. On the
-  bench, it tightens with each pat, each fingerprint and each tick of a pull, and relaxes with every
-  other tick. Water and flour do neither.
+  bench, it tightens with each pat, each fingerprint and each tick of a pull, and relaxes with each
+  tick in which it isn't pulled. Water and flour do neither.
 - **Dough stops growing at about 31 cm.** No tick on the bench, in the swing or in the oven leaves
   it measuring over 31.4 cm. It's measured at every step of its motion, and drawn in until it fits.
 - **A bread is lost to the coals exactly when no patch of it is left on the wall.** From then on it
