@@ -92,3 +92,34 @@ test "a press that began on the bench doesn't slap the dough when it ends" {
   game.make(:release)
   expect game.scene is :swing(_)
 }
+
+// Halfway along the longest side that any patch has, which is where the dough is most drawn out.
+fn most_drawn_out(naan: Naan) -> Vector {
+  var place = Vector {}, longest = 0.0
+  for i in 0..naan.dough.patches.size {
+    shape = naan.sheet.patch(i)
+    for (from, to) in [(shape.a, shape.b), (shape.b, shape.c), (shape.c, shape.a)] {
+      if from.distance_to(to) > longest {
+        longest = from.distance_to(to)
+        place = from.toward(to, 0.5)
+      }
+    }
+  }
+
+  place
+}
+
+test "a fingertip leaves a print where slow pulls have drawn the dough out" {
+  set_time_limit(120s)
+  var game = baker.patted()
+  for _ in 0..2 {
+    game.make(:press(:hand, stage.middle + Vector(10.0, 0.0)))
+    game.make(:drag(stage.middle + Vector(230.0, 0.0)))
+    game.advance(4.0)
+    game.make(:rest)
+    game.advance(2.2)
+  }
+
+  baker.tap(edit game, :fingertip, most_drawn_out(game.naan))
+  expect game.naan.prints.size == 1
+}
