@@ -73,6 +73,31 @@ test "a press that misses the dough, or is interrupted, isn't a pat" {
   expect ball.dough == Naan().dough
 }
 
+type PatchIndex = Int where 0 <= it < 2400
+
+// A dent widens a patch at once, and these go well beyond what any pull has been seen to do.
+type Growth = Int where 1 <= it <= 30
+
+test "every tool touches the dough wherever it's pressed, however wide the patch has become" (
+  tool: Tool,
+  index: PatchIndex,
+  growth: Growth,
+  weights: (u8, u8, u8),
+) {
+  var ball = Naan(), bench = Bench()
+  ball.sheet.dent(ball.sheet.patch(index).middle(), 6.0, F64(growth))
+  ball.measure()
+  shape = ball.sheet.patch(index)
+  (a, b, c) = (F64(weights.0) + 1.0, F64(weights.1) + 1.0, F64(weights.2) + 1.0)
+  place = (shape.a * a + shape.b * b + shape.c * c) / (a + b + c)
+
+  before = ball.dough
+  bench.press(edit ball, tool, place)
+  bench.release(edit ball)
+  expect bench.cues == [:touch(tool, place)]
+  expect ball.dough != before and ball.prints.size == if tool == :fingertip { 1 } else { 0 }
+}
+
 test "a fingertip thins only the dough that's under it" {
   var ball = Naan()
   tap(edit ball, :fingertip, stage.middle)

@@ -24,6 +24,11 @@ pub fn touch(edit naan: Naan, tool: Tool, place: Vector) {
     :water | :flour => naan.dough.tightness == old naan.dough.tightness
   }
 
+  // A fingertip always leaves a print, until the dough is too large to make room for one.
+  claim if tool == :fingertip and old naan.room_to_grow() != 0.0 {
+    has_tightened(old naan.dough, naan.dough) and naan.prints.size > 0
+  }
+
   under = naan.sheet.patches_under(place, tool.radius)
   match tool {
     :hand => pat(edit naan, under)
