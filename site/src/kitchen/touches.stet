@@ -32,7 +32,7 @@ pub fn touch(edit naan: Naan, tool: Tool, place: Vector) {
   under = naan.sheet.patches_under(place, tool.radius)
   match tool {
     :hand => pat(edit naan, under)
-    :fingertip => poke(edit naan, place, under)
+    :fingertip => poke(edit naan, place)
     :water => moisten(edit naan, under, 160.0)
     :flour => moisten(edit naan, under, -220.0)
   }
@@ -51,10 +51,10 @@ fn pat(edit naan: Naan, under: [(Int, F64)]) {
   naan.dough.work(100)
 }
 
-fn poke(edit naan: Naan, place: Vector, under: [(Int, F64)]) {
+fn poke(edit naan: Naan, place: Vector) {
+  // Dough that's already taut would crumple if it were pushed aside.
   if naan.room_to_grow() == 0.0 { return }
-  (nearest, _) =
-    under.min_by(((i, _)) => naan.sheet.patch(i).middle().distance_to(place)) else return
+  nearest = naan.sheet.nearest_patch(place)
   growth = (naan.thickness(nearest) / fingertip_gap).clamp(1.0, 4.4)
   naan.sheet.dent(naan.sheet.patch(nearest).middle(), dent_radius, growth)
   naan.measure()

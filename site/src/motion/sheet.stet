@@ -97,7 +97,20 @@ pub fn Sheet.nearest_point(self, place: Vector) -> Int {
   nearest
 }
 
+// The patch whose middle is nearest.
+pub fn Sheet.nearest_patch(self, place: Vector) -> Int {
+  distances = List.filled_by(mesh.patches.size, i => @patch(i).middle().distance_to(place))
+  var nearest = 0
+  for i, distance in distances {
+    if distance < distances[nearest] { nearest = i }
+  }
+
+  nearest
+}
+
+// This is 0 anywhere on the sheet, however far apart its points have been drawn.
 pub fn Sheet.distance_to(self, place: Vector) -> F64 {
+  if mesh.patches.any(corners => triangle_at(@points, corners).covers(place)) { return 0.0 }
   @points[@nearest_point(place)].distance_to(place)
 }
 

@@ -8,6 +8,16 @@ pub fn Triangle.middle(self) -> Vector { (@a + @b + @c) / 3.0 }
 // This is negative if the triangle has been turned inside out.
 pub fn Triangle.area(self) -> F64 { (@b - @a).cross(@c - @a) / 2.0 }
 
+// Whether a place is in the triangle, either way up. Rounding can't leave a gap between neighbors.
+pub fn Triangle.covers(self, place: Vector) -> Bool {
+  parts = [
+    Triangle { ..self, a: place },
+    Triangle { ..self, b: place },
+    Triangle { ..self, c: place },
+  ]
+  parts.all(part => part.area() / @area() > -1e-9)
+}
+
 pub fn Triangle.centered(self) -> Triangle {
   middle = @middle()
   Triangle { a: @a - middle, b: @b - middle, c: @c - middle }
@@ -40,7 +50,10 @@ pub fn Triangle.grown_by(self, area: F64) -> Triangle {
 }
 
 const sample = Triangle { a: Vector(0.0, 0.0), b: Vector(4.0, 0.0), c: Vector(0.0, 3.0) }
+const sample_flipped = Triangle { ..sample, b: sample.c, c: sample.b }
 const sample_turned = Triangle { a: Vector(9.0, 0.0), b: Vector(9.0, 4.0), c: Vector(6.0, 0.0) }
 
 expect sample.area() == 6.0 and sample.grown_by(0.1).area().is_near(6.1, 0.001)
+expect sample.covers(Vector(2.0, 1.5)) and not sample.covers(Vector(2.0, 1.6))
+expect sample_flipped.covers(Vector(1.0, 1.0)) and not sample_flipped.covers(Vector(-0.1, 1.0))
 expect sample.centered().laid_over(sample_turned).b.distance_to(sample_turned.b) < 1e-9
