@@ -328,3 +328,17 @@ test "the smoke from a fallen bread doesn't hang over the next ball" {
   wait(300ms)
   expect color(tab, 200.0, 200.0) == clean
 }
+
+// How far down the picture the advice begins, from 0 at its top to 1 at its bottom.
+fn advice_level(tab: BrowserTab) -> F64 {
+  picture = tab.bounding_box(css("canvas"))
+  (tab.bounding_box(css(".advice")).y - picture.y) / picture.height
+}
+
+test "on a phone that's held sideways, the advice doesn't hide the ball" {
+  tab = open_kitchen()
+  tab.resize(640, 360)
+
+  // The ball ends at 252 mm, of the picture's 400.
+  expect advice_level(tab) > 252.0 / 400.0
+}
