@@ -342,3 +342,21 @@ test "on a phone that's held sideways, the advice doesn't hide the ball" {
   // The ball ends at 252 mm, of the picture's 400.
   expect advice_level(tab) > 252.0 / 400.0
 }
+
+test "in any window, the longest advice fits the picture's width and leaves a round uncovered" {
+  set_time_limit(180s)
+  tab = open_kitchen()
+  pat_out(tab)
+  expect tab.texts(css(".advice"))[0].starts_with("That's ready.")
+
+  // A round of 20 cm ends three quarters of the way down the picture.
+  for height in [320, 400, 800] {
+    for width in 320..1100 by 50 {
+      tab.resize(width, height)
+      advice = tab.bounding_box(css(".advice"))
+      picture = tab.bounding_box(css("canvas"))
+      expect advice_level(tab) >= 0.75
+      expect advice.x >= picture.x and advice.x + advice.width <= picture.x + picture.width
+    }
+  }
+}
