@@ -31,7 +31,7 @@ h1 em { font-weight: 400; color: var(--saffron) }
 aside { grid-area: side; display: flex; flex-direction: column; gap: 16px }
 aside > footer { display: flex; flex-wrap: wrap; justify-content: space-between; margin-top: auto }
 
-.stage { grid-area: stage; position: sticky; top: 24px; align-self: start }
+.stage { grid-area: stage; position: sticky; top: 24px; align-self: start; container-type: inline-size }
 .stage canvas {
   display: block;
   width: 100%;
@@ -67,6 +67,10 @@ aside > footer { display: flex; flex-wrap: wrap; justify-content: space-between;
   user-select: none;
 }
 .advice.silent { opacity: 0 }
+
+/* The advice has to stay off the dough, so it goes by the picture's size and not the window's. */
+@container (max-width: 560px) { .advice { bottom: 6px; font-size: 0.95rem } }
+@container (max-width: 280px) { .advice { position: static; margin-top: 8px } }
 
 .steps { display: flex; gap: 6px; margin: 0; padding: 0; list-style: none }
 .steps li { flex: 1; margin: 0; padding-top: 5px; border-top: 3px solid var(--hairline); color: #a8937c; font-size: 0.85rem }
@@ -132,6 +136,5 @@ dialog { background: #261912 }
 @media (max-width: 860px) and (orientation: portrait), (max-width: 560px) {
   main { grid-template: "header" "stage" "side" / minmax(0, 1fr); padding: 14px }
   h1 { font-size: 1.9rem }
-  .advice { bottom: 6px; font-size: 0.95rem }
   .stage { position: relative; top: 0 }
 }
