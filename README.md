@@ -8,6 +8,17 @@ experimental, and this one has only been tried in Chromium.
     stet test           # needs Chromium too
     stet prove
 
+## Questions for the owner
+
+- **Should raw and charred dough be added together?** Each is judged alone, so a bread that's 48%
+  doughy and 35% charred can be "Signed by the baker". Added up, it would be a failure, though no
+  name on the menu fits it.
+- **Should dough be able to fold over itself?** A pull that's dragged in circles can fold it, and so
+  can a wild swing or lifting a long strip by its middle. The fold stays, and each layer bakes and
+  grips as if it lay on the wall alone. Preventing that would take new motion.
+- **Should full-size dough take more fingerprints?** At 31 cm a fingertip is heard but leaves no
+  print. If it left one, the dough would crumple, having no room to spread.
+
 ## How to bake
 
 1. **Pat.** Tap the dough to pat it, or drag to pull it. Work makes it tight, and *Rest it* relaxes
@@ -33,8 +44,8 @@ The dough is 120,000 mg, shared among 2,400 triangular patches. These are proved
 - **Blisters rise where steam can be trapped.** There's no steam before the slap. In the oven a
   patch is baked ten times a second, and gains steam exactly when it's 2 to 6 mm thick, holds at
   least 25% of its weight in water and has reached 100 °C. The steam comes from its own water, and
-  stays. A patch with none doesn't rise, two seconds of steaming always lift it, and more steam
-  never lowers it.
+  stays. A patch with none doesn't rise, two seconds of steaming always lift it a little, and more
+  steam never lowers it.
 - **A patch peels when its load exceeds its grip, and only then.** The slap sticks every patch, and
   they're weighed after each baking. No move or tick loosens one in any other way, or sticks one
   back on.
@@ -45,6 +56,7 @@ The dough is 120,000 mg, shared among 2,400 triangular patches. These are proved
 - **Work tightens the dough and rest relaxes it,** until it's fully tight or fully slack. On the
   bench, it tightens with each pat, each fingerprint and each tick of a pull, and relaxes with each
   tick in which it isn't pulled. Water and flour do neither.
+- **Dough that a fingertip has touched has a print in it,** unless it was already full size.
 - **Dough stops growing at about 31 cm.** No tick on the bench, in the swing or in the oven leaves
   it measuring over 31.4 cm. It's measured at every step of its motion, and drawn in until it fits.
 - **A bread is lost to the coals exactly when no patch of it is left on the wall.** From then on it
@@ -63,11 +75,11 @@ These are only tested:
 
 - The motion, which is in floating point: that quick pulls spring back and slow ones stay, that
   tight dough resists, that swinging makes a teardrop, and that the bread sags.
-- What's fed to the rules: each patch's area and leverage, the wall's heat, and whether a gesture is
-  a pat or a pull.
+- What's fed to the rules: each patch's area and leverage, the wall's heat, whether a gesture is a
+  pat or a pull, that a press anywhere on the dough touches it, and the count of fingerprints.
 - That swinging tightens the dough, and that it relaxes while it hangs still.
-- Measuring the length, which goes by every third point of the rim and can be a centimeter short.
-  That the longest dough hangs without shaking, and fits on the wall above the coals.
+- Measuring the length, which goes by every third point of the rim and can be about a centimeter
+  short. That the longest dough hangs without shaking, and fits on the wall above the coals.
 - How fast dough warms and browns, what water and flour do, and how deep a fingerprint is.
 - That a falling bread is seen to drop, and reaches the plate if you press nothing. That its smoke
   and sound are called for once, that the page shows its seconds and its verdict, and that the menu
@@ -83,7 +95,8 @@ The sounds run during the tests, but nobody has listened to them.
 ## Choices that the brief left open
 
 - Dough never tears. It stops growing at about 31 cm, which is as much as the wall can take. There
-  it's taut, so no pull, swing or sag makes it longer.
+  it's taut, so no pull, swing or sag makes it longer. Pats spread it less and less as it nears
+  that length, even if it's a narrow strip. Swung low, it can dip into the coals unharmed.
 - Areas are measured to a hundredth of a square millimeter, up to 400 mm² for a patch.
 - Water and flour change a patch's moisture, but not its weight. Only the oven dries it otherwise.
 - A fingertip leaves dough about a quarter as thick, so a print in very thick dough chars only if

@@ -34,7 +34,7 @@ pub type Verdict =
   | fallen
 
 pub fn judge(tasting: Tasting, prints: Int, has_fallen: Bool) -> Verdict {
-  // A bread that nobody could eat is never praised.
+  // A bread that fell, is mostly raw or is mostly charred is never praised.
   claim if has_fallen or tasting.doughy > 50 or tasting.charred > 50 {
     result is :fallen | :raw | :burnt
   }
