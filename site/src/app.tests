@@ -167,6 +167,21 @@ test "a naan is patted, slapped, baked for twenty seconds, served and photograph
   expect not tab.is_checked("Garlic butter")
 }
 
+test "a bread that's raw on one side and burnt on the other is the worst of both" {
+  set_time_limit(180s)
+  tab = open_kitchen()
+  for _ in 0..20 { tap(tab, 270.0, 200.0) }
+  slap(tab)
+  pass(tab, 20s)
+  tab.click("Take it out")
+  expect step(tab) == "Eat" and doneness(tab)[1..] == ["28%", "29%"]
+  expect tab.texts(css("h2")) == ["Worst of both"]
+  expect tab.texts(css(".how"))
+    == ["Raw and burnt parts together spoil most of it. Pat it more evenly."]
+  tab.click("Menu 1/10")
+  expect tab.texts(css(".baked b")) == ["Worst of both"]
+}
+
 test "a ball that's slapped on as it is falls in the coals, and comes out charred" {
   set_time_limit(120s)
   tab = open_kitchen()
