@@ -2,8 +2,15 @@
 import ./dough { Dough }
 import ./patch { Patch, golden }
 
+pub type Percent = Int where 0 <= it <= 100
+
 // Each is a percentage of the bread's area. One patch can count toward several.
-pub data Tasting { blistered: Int = 0, doughy: Int = 0, charred: Int = 0, thin: Int = 0 }
+pub data Tasting {
+  blistered: Percent = 0,
+  doughy: Percent = 0,
+  charred: Percent = 0,
+  thin: Percent = 0,
+}
 
 pub fn Tasting.of(dough: Dough) -> Tasting {
   Tasting {
@@ -34,12 +41,10 @@ pub type Verdict =
   | fallen
 
 pub fn judge(tasting: Tasting, prints: Int, has_fallen: Bool) -> Verdict {
-  // A bread that fell, is mostly raw or is mostly charred is never praised.
-  claim if has_fallen or tasting.doughy > 50 or tasting.charred > 50 {
-    result is :fallen | :raw | :burnt
-  }
+  // A bread is praised exactly when it didn't fall, and at least half of it is fit to eat.
+  claim is_praise(result) == (not has_fallen and tasting.doughy + tasting.charred <= 50)
 
-  // Every other bread is, and a fault is only named if the bread has it.
+  // A fault is only named if the bread has it.
   claim (result is :fallen) == has_fallen
   claim if not has_fallen { deserves(result, tasting, prints) }
 
@@ -51,6 +56,10 @@ pub fn judge(tasting: Tasting, prints: Int, has_fallen: Bool) -> Verdict {
   if tasting.blistered < 40 { return :flatbread }
   if tasting.charred >= 10 { return :leopard }
   if tasting.doughy >= 10 { :pillow } else { :classic }
+}
+
+spec fn is_praise(name: Verdict) -> Bool {
+  name is :classic | :leopard | :pillow | :signature | :cracker | :flatbread
 }
 
 // What each name tells the baker. Only one fits any bread that didn't fall.
