@@ -10,9 +10,6 @@ experimental, and this one has only been tried in Chromium.
 
 ## Questions for the owner
 
-- **Should raw and charred dough be added together?** Each is judged alone, so a bread that's 48%
-  doughy and 35% charred can be "Signed by the baker". Added up, it would be a failure, though no
-  name on the menu fits it.
 - **Should dough be able to fold over itself?** A pull that's dragged in circles can fold it, and so
   can a wild swing or lifting a long strip by its middle. The fold stays, and each layer bakes and
   grips as if it lay on the wall alone. Preventing that would take new motion.
@@ -29,7 +26,7 @@ experimental, and this one has only been tried in Chromium.
    It has fallen from the moment that its last patch leaves the wall, and then *Take it out* can't
    save it.
 4. **Eat.** Butter it and save a picture. *Show thickness on the naan* reveals why it baked as it
-   did, and the *Menu* remembers which of the nine breads you've made.
+   did, and the *Menu* remembers which of the ten breads you've made.
 
 Without a pointer, Tab to the picture. The arrow keys move your hand, and Space presses.
 
@@ -65,8 +62,9 @@ The dough is 120,000 mg, shared among 2,400 triangular patches. These are proved
   take the bread out, which changes none of its dough. It's judged by its figures, and is never
   called lost.
 - **The count of seconds on the wall stops when the bread has fallen,** and not before.
-- **A bread that's measured as mostly raw or mostly charred is never praised,** and any other that
-  didn't fall always is. It gets the one name that fits its figures and its fingerprints, as
+- **A bread that didn't fall is praised exactly when its doughy and charred figures add up to 50 or
+  less.** Over 50% doughy is "Warm dough", over 50% charred is "Charcoal", and any other total over
+  50 is "Worst of both". It gets the one name that fits its figures and its fingerprints, as
   `deserves` in `rules/verdict.stet` lists them, and that name fits for as long as it's on the plate.
 
 The proofs say nothing about a call that panics or never ends, and it isn't proved that none can.
@@ -86,7 +84,7 @@ These are only tested:
   ticks only that bread.
 - The figures for blisters, dough and char. They go by area, to the nearest percent, so a bread
   that's 100% charred may still have a speck that isn't.
-- That fingerprints bake flat and dark, and that each of the nine breads can be made.
+- That fingerprints bake flat and dark, and that each of the ten breads can be made by its recipe.
 - The controls, the other figures and the picture. The rules decide how far each patch rises and
   browns, but the painter blends neighboring patches and chooses the outline of each blister.
 

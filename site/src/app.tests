@@ -220,7 +220,7 @@ test "a round that has dropped out of sight is lost to the coals, and the menu t
   tab.click("Take it out")
   expect step(tab) == "Eat" and tab.texts(css("h2")) == ["Lost to the coals"]
   expect doneness(tab)[2] == "100%"
-  tab.click("Menu 1/9")
+  tab.click("Menu 1/10")
   expect tab.texts(css(".baked b")) == ["Lost to the coals"]
 }
 
@@ -285,7 +285,7 @@ fn serve_raw(tab: BrowserTab) {
 test "the menu ticks off each kind of bread once, and remembers it after a reload" {
   set_time_limit(120s)
   tab = open_kitchen()
-  expect tab.is_visible("Menu 0/9")
+  expect tab.is_visible("Menu 0/10")
   for _ in 0..2 {
     serve_raw(tab)
     tab.click("Bake another")
@@ -293,10 +293,23 @@ test "the menu ticks off each kind of bread once, and remembers it after a reloa
   }
 
   tab.reload()
-  tab.click("Menu 1/9")
-  expect tab.count(css(".breads li")) == 9 and tab.texts(css(".baked b")) == ["Warm dough"]
+  tab.click("Menu 1/10")
+  expect tab.count(css(".breads li")) == 10 and tab.texts(css(".baked b")) == ["Warm dough"]
   tab.click("Back to the kitchen")
   expect tab.count(css(".breads li")) == 0
+}
+
+test "a baker who had made the first nine breads keeps every tick" {
+  tab = open_kitchen()
+  tab.store(
+    :local,
+    "baked",
+    `{"names":["classic","leopard","pillow","signature","cracker",`
+      + `"flatbread","raw","burnt","fallen"]}`,
+  )
+  tab.reload()
+  tab.click("Menu 9/10")
+  expect tab.texts(css(".breads li:not(.baked) b")) == ["Worst of both"]
 }
 
 test "the kitchen goes on working when the menu can't be saved" {
@@ -310,7 +323,7 @@ test "the kitchen goes on working when the menu can't be saved" {
 test "time stands still while the menu is open, and while the tab is hidden" {
   tab = open_kitchen()
   for _ in 0..5 { tab.press_in(css("canvas"), "space") }
-  tab.click("Menu 0/9")
+  tab.click("Menu 0/10")
   wait(2s)
   tab.press("escape")
   expect meter(tab, "Tightness") == 49

@@ -27,13 +27,16 @@ pub fn patted() -> Kitchen {
   kitchen
 }
 
-// Flours a round all over, or else from its top down to about `bottom`. Its middle is at 200.
-pub fn floured(take kitchen: Kitchen, bottom: Int = 325) -> Kitchen {
+// Strokes a round all over, or else from its top down to about `bottom`. Its middle is at 200.
+pub fn cover(edit kitchen: Kitchen, tool: Tool, bottom: Int = 325) {
   for y in 100..bottom by 25 {
-    kitchen.make(:press(:flour, Vector(120.0, F64(y))))
+    kitchen.make(:press(tool, Vector(120.0, F64(y))))
     kitchen.make(:drag(Vector(360.0, F64(y))))
   }
+}
 
+pub fn floured(take kitchen: Kitchen, bottom: Int = 325) -> Kitchen {
+  cover(edit kitchen, :flour, bottom: bottom)
   kitchen
 }
 

@@ -2,6 +2,7 @@
 import ../motion/vector { Vector }
 import ./baker { patted, slapped, tap }
 import ./kitchen { Kitchen }
+import ./stage
 
 fn verdict_after(take shaped: Kitchen, seconds: F64) -> Verdict {
   var game = slapped(shaped)
@@ -48,4 +49,23 @@ test "patting and resting for long enough makes a cracker" {
   }
 
   expect verdict_after(game, 13.0) == :cracker
+}
+
+// Without the water, most of these would fall off the wall.
+test "patting one spot and wetting it all makes the worst of both, on any side and at any pace" {
+  set_time_limit(180s)
+  (offset, pause) = each(
+    (Vector(20.0, 0.0), 0.0),
+    (Vector(-40.0, 0.0), 0.5),
+    (Vector(0.0, 30.0), 0.2),
+    (Vector(0.0, -40.0), 0.0),
+  )
+  var game = Kitchen()
+  for _ in 0..30 {
+    tap(edit game, :hand, stage.middle + offset)
+    game.advance(pause)
+  }
+
+  baker.cover(edit game, :water)
+  expect verdict_after(game, 20.0) == :lopsided
 }

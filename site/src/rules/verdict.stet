@@ -38,6 +38,7 @@ pub type Verdict =
   | flatbread
   | raw
   | burnt
+  | lopsided
   | fallen
 
 pub fn judge(tasting: Tasting, prints: Int, has_fallen: Bool) -> Verdict {
@@ -51,6 +52,7 @@ pub fn judge(tasting: Tasting, prints: Int, has_fallen: Bool) -> Verdict {
   if has_fallen { return :fallen }
   if tasting.doughy > 50 { return :raw }
   if tasting.charred > 50 { return :burnt }
+  if tasting.doughy + tasting.charred > 50 { return :lopsided }
   if tasting.thin >= 40 { return :cracker }
   if prints >= 5 { return :signature }
   if tasting.blistered < 40 { return :flatbread }
@@ -64,7 +66,7 @@ spec fn is_praise(name: Verdict) -> Bool {
 
 // What each name tells the baker. Only one fits any bread that didn't fall.
 spec fn deserves(name: Verdict, tasting: Tasting, prints: Int) -> Bool {
-  is_edible = tasting.doughy <= 50 and tasting.charred <= 50
+  is_edible = tasting.doughy + tasting.charred <= 50
   is_soft = is_edible and tasting.thin < 40
   is_plain_naan = is_soft and prints < 5 and tasting.blistered >= 40
   match name {
@@ -76,6 +78,7 @@ spec fn deserves(name: Verdict, tasting: Tasting, prints: Int) -> Bool {
     :flatbread => is_soft and prints < 5 and tasting.blistered < 40
     :raw => tasting.doughy > 50
     :burnt => tasting.charred > 50 and tasting.doughy <= 50
+    :lopsided => not is_edible and tasting.doughy <= 50 and tasting.charred <= 50
     :fallen => false
   }
 }

@@ -64,3 +64,25 @@ test verdict_on {
   40, 9, 9, 39, 4   => :classic
   40, 10, 9, 39, 4  => :pillow
 }
+
+test "raw and charred dough count together" {
+  (doughy, charred, expected) = each(
+    (25, 25, Verdict.leopard),
+    (26, 25, Verdict.lopsided),
+    (50, 1, Verdict.lopsided),
+    (1, 50, Verdict.lopsided),
+    (50, 50, Verdict.lopsided),
+    (50, 0, Verdict.pillow),
+    (0, 50, Verdict.leopard),
+    (51, 30, Verdict.raw),
+    (30, 51, Verdict.burnt),
+  )
+  expect verdict_on(60, doughy, charred, 0, 0) == expected
+}
+
+test "neither fingerprints nor thinness redeem a bread that's mostly spoiled" {
+  (thin, prints) = each((0, 0), (0, 28), (45, 0))
+  expect verdict_on(60, 48, 35, thin, prints) == :lopsided
+}
+
+expect verdict_on(60, 20, 30, 0, 28) == :signature

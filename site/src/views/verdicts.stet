@@ -10,6 +10,7 @@ pub table title(verdict: Verdict) -> Str {
   :flatbread => "Plain flatbread"
   :raw       => "Warm dough"
   :burnt     => "Charcoal"
+  :lopsided  => "Worst of both"
   :fallen    => "Lost to the coals"
 }
 
@@ -22,6 +23,7 @@ pub table remark(verdict: Verdict) -> Str {
   :flatbread => "It trapped little steam, but it'll still mop a plate."
   :raw       => "Most of it never cooked. Pat it thinner, or leave it in longer."
   :burnt     => "It held on to the wall far longer than was good for it."
+  :lopsided  => "Raw and burnt parts together spoil most of it. Pat it more evenly."
   :fallen    => "Its weight beat its grip. Thick dough drops at once, and dry bread in the end."
 }
 
@@ -34,5 +36,6 @@ pub table recipe(verdict: Verdict) -> Str {
   :flatbread => "Flour it all over, and watch its grip."
   :raw       => "Be far too impatient."
   :burnt     => "Wait until the very last moment."
+  :lopsided  => "Pat one off-center spot thirty times, wet it all, and bake for twenty seconds."
   :fallen    => "Slap on a whole ball, or just walk away."
 }
