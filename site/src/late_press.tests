@@ -25,3 +25,77 @@ test "a press just after a lost bread lands leaves its verdict, and a later one 
   if is_by_key { tab.press("enter") } else { tab.click("Bake another") }
   expect step(tab) == "Pat"
 }
+
+type Presser = mouse | finger | enter | space
+
+fn press_down(tab: BrowserTab, presser: Presser) {
+  match presser {
+    :mouse => {
+      tab.point_at(css(".next"), 20.0, 20.0)
+      tab.pointer_down()
+    }
+    :finger => tab.finger_down(css(".next"), 20.0, 20.0)
+    :enter | :space => tab.key_down(presser.name)
+  }
+}
+
+fn let_go(tab: BrowserTab, presser: Presser) {
+  match presser {
+    :mouse => tab.pointer_up()
+    :finger => tab.finger_up()
+    :enter | :space => tab.key_up(presser.name)
+  }
+}
+
+// Frames are a tenth of a second apart, so these are the second's first, its last and the next.
+test "however it's pressed, the main button works exactly when the verdict has had its second" {
+  set_time_limit(180s)
+  (presser, delay) = (each(Presser.all), each(0ms, 900ms, 1s))
+  tab = lose_a_ball()
+  wait(delay)
+  press_down(tab, presser)
+  let_go(tab, presser)
+  pass(tab, 1s)
+  expect step(tab) == if delay < 1s { "Eat" } else { "Pat" }
+  expect tab.is_focused(css(".next"))
+}
+
+test "a press that's held until the second is over isn't saved for then, and the next one works" {
+  set_time_limit(120s)
+  presser = each(Presser.all)
+  tab = lose_a_ball()
+  wait(900ms)
+  press_down(tab, presser)
+  wait(200ms)
+  if presser is :enter | :space { tab.key_repeat(presser.name) }
+  let_go(tab, presser)
+  pass(tab, 1s)
+  expect is_verdict_shown(tab)
+  press_down(tab, presser)
+  let_go(tab, presser)
+  expect step(tab) == "Pat"
+}
+
+test "New dough works at once after a lost bread lands, and so does the main button then" {
+  set_time_limit(120s)
+  tab = lose_a_ball()
+  wait(300ms)
+  tab.click("New dough")
+  expect step(tab) == "Pat"
+  tab.click("Lift it to the oven")
+  expect step(tab) == "Swing"
+}
+
+test "the main button works at once for a bread that the baker took out, even as it fell" {
+  set_time_limit(120s)
+  (delay, verdict) = each((0ms, "Warm dough"), (1400ms, "Lost to the coals"))
+  tab = open_kitchen()
+  tab.click("Lift it to the oven")
+  pass(tab, 1s)
+  tab.click("Slap it on the wall")
+  wait(delay + 100ms)
+  tab.click("Take it out")
+  expect step(tab) == "Eat" and tab.texts(css("h2")) == [verdict]
+  tab.click("Bake another")
+  expect step(tab) == "Pat"
+}
