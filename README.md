@@ -28,6 +28,9 @@ experimental, and this one has only been tried in Chromium.
 4. **Eat.** Butter it and save a picture. *Show thickness on the naan* reveals why it baked as it
    did, and the *Menu* remembers which of the ten breads you've made.
 
+For one second after a lost bread reaches the plate by itself, the main button does nothing, so that
+a late press can't throw the verdict away. *New dough* always works at once.
+
 Without a pointer, Tab to the picture. The arrow keys move your hand, and Space presses.
 
 ## The rules
@@ -61,6 +64,8 @@ The dough is 120,000 mg, shared among 2,400 triangular patches. These are proved
   wait. (*New dough* throws it away unjudged, as it does any bread.) While any patch holds, you can
   take the bread out, which changes none of its dough. It's judged by its figures, and is never
   called lost.
+- **A lost bread that reaches the plate by itself gets one second to be read,** and no other bread
+  does. Only new dough cuts that second short. That the main button obeys it is only tested.
 - **The count of seconds on the wall stops when the bread has fallen,** and not before.
 - **A bread that didn't fall is praised exactly when its doughy and charred figures add up to 50 or
   less.** Over 50% doughy is "Warm dough", over 50% charred is "Charcoal", and any other total over
@@ -99,7 +104,9 @@ The sounds run during the tests, but nobody has listened to them.
 - Water and flour change a patch's moisture, but not its weight. Only the oven dries it otherwise.
 - A fingertip leaves dough about a quarter as thick, so a print in very thick dough chars only if
   it's patted out afterward.
-- Time stands still while the menu is open or the tab is hidden. Only the menu outlasts a reload.
+- Time stands still while the menu is open or the tab is hidden, and so does a lost bread's second.
+  A press that begins in that second does nothing, however long it's held.
+- Only the menu outlasts a reload.
 
 ## The code
 

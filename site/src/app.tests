@@ -352,6 +352,9 @@ test "the smoke from a fallen bread doesn't hang over the next ball" {
   clean = color(tab, 200.0, 200.0)
   slap(tab)
   expect becomes_true(5s, () => tab.is_visible("Bake another"))
+
+  // The button works after one second, and the smoke lasts for more than two.
+  wait(1s)
   tab.click("Bake another")
   wait(300ms)
   expect color(tab, 200.0, 200.0) == clean

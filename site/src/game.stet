@@ -26,7 +26,8 @@ pub fn go_on() {
     :pat => make(:lift)
     :swing => make(:slap)
     :bake => make(:take_out)
-    :eat => start_over()
+    // A press that was meant for "Take it out" mustn't throw the verdict away.
+    :eat => if not @report.has_just_landed { start_over() }
   }
 }
 

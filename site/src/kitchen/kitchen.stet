@@ -1,5 +1,5 @@
 // The whole game, apart from the page: one bread, and the scene that it has reached.
-import ../motion/sheet { tick_seconds }
+import ../motion/sheet { tick_seconds, ticks_per_second }
 import ../motion/vector { Vector }
 import ../rules/dough { keeps_shares }
 import ../rules/verdict { Tasting, Verdict, judge }
@@ -42,6 +42,8 @@ pub type Kitchen {
   // Time that has passed, but doesn't yet make up a tick.
   spare_seconds: F64 = 0.0,
   cues: List<Cue> = [],
+  // What's left of the second that a baker gets to read a verdict that came by itself.
+  reading_ticks: Size = 0,
 }
   // Through a whole game, each patch has the share that it has in a fresh ball.
   claim keeps_shares(Naan().dough.patches, @naan.dough.patches)
@@ -55,6 +57,8 @@ pub type Kitchen {
   }
   // It's always served charred all over.
   claim if @scene is :plate(:fallen) { Tasting.of(@naan.dough).charred == 100 }
+  // No other bread keeps the baker waiting.
+  claim @reading_ticks == 0 or @scene is :plate(:fallen)
   // A patch that has peeled never sticks again.
   claim every method {
     if old @scene is :oven(before) and @scene is :oven(after) {
@@ -69,6 +73,8 @@ pub type Kitchen {
 pub fn Kitchen.new() -> Kitchen { Kitchen { naan: Naan(), scene: :bench(Bench()) } }
 
 pub fn Kitchen.take_cues(edit self) -> List<Cue> { replace(edit @cues, []) }
+
+pub fn Kitchen.has_just_landed(self) -> Bool { @reading_ticks > 0 }
 
 // Ticks are all the same length, so the dough behaves alike at any frame rate.
 pub fn Kitchen.advance(edit self, seconds: F64) {
@@ -85,7 +91,14 @@ fn Kitchen.tick(edit self) {
   // Only a lost bread reaches the plate by itself.
   claim if @scene is :plate(_) { identical(@scene, old @scene) or is_lost(old @scene) }
 
-  // Until then it stays in the oven, where a patch peels only when its load exceeds its grip.
+  // The baker then gets one second to read its verdict, which is 60 ticks.
+  claim if old @scene is :oven(_) and @scene is :plate(_) {
+    @reading_ticks == 60
+  } else {
+    @reading_ticks == max(old @reading_ticks - 1, 0)
+  }
+
+  // Until it's lost, it stays in the oven, where a patch peels only when its load exceeds its grip.
   claim if old @scene is :oven(before) and not is_lost(old @scene) {
     @scene is :oven(after) and oven.peels_by_load(before, after, @naan)
   }
@@ -99,9 +112,15 @@ fn Kitchen.tick(edit self) {
   match edit @scene {
     :bench(bench) => bench.tick(edit @naan)
     :swing(swing) => swing.tick(edit @naan)
-    :oven(wall) if wall.has_fallen() and oven.is_in_coals(@naan) => @take_out()
+    :oven(wall) if wall.has_fallen() and oven.is_in_coals(@naan) => {
+      @take_out()
+      @reading_ticks = ticks_per_second
+    }
     :oven(wall) => wall.tick(edit @naan)
-    :plate(_) => @naan.drift_to_middle()
+    :plate(_) => {
+      @naan.drift_to_middle()
+      @reading_ticks = max(@reading_ticks - 1, 0)
+    }
   }
 }
 
@@ -123,6 +142,9 @@ pub fn Kitchen.make(edit self, move: Move) {
     identical(@naan.dough, old @naan.dough)
       and @scene == :plate(judge(Tasting.of(@naan.dough), old @naan.prints.size, false))
   }
+
+  // No move begins a second of reading, and only new dough cuts it short.
+  claim @reading_ticks == if move is :start_over { 0 } else { old @reading_ticks }
 
   if move is :start_over { self = Kitchen() }
   match edit @scene {

@@ -23,6 +23,8 @@ pub data Report {
   seconds_baked: Int = 0,
   strain_percent: Int = 0,
   verdict: Verdict? = none,
+  // Whether a lost bread reached the plate by itself less than a second ago.
+  has_just_landed: Bool = false,
 }
 
 pub fn Report.on(kitchen: Kitchen) -> Report {
@@ -44,7 +46,12 @@ pub fn Report.on(kitchen: Kitchen) -> Report {
       seconds_baked: oven.seconds(),
       strain_percent: oven.strain_percent(kitchen.naan),
     }
-    :plate(judged) => Report { ..basics, step: :eat, verdict: judged }
+    :plate(judged) => Report {
+      ..basics,
+      step: :eat,
+      verdict: judged,
+      has_just_landed: kitchen.has_just_landed(),
+    }
   }
 }
 
