@@ -268,6 +268,36 @@ test "tight dough asks for a rest, can't be patted under the cloth, and comes ou
   expect meter(tab, "Tightness") == 0 and color(tab, 100.0, 100.0).r < 130
 }
 
+test "full-size dough is said to be too taut for a print, but only while Fingertip is chosen" {
+  set_time_limit(180s)
+  taut = "It's too taut to take a print."
+  tab = open_kitchen()
+  pat_out(tab)
+  tab.click("Fingertip")
+  expect tab.texts(css(".advice"))[0].starts_with("That's ready.")
+
+  point(tab, 240.0, 200.0)
+  tab.pointer_down()
+  for turn in 0..50 {
+    point(tab, 240.0 + 190.0 * (F64(turn) * 2.1).sin(), 200.0 + 190.0 * (F64(turn) * 1.3).cos())
+    wait(100ms)
+  }
+
+  tab.pointer_up()
+  tap(tab, 270.0, 210.0)
+  expect tab.texts(css(".advice")) == [taut]
+  for tool in ["Hand", "Water", "Flour"] {
+    tab.click(tool)
+    expect tab.texts(css(".advice")) == ["That's as big as the oven can take."]
+  }
+
+  tab.click("Fingertip")
+  expect tab.texts(css(".advice")) == [taut]
+  tab.click("Lift it to the oven")
+  expect step(tab) == "Swing"
+  expect tab.texts(css(".advice")) == ["Drag to swing it. Let go to slap it!"]
+}
+
 test "the sound can be turned off and on" {
   tab = open_kitchen()
   tab.click("Sound")

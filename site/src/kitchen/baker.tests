@@ -27,6 +27,21 @@ pub fn patted() -> Kitchen {
   kitchen
 }
 
+// Scribbles on a round with a fingertip until it's at least this long, in millimeters.
+pub fn scribbled_to(length: F64) -> Kitchen {
+  var kitchen = patted(), turn = 0.0
+  kitchen.make(:press(:fingertip, stage.middle))
+  while kitchen.naan.sheet.length() < length {
+    kitchen.make(:drag(stage.middle + Vector((turn * 2.1).sin(), (turn * 1.3).cos()) * 190.0))
+    kitchen.advance(0.1)
+    turn += 1.0
+  }
+
+  kitchen.make(:release)
+  _ = kitchen.take_cues()
+  kitchen
+}
+
 // Strokes a round all over, or else from its top down to about `bottom`. Its middle is at 200.
 pub fn cover(edit kitchen: Kitchen, tool: Tool, bottom: Int = 325) {
   for y in 100..bottom by 25 {

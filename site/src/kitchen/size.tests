@@ -97,3 +97,17 @@ test "a pull can't draw a 30 cm round past 31 cm, even while it's held" {
   game.advance(3.0)
   expect_about_31_cm(game)
 }
+
+test "a fingertip is silent on full-size dough, and prints and is heard on a 20 cm round" {
+  set_time_limit(120s)
+  var game = patted()
+  _ = game.take_cues()
+  baker.tap(edit game, :fingertip, stage.middle)
+  expect game.naan.prints.size == 1 and game.take_cues() == [:touch(:fingertip, stage.middle)]
+
+  game = baker.scribbled_to(313.5)
+  before = game.naan
+  game.make(:press(:fingertip, stage.middle + Vector(30.0, 10.0)))
+  expect game.naan == before
+  expect game.take_cues().is_empty()
+}
