@@ -51,6 +51,19 @@ fn Bench.mark(edit self, edit naan: Naan, tool: Tool, place: Vector) {
 }
 
 fn Bench.touch(edit self, edit naan: Naan, tool: Tool, place: Vector) {
+  // A fingertip is heard only when it presses a print into the dough, at the nearest patch.
+  claim if tool == :fingertip and @cues.size != old @cues.size {
+    naan.prints.has((old naan.sheet).nearest_patch(place))
+      and has_tightened(old naan.dough, naan.dough)
+  }
+
+  // Every touch is heard once, except a fingertip's on full-size dough, which does nothing at all.
+  claim if tool == :fingertip and old naan.room_to_grow() == 0.0 {
+    identical(@cues, old @cues) and identical(naan, old naan)
+  } else {
+    identical(@cues, old @cues + [Cue.touch(tool, place)])
+  }
+
   touches.touch(edit naan, tool, place)
   @cues.push(:touch(tool, place))
 }

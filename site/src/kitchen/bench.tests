@@ -98,6 +98,24 @@ test "every tool touches the dough wherever it's pressed, however wide the patch
   expect ball.dough != before and ball.prints.size == if tool == :fingertip { 1 } else { 0 }
 }
 
+// These are just under and over full size, so a stroke may make the dough taut on its way.
+type Radius = Int where 150 <= it <= 157
+
+test "a fingertip is heard once for each print that it presses, however large the dough" (
+  radius: Radius,
+  from: (i8, i8),
+  to: (i8, i8),
+) {
+  var round = Naan { ..Naan(), sheet: sheet.Sheet(stage.middle, F64(radius)) }, bench = Bench()
+  round.measure()
+  bench.make(edit round, :press(:fingertip, stage.middle + Vector(F64(from.0), F64(from.1))))
+  bench.make(edit round, :drag(stage.middle + Vector(F64(to.0), F64(to.1))))
+  bench.make(edit round, :release)
+
+  // A stroke's marks are further apart than a patch is wide, so no two share a print.
+  expect bench.cues.size == round.prints.size
+}
+
 test "a fingertip thins only the dough that's under it" {
   var ball = Naan()
   tap(edit ball, :fingertip, stage.middle)
