@@ -13,8 +13,6 @@ experimental, and this one has only been tried in Chromium.
 - **Should dough be able to fold over itself?** A pull that's dragged in circles can fold it, and so
   can a wild swing or lifting a long strip by its middle. The fold stays, and each layer bakes and
   grips as if it lay on the wall alone. Preventing that would take new motion.
-- **Should full-size dough take more fingerprints?** At 31 cm a fingertip is heard but leaves no
-  print. If it left one, the dough would crumple, having no room to spread.
 
 ## How to bake
 
@@ -56,7 +54,9 @@ The dough is 120,000 mg, shared among 2,400 triangular patches. These are proved
 - **Work tightens the dough and rest relaxes it,** until it's fully tight or fully slack. On the
   bench, it tightens with each pat, each fingerprint and each tick of a pull, and relaxes with each
   tick in which it isn't pulled. Water and flour do neither.
-- **Dough that a fingertip has touched has a print in it,** unless it was already full size.
+- **A fingertip's sound is called for exactly when it presses a print.** A touch always prints,
+  unless the dough is already full size, and then it changes nothing. The advice that says so is
+  only tested.
 - **Dough stops growing at about 31 cm.** No tick on the bench, in the swing or in the oven leaves
   it measuring over 31.4 cm. It's measured at every step of its motion, and drawn in until it fits.
 - **A bread is lost to the coals exactly when no patch of it is left on the wall.** From then on it
@@ -100,6 +100,9 @@ The sounds run during the tests, but nobody has listened to them.
 - Dough never tears. It stops growing at about 31 cm, which is as much as the wall can take. There
   it's taut, so no pull, swing or sag makes it longer. Pats spread it less and less as it nears
   that length, even if it's a narrow strip. Swung low, it can dip into the coals unharmed.
+- Taut dough takes no fingerprints, since it would crumple. That begins at 31.3 cm, so dough that's
+  shown as 31 cm may take a few more, as may taut dough that has been left to shrink a little. A
+  press on an old print is heard, and the print still counts once.
 - Areas are measured to a hundredth of a square millimeter, up to 400 mm² for a patch.
 - Water and flour change a patch's moisture, but not its weight. Only the oven dries it otherwise.
 - A fingertip leaves dough about a quarter as thick, so a print in very thick dough chars only if

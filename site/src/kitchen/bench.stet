@@ -58,14 +58,13 @@ fn Bench.touch(edit self, edit naan: Naan, tool: Tool, place: Vector) {
   }
 
   // Every touch is heard once, except a fingertip's on full-size dough, which does nothing at all.
-  claim if tool == :fingertip and old naan.room_to_grow() == 0.0 {
+  claim if tool == :fingertip and old naan.is_taut() {
     identical(@cues, old @cues) and identical(naan, old naan)
   } else {
     identical(@cues, old @cues + [Cue.touch(tool, place)])
   }
 
-  touches.touch(edit naan, tool, place)
-  @cues.push(:touch(tool, place))
+  if touches.touch(edit naan, tool, place) { @cues.push(:touch(tool, place)) }
 }
 
 fn Bench.drag(edit self, edit naan: Naan, place: Vector) {

@@ -59,7 +59,7 @@ test "a pat tightens the dough, and it relaxes when it's left alone" {
 // They do more than ten slow pats, since the dough has no time to spread out from under the palm.
 test "ten pats in one frame don't flatten the dough to paper" {
   var ball = Naan(), bench = Bench()
-  for _ in 0..10 { touches.touch(edit ball, :hand, stage.middle) }
+  for _ in 0..10 { _ = touches.touch(edit ball, :hand, stage.middle) }
   run(edit bench, edit ball, 60)
   expect ball.dough.gauge_percents()[0] == 0
 }

@@ -68,6 +68,8 @@ pub fn Naan.slackness(self) -> F64 {
 // This falls from 1 to 0 as the bread grows too long for the oven's wall.
 pub fn Naan.room_to_grow(self) -> F64 { ramp(@sheet.length(), full_length, large_length) }
 
+pub fn Naan.is_taut(self) -> Bool { @room_to_grow() == 0.0 }
+
 // Slides the bread a little of the way to the middle of the stage.
 pub fn Naan.drift_to_middle(edit self) {
   @sheet.move_by((stage.middle - @sheet.bounds().middle()) * 0.06)

@@ -14,6 +14,7 @@ pub data Report {
   step: Step,
   tightness_percent: Int,
   length_cm: Int,
+  is_taut: Bool,
   gauge_percents: List<Int>,
   tasting: Tasting,
   // How far the cloth covers the dough, from 0 to 1.
@@ -33,6 +34,7 @@ pub fn Report.on(kitchen: Kitchen) -> Report {
     step: :pat,
     tightness_percent: dough.tightness / 10,
     length_cm: (kitchen.naan.sheet.length() / 10.0).round().to_int_clamped(),
+    is_taut: kitchen.naan.is_taut(),
     gauge_percents: dough.gauge_percents(),
     tasting: Tasting.of(dough),
   }

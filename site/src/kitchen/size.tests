@@ -111,3 +111,19 @@ test "a fingertip is silent on full-size dough, and prints and is heard on a 20 
   expect game.naan == before
   expect game.take_cues().is_empty()
 }
+
+test "dough that's shown as 31 cm is only reported as taut once it takes no print" {
+  set_time_limit(120s)
+  var game = patted_to_30_cm(), prints_at_31_cm = 0
+  for i in 0..2000 {
+    before = Report.on(game)
+    _ = game.take_cues()
+    game.make(:press(:fingertip, stage.middle + Vector.at_angle(F64(i) * 2.4) * F64(i % 120)))
+    expect game.take_cues().is_empty() == before.is_taut
+    if before.is_taut { break }
+    if before.length_cm == 31 { prints_at_31_cm += 1 }
+    game.advance(tick_seconds)
+  }
+
+  expect prints_at_31_cm > 0 and Report.on(game).is_taut
+}

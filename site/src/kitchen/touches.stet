@@ -16,7 +16,8 @@ const fingertip_gap = 0.7
 
 const dent_radius = 6.0
 
-pub fn touch(edit naan: Naan, tool: Tool, place: Vector) {
+// Returns false if the dough wouldn't take the touch.
+pub fn touch(edit naan: Naan, tool: Tool, place: Vector) -> Bool {
   // A pat is work, and so is any fingertip that leaves a mark. Water and flour aren't.
   claim match tool {
     :hand => has_tightened(old naan.dough, naan.dough)
@@ -25,9 +26,12 @@ pub fn touch(edit naan: Naan, tool: Tool, place: Vector) {
   }
 
   // A fingertip always leaves a print, until the dough is too large to make room for one.
-  claim if tool == :fingertip and old naan.room_to_grow() != 0.0 {
+  claim if tool == :fingertip and not old naan.is_taut() {
     has_tightened(old naan.dough, naan.dough) and naan.prints.size > 0
   }
+
+  // Dough that's already taut would crumple if it were pushed aside.
+  if tool == :fingertip and naan.is_taut() { return false }
 
   under = naan.sheet.patches_under(place, tool.radius)
   match tool {
@@ -36,6 +40,8 @@ pub fn touch(edit naan: Naan, tool: Tool, place: Vector) {
     :water => moisten(edit naan, under, 160.0)
     :flour => moisten(edit naan, under, -220.0)
   }
+
+  true
 }
 
 // A palm is flat, so it presses hardest on the thickest dough.
@@ -52,8 +58,6 @@ fn pat(edit naan: Naan, under: [(Int, F64)]) {
 }
 
 fn poke(edit naan: Naan, place: Vector) {
-  // Dough that's already taut would crumple if it were pushed aside.
-  if naan.room_to_grow() == 0.0 { return }
   nearest = naan.sheet.nearest_patch(place)
   growth = (naan.thickness(nearest) / fingertip_gap).clamp(1.0, 4.4)
   naan.sheet.dent(naan.sheet.patch(nearest).middle(), dent_radius, growth)

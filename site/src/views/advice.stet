@@ -1,10 +1,11 @@
 // The baker's word of advice, which follows the state of the bread.
 import ../kitchen/report { Report }
+import ../kitchen/touches { Tool }
 import ../rules/verdict
 
-pub fn about(now: Report) -> Str {
+pub fn about(now: Report, tool: Tool) -> Str {
   match now.step {
-    :pat => at_bench(now)
+    :pat => at_bench(now, tool)
     :swing => if thick_percent(now) > 80 {
       "That's heavy dough for a wall. Brave."
     } else {
@@ -17,8 +18,9 @@ pub fn about(now: Report) -> Str {
 
 fn thick_percent(now: Report) -> Int { now.gauge_percents[2] }
 
-fn at_bench(now: Report) -> Str {
+fn at_bench(now: Report, tool: Tool) -> Str {
   if now.cloth > 0.0 { return "Shh. It's resting." }
+  if now.is_taut and tool == :fingertip { return "It's too taut to take a print." }
   if now.length_cm >= 31 { return "That's as big as the oven can take." }
   if now.tightness_percent >= 75 { return "It's tight, and fighting back. Let it rest." }
   if thick_percent(now) >= 99 { return "Tap the dough to pat it, or give it a pull." }
@@ -43,7 +45,11 @@ fn in_oven(now: Report) -> Str {
 const fresh = report.first_report
 const cooked = Report { ..fresh, step: :bake, tasting: verdict.Tasting { blistered: 90 } }
 
-expect about(Report { ..fresh, gauge_percents: [0, 100, 0] }).starts_with("That's ready.")
-expect about(Report { ..fresh, length_cm: 32 }) == "That's as big as the oven can take."
-expect about(cooked).starts_with("It's cooked through.")
-expect about(Report { ..cooked, strain_percent: 55 }) == "It's losing its grip!"
+expect about(Report { ..fresh, gauge_percents: [0, 100, 0] }, :hand).starts_with("That's ready.")
+expect about(Report { ..fresh, length_cm: 32 }, :hand) == "That's as big as the oven can take."
+expect about(cooked, :hand).starts_with("It's cooked through.")
+expect about(Report { ..cooked, strain_percent: 55 }, :hand) == "It's losing its grip!"
+
+// Dough is shown as 31 cm a little before it's taut, and still takes prints then.
+expect about(Report { ..fresh, length_cm: 31 }, :fingertip) == "That's as big as the oven can take."
+expect about(Report { ..fresh, is_taut: true, cloth: 1.0 }, :fingertip) == "Shh. It's resting."

@@ -63,7 +63,7 @@ pub view Stage() {
       on.blur={controls.drop_everything()}
     ></canvas>
     <p class="advice" class.silent={game.report.step == :eat} role="status">
-      {advice.about(game.report)}
+      {advice.about(game.report, game.tool)}
     </p>
   </div>
 }
