@@ -8,12 +8,6 @@ experimental, and this one has only been tried in Chromium.
     stet test           # needs Chromium too
     stet prove
 
-## Questions for the owner
-
-- **Should dough be able to fold over itself?** A pull that's dragged in circles can fold it, and so
-  can a wild swing or lifting a long strip by its middle. The fold stays, and each layer bakes and
-  grips as if it lay on the wall alone. Preventing that would take new motion.
-
 ## How to bake
 
 1. **Pat.** Tap the dough to pat it, or drag to pull it. Work makes it tight, and *Rest it* relaxes
@@ -61,9 +55,8 @@ The dough is 120,000 mg, shared among 2,400 triangular patches. These are proved
   it measuring over 31.4 cm. It's measured at every step of its motion, and drawn in until it fits.
 - **A bread is lost to the coals exactly when no patch of it is left on the wall.** From then on it
   can only be served as lost, with its char measured at the full 100%, whether you take it out or
-  wait. (*New dough* throws it away unjudged, as it does any bread.) While any patch holds, you can
-  take the bread out, which changes none of its dough. It's judged by its figures, and is never
-  called lost.
+  wait. While any patch holds, you can take the bread out, which changes none of its dough. It's
+  judged by its figures, and is never called lost.
 - **A lost bread that reaches the plate by itself gets one second to be read,** and no other bread
   does. Only new dough cuts that second short. That the main button obeys it is only tested.
 - **The count of seconds on the wall stops when the bread has fallen,** and not before.
@@ -99,10 +92,14 @@ The sounds run during the tests, but nobody has listened to them.
 
 - Dough never tears. It stops growing at about 31 cm, which is as much as the wall can take. There
   it's taut, so no pull, swing or sag makes it longer. Pats spread it less and less as it nears
-  that length, even if it's a narrow strip. Swung low, it can dip into the coals unharmed.
+  that length, even if it's a narrow strip.
 - Taut dough takes no fingerprints, since it would crumple. That begins at 31.3 cm, so dough that's
   shown as 31 cm may take a few more, as may taut dough that has been left to shrink a little. A
   press on an old print is heard, and the print still counts once.
+- Dough may fold over itself, as when a pull is dragged in circles. The fold stays, and each layer
+  bakes and grips as if it were alone.
+- Dough that's swung low may dip into the coals unharmed.
+- *New dough* throws any bread away unjudged, even during its fall.
 - Areas are measured to a hundredth of a square millimeter, up to 400 mm² for a patch.
 - Water and flour change a patch's moisture, but not its weight. Only the oven dries it otherwise.
 - A fingertip leaves dough about a quarter as thick, so a print in very thick dough chars only if
