@@ -48,17 +48,18 @@ The dough is 120,000 mg, shared among 2,400 triangular patches. These are proved
 - **Work tightens the dough and rest relaxes it,** until it's fully tight or fully slack. On the
   bench, it tightens with each pat, each fingerprint and each tick of a pull, and relaxes with each
   tick in which it isn't pulled. Water and flour do neither.
-- **A fingertip's sound is called for exactly when it presses a print.** A touch always prints,
-  unless the dough is already full size, and then it changes nothing. The advice that says so is
-  only tested.
+- **A fingertip's touch calls for its sound exactly when it presses a print.** It always prints
+  unless the dough is taut, and then it changes nothing. Telling when dough is taut, passing the
+  call on and the advice are only tested.
 - **Dough stops growing at about 31 cm.** No tick on the bench, in the swing or in the oven leaves
   it measuring over 31.4 cm. It's measured at every step of its motion, and drawn in until it fits.
 - **A bread is lost to the coals exactly when no patch of it is left on the wall.** From then on it
   can only be served as lost, with its char measured at the full 100%, whether you take it out or
   wait. While any patch holds, you can take the bread out, which changes none of its dough. It's
   judged by its figures, and is never called lost.
-- **A lost bread that reaches the plate by itself gets one second to be read,** and no other bread
-  does. Only new dough cuts that second short. That the main button obeys it is only tested.
+- **A lost bread that reaches the plate by itself gets 60 ticks to be read,** and no other bread
+  does. Only new dough cuts them short. That they last one second, and that the main button waits
+  for them, is only tested.
 - **The count of seconds on the wall stops when the bread has fallen,** and not before.
 - **A bread that didn't fall is praised exactly when its doughy and charred figures add up to 50 or
   less.** Over 50% doughy is "Warm dough", over 50% charred is "Charcoal", and any other total over

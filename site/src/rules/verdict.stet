@@ -42,7 +42,7 @@ pub type Verdict =
   | fallen
 
 pub fn judge(tasting: Tasting, prints: Int, has_fallen: Bool) -> Verdict {
-  // A bread is praised exactly when it didn't fall, and at least half of it is fit to eat.
+  // A bread is praised exactly when it didn't fall, and no more than half of it is spoiled.
   claim is_praise(result) == (not has_fallen and tasting.doughy + tasting.charred <= 50)
 
   // A fault is only named if the bread has it.
