@@ -25,6 +25,20 @@ a late press can't throw the verdict away. *New dough* always works at once.
 
 Without a pointer, Tab to the picture. The arrow keys move your hand, and Space presses.
 
+## The slap
+
+- **Force** runs from 0 to 100. Brisk swinging from side to side fills it in about three seconds, and
+  it empties in about four. Letting go slaps with the force shown, and the main button with 50.
+- **Soft, under 40,** sticks only the patches nearest the middle: 1,600, and 20 more for each point.
+  The rest have *missed*. **Clean, 40 to 60,** sticks them all. Both widen the bread by 3%.
+  **Hard, over 60,** sticks them all and widens it by up to 15%, though never past full size.
+- **Aim** by dragging up and down, which builds no force. The wall is hotter toward the coals.
+- **Loose dough,** whether it missed or peeled, carries no load, and only the air heats it, at 250 °C.
+- **For six seconds,** pressing or dragging on the bread sticks the missed patches under your palm.
+  It never sticks one that has peeled, and can't save a bread that has fallen.
+- **"Baker's pride"** is a "Tandoori classic" that was slapped by letting go, with a clean force, at
+  410 °C or more.
+
 ## The rules
 
 The dough is 120,000 mg, shared among 2,400 triangular patches. These are proved, in
