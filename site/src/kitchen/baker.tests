@@ -69,7 +69,7 @@ pub fn slapped(take kitchen: Kitchen) -> Kitchen {
   swing_for(edit kitchen, 1)
   kitchen.make(:drag(stage.middle))
   kitchen.advance(2.0)
-  kitchen.make(:release)
+  kitchen.make(:slap)
   kitchen
 }
 
