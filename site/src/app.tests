@@ -139,7 +139,7 @@ test "a naan is patted, slapped, baked for twenty seconds, served and photograph
   tab = open_kitchen()
   pat_out(tab)
   slap(tab)
-  expect doneness(tab) == ["0%", "100%", "0%"]
+  expect doneness(tab) == ["0%", "100%", "0%"] and meter(tab, "On the wall") == 100
 
   // A round of about 20 cm grips with about 400 g, and the dough weighs 120.
   fresh_strain = meter(tab, "Grip in use")
@@ -239,7 +239,7 @@ test "the seconds stop when a floured round lets go, and it's seen to fall befor
   heading = tab.texts(css("h2"))
   expect not is_wall_bare(tab)
   wait(1200ms)
-  expect is_wall_bare(tab) and tab.texts(css("h2")) == heading
+  expect is_wall_bare(tab) and tab.texts(css("h2")) == heading and meter(tab, "On the wall") == 0
   wait(1s)
   expect tab.texts(css("h2")) == ["Lost to the coals"] and doneness(tab)[2] == "100%"
 }

@@ -13,6 +13,8 @@ const ticks_per_bake = ticks_per_second / 10
 // The slap widens the bread by this much.
 const splat = 1.03
 
+const air_heat: Heat = 250 * degree
+
 // Dough slides down the wall for this long, until it has set.
 const setting_seconds = 4.0
 
@@ -89,6 +91,17 @@ pub fn is_in_coals(naan: Naan) -> Bool { naan.sheet.bounds().top > 2.0 * stage.h
 
 pub fn Oven.seconds(self) -> Int { @ticks_on_wall / ticks_per_second }
 
+// The percentage of the patches that are on the wall.
+pub fn Oven.stuck_percent(self) -> Int {
+  // It's rounded down, but it's 0 only if none is.
+  spec count = @stuck.count(is_stuck => is_stuck)
+  claim (result == 0) == @has_fallen()
+  claim if 0 < count < 24 { result == 1 } else { 24 * result <= count < 24 * (result + 1) }
+
+  if @has_fallen() { return 0 }
+  max(100 * @stuck.count(is_stuck => is_stuck) / @stuck.size, 1)
+}
+
 // The percentage of the bread's grip that its weight is using up.
 pub fn Oven.strain_percent(self, naan: Naan) -> Int {
   var grip = 0
@@ -109,7 +122,7 @@ pub fn Oven.tick(edit self, edit naan: Naan) {
   @sag(edit naan)
   if @stuck.has(false) { naan.curls = @curled(naan.curls) }
   if @ticks % ticks_per_bake == 0 {
-    naan.dough.bake(heats(naan.sheet))
+    naan.dough.bake(heats(@stuck, naan.sheet))
     @stuck = wall.peel(naan.dough, @stuck, leverages(@stuck, naan.sheet))
   }
 }
@@ -152,11 +165,20 @@ fn Oven.curled(self, curls: [F64]) -> List<F64> {
 }
 
 // The wall is 350 °C at the top, and 450 °C by the coals.
-fn heats(bread: Sheet) -> List<Heat> {
+fn degrees_at(place: Vector) -> Int {
+  (350.0 + 100.0 * place.y / stage.coals_top).to_int_clamped(350, 450)
+}
+
+fn heats(stuck: [Bool], bread: Sheet) -> List<Heat> {
+  // Loose dough is heated only by the air, at 250 °C.
+  claim result.size == stuck.size
+  claim every i, heat in result {
+    if stuck[i] { 350_000 <= heat <= 450_000 } else { heat == 250_000 }
+  }
+
   var found = List<Heat>()
-  for i in 0..mesh.patches.size {
-    degrees = 350.0 + 100.0 * bread.patch(i).middle().y / stage.coals_top
-    found.push(degrees.to_int_clamped(350, 450) * degree)
+  for i, is_stuck in stuck {
+    found.push(if is_stuck { degrees_at(bread.patch(i).middle()) * degree } else { air_heat })
   }
 
   found

@@ -80,8 +80,27 @@ test "patches that have peeled add nothing to the grip" {
 }
 
 test "the wall is hotter toward the coals" {
-  expect heats(Sheet(Vector(240.0, 40.0), 1.0))[0] == 360 * degree
-  expect heats(Sheet(Vector(240.0, 336.0), 1.0))[0] == 440 * degree
+  stuck = List.filled(2400, true)
+  expect heats(stuck, Sheet(Vector(240.0, 40.0), 1.0))[0] == 360 * degree
+  expect heats(stuck, Sheet(Vector(240.0, 336.0), 1.0))[0] == 440 * degree
+}
+
+test "a loose patch is heated only by the air" {
+  var round = Naan { ..Naan(), sheet: Sheet(stage.middle, 100.0) }
+  var on_wall = Oven(edit round)
+  on_wall.stuck[0] = false
+  for _ in 0..6 { on_wall.tick(edit round) }
+
+  // The air is 225 degrees hotter than fresh dough, and the wall there is 378 hotter.
+  rises = round.dough.patches.map(piece => F64(piece.heat - 25 * degree))
+  expect (rises[0] / rises[1]).is_near(225.0 / 378.0, 0.03)
+}
+
+test "the part that's on the wall is rounded down, but is 0 only once the last patch has gone" {
+  (count, percent) = each((2400, 100), (2399, 99), (48, 2), (47, 1), (1, 1), (0, 0))
+  var ball = Naan()
+  on_wall = Oven { ..Oven(edit ball), stuck: List.filled_by(2400, i => i < count) }
+  expect on_wall.stuck_percent() == percent
 }
 
 test "a bread pulls hardest at its top, and beside a patch that has peeled" {

@@ -22,6 +22,7 @@ pub data Report {
   // Where the dough hangs from, while it's being swung.
   pinch: Vector? = none,
   seconds_baked: Int = 0,
+  stuck_percent: Int = 0,
   strain_percent: Int = 0,
   verdict: Verdict? = none,
   // Whether a lost bread reached the plate by itself less than a second ago.
@@ -46,6 +47,7 @@ pub fn Report.on(kitchen: Kitchen) -> Report {
       ..basics,
       step: :bake,
       seconds_baked: oven.seconds(),
+      stuck_percent: oven.stuck_percent(),
       strain_percent: oven.strain_percent(kitchen.naan),
     }
     :plate(judged) => Report {

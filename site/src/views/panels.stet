@@ -51,6 +51,7 @@ pub view OvenPanel() {
   <h2>"{game.report.seconds_baked} s on the wall"</h2>
   <p class="how">"It needs about twenty seconds. As it dries, it loses its grip on the wall."</p>
   <Doneness/>
+  <Meter label="On the wall" percent={game.report.stuck_percent}/>
   <Meter label="Grip in use" percent={game.report.strain_percent}/>
 }
 
