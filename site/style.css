@@ -115,6 +115,17 @@ h2 { font: 600 1.5rem/1.2 var(--font-heading); font-variant-numeric: tabular-num
 .meter .track div { background: var(--saffron) }
 .meter b, dd { font-weight: 600; font-variant-numeric: tabular-nums; text-align: right }
 
+/* Each band runs to the end of the scale, under the ones that follow it. */
+.force { grid-template-columns: auto 1fr 1.9em }
+.bands { position: relative; height: 26px }
+.bands span { position: absolute; inset-block: 0; right: 0; padding-left: 7px; border-left: 2px solid var(--soot); background: #3a2a1f; color: #d9c6ae; font-size: 0.8rem; line-height: 26px }
+.bands .band-soft { border: 0; border-radius: 6px }
+.bands .band-clean { background: #3d4a22 }
+.bands :is(.band-clean, .band-hard) { border-radius: 0 6px 6px 0 }
+.bands [aria-current="true"] { background: var(--saffron); color: var(--soot); font-weight: 600 }
+.bands .band-clean[aria-current="true"] { background: #a9d15c }
+.bands i { position: absolute; inset-block: -4px; width: 3px; margin-left: -1px; border-radius: 2px; background: #fff; box-shadow: 0 0 0 1px var(--soot) }
+
 .thickness { display: grid; gap: 12px; padding-top: 18px; border-top: 1px solid var(--hairline) }
 .thickness dl { display: grid; grid-template-columns: 1fr auto; gap: 2px }
 .thickness dt, .thickness dd { margin: 0 }

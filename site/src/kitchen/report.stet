@@ -1,5 +1,6 @@
 // All that the page is told about the kitchen.
 import ../motion/vector { Vector }
+import ../rules/slap { Force }
 import ../rules/verdict { Tasting, Verdict }
 import ./kitchen { Kitchen }
 
@@ -21,6 +22,7 @@ pub data Report {
   cloth: F64 = 0.0,
   // Where the dough hangs from, while it's being swung.
   pinch: Vector? = none,
+  force: Force = 0,
   seconds_baked: Int = 0,
   stuck_percent: Int = 0,
   strain_percent: Int = 0,
@@ -42,7 +44,7 @@ pub fn Report.on(kitchen: Kitchen) -> Report {
 
   match kitchen.scene {
     :bench(bench) => Report { ..basics, cloth: bench.cloth() }
-    :swing(swing) => Report { ..basics, step: :swing, pinch: swing.hand }
+    :swing(swing) => Report { ..basics, step: :swing, pinch: swing.hand, force: swing.force() }
     :oven(oven) => Report {
       ..basics,
       step: :bake,

@@ -1,6 +1,7 @@
 // The second scene, in which the dough hangs from a pinch and its own weight draws it out.
 import ../motion/sheet { Forces, Pin, tick_seconds }
 import ../motion/vector { Vector, ramp }
+import ../rules/slap { Force }
 import ./kitchen { Move }
 import ./naan { Naan }
 import ./pull { grasp }
@@ -17,12 +18,25 @@ const upright_reach = 25.0
 // Relaxed dough keeps this much of its stretch in each second of hard swinging.
 const yield_rate = 2.2
 
+// In millimeters a second. The arrow keys are nearly twice as fast.
+const brisk_speed = 90.0
+
+// A swing isn't over just because the hand slows down for this long to turn around.
+const turning_ticks = 15
+
+// Swinging builds the most effort in three seconds, and it fades in four, counting the turn.
+const most_effort = 1800
+const effort_gained = 10
+const effort_lost = 8
+
 pub type Swing {
   grip: List<Pin>,
   pub readonly hand: Vector,
   goal: Vector = resting_place,
   // Where the drag began, if there is one. The hand copies its movement from there.
   drag_start: Vector? = none,
+  effort: Int where 0 <= it <= most_effort = 0,
+  swinging_ticks_left: Size = 0,
 }
 
 pub fn Swing.new(naan: Naan) -> Swing {
@@ -30,6 +44,8 @@ pub fn Swing.new(naan: Naan) -> Swing {
   hand = naan.sheet.points[naan.sheet.nearest_point(overhead)]
   Swing { grip: grasp(naan.sheet, hand, pinch_radius), hand }
 }
+
+pub fn Swing.force(self) -> Force { 100 * @effort / most_effort }
 
 // Letting go counts only if the press was made here, and not back on the bench.
 pub fn Swing.is_ended_by(self, move: Move) -> Bool {
@@ -61,4 +77,18 @@ pub fn Swing.tick(edit self, edit naan: Naan) {
   vigor = ramp(step.x.abs() / tick_seconds, 20.0, 300.0)
   naan.sheet.give(yield_rate * vigor * naan.slackness() * naan.room_to_grow() * tick_seconds)
   if vigor > 0.0 { naan.dough.work(1) } else { naan.dough.rest(1) }
+  @wind_up(step)
+}
+
+// A drag up or down builds no force even if it wanders a little, and nor does a hand that's only
+// going to its resting place.
+fn Swing.wind_up(edit self, step: Vector) {
+  is_brisk = step.x.abs() > max(brisk_speed * tick_seconds, step.y.abs() / 2.0)
+  if is_brisk and @drag_start is not none { @swinging_ticks_left = turning_ticks }
+  if @swinging_ticks_left > 0 {
+    @swinging_ticks_left -= 1
+    @effort = min(@effort + effort_gained, most_effort)
+  } else {
+    @effort = max(@effort - effort_lost, 0)
+  }
 }

@@ -1,12 +1,35 @@
 // The figures that describe the bread.
 import ../game
 import ../rules/patch { Gauge }
+import ../rules/slap { Band, band_of }
 
 pub view Meter(label: Str, percent: Int) {
   <div class="meter">
     <span>{label}</span>
     <div class="track"><div style.width="{percent}%"></div></div>
     <b>"{percent}%"</b>
+  </div>
+}
+
+// Each band begins where it does on the scale, and a needle passes over them.
+pub view ForceMeter() {
+  live force = game.report.force
+
+  <div class="meter force">
+    <span>"Force"</span>
+    <div class="bands">
+      for band in Band.all {
+        <span
+          class="band-{band.name}"
+          style.left="{band.least}%"
+          aria-current={band == band_of(@force)}
+        >
+          {band.label}
+        </span>
+      }
+      <i style.left="{@force}%"></i>
+    </div>
+    <b>{@force}</b>
   </div>
 }
 

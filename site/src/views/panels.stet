@@ -2,7 +2,7 @@
 import icons { Icon }
 import ../game
 import ../kitchen/touches { Tool }
-import ./gauges { Doneness, Meter }
+import ./gauges { Doneness, ForceMeter, Meter }
 import ./stage_view { save_picture }
 import ./verdicts
 
@@ -44,6 +44,7 @@ pub view SwingPanel() {
   <p class="how">
     "Drag from side to side, and its own weight draws it into a teardrop. Let go to slap it on the wall."
   </p>
+  <ForceMeter/>
   <Meter label="Tightness" percent={game.report.tightness_percent}/>
 }
 
