@@ -1,5 +1,6 @@
 // Steps that the kitchen's tests share.
 import ../motion/vector { Vector }
+import ../rules/verdict { Verdict }
 import ./kitchen { Kitchen }
 import ./oven { Oven }
 import ./stage
@@ -11,8 +12,8 @@ pub fn tap(edit kitchen: Kitchen, tool: Tool, place: Vector) {
   kitchen.advance(0.3)
 }
 
-pub fn pat_around(edit kitchen: Kitchen) {
-  for pat in 0..14 {
+pub fn pat_around(edit kitchen: Kitchen, pats: Int = 14) {
+  for pat in 0..pats {
     offset = Vector.at_angle(F64(pat) * 2.4) * (kitchen.naan.sheet.length() * 0.28)
     tap(edit kitchen, :hand, stage.middle + offset)
     kitchen.advance(0.8)
@@ -20,9 +21,9 @@ pub fn pat_around(edit kitchen: Kitchen) {
 }
 
 // An even round, which has had a moment to relax.
-pub fn patted() -> Kitchen {
+pub fn patted(pats: Int = 14) -> Kitchen {
   var kitchen = Kitchen()
-  pat_around(edit kitchen)
+  pat_around(edit kitchen, pats: pats)
   kitchen.advance(4.0)
   kitchen
 }
@@ -64,6 +65,13 @@ pub fn swing_for(edit kitchen: Kitchen, seconds: Int) {
   }
 }
 
+// Lifts the dough, and waits until it hangs still.
+pub fn hung(take kitchen: Kitchen) -> Kitchen {
+  kitchen.make(:lift)
+  kitchen.advance(3.0)
+  kitchen
+}
+
 pub fn slapped(take kitchen: Kitchen) -> Kitchen {
   kitchen.make(:lift)
   swing_for(edit kitchen, 1)
@@ -76,4 +84,14 @@ pub fn slapped(take kitchen: Kitchen) -> Kitchen {
 pub fn oven_of(kitchen: Kitchen) -> Oven {
   :oven(found) = kitchen.scene else panic("the bread isn't in the oven")
   found
+}
+
+pub fn count_stuck(game: Kitchen) -> Int { oven_of(game).stuck.count(is_stuck => is_stuck) }
+
+// What a bread in the oven would be called, if it were taken out after this much longer.
+pub fn verdict_in(take game: Kitchen, seconds: F64) -> Verdict {
+  game.advance(seconds)
+  game.make(:take_out)
+  :plate(served) = game.scene else panic("the bread wasn't served")
+  served
 }

@@ -1,11 +1,9 @@
 // What becomes of a bread on either side of the moment that it leaves the wall.
 import ../motion/sheet { tick_seconds }
 import ../rules/verdict { Tasting }
-import ./baker { floured, oven_of, patted, slapped }
+import ./baker { count_stuck, floured, patted, slapped }
 import ./kitchen { Kitchen }
 import ./stage
-
-fn count_stuck(game: Kitchen) -> Int { oven_of(game).stuck.count(is_stuck => is_stuck) }
 
 // Bakes until no more than `left` patches are on the wall, and forgets the cues so far.
 fn peeled(take shaped: Kitchen, left: Int = 0) -> Kitchen {

@@ -2,6 +2,7 @@
 import ../motion/sheet { tick_seconds, ticks_per_second }
 import ../motion/vector { Vector }
 import ../rules/dough { keeps_shares }
+import ../rules/slap { Force, button_force }
 import ../rules/verdict { Tasting, Verdict, judge }
 import ./bench { Bench }
 import ./naan { Naan }
@@ -153,14 +154,22 @@ pub fn Kitchen.make(edit self, move: Move) {
       bench.make(edit @naan, move)
       @cues.append(replace(edit bench.cues, []))
     }
-    :swing(swing) if swing.is_ended_by(move) => {
-      @scene = :oven(Oven(edit @naan))
-      @cues.push(:slap)
+    :swing(_) if move is :slap => @slap_on(button_force)
+    :swing(swing) if swing.is_let_go_by(move) => {
+      force = swing.force()
+      @slap_on(force)
     }
     :swing(swing) => swing.make(move)
     :oven(_) => if move is :take_out { @take_out() }
     :plate(_) => return
   }
+}
+
+fn Kitchen.slap_on(edit self, force: Force) {
+  require @scene is :swing(_)
+
+  @scene = :oven(Oven(edit @naan, force))
+  @cues.push(:slap)
 }
 
 // This is the only way to the plate, whether the baker asks for the bread or its fall has ended.

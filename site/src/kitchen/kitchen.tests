@@ -1,6 +1,13 @@
 import ./baker
 import ./stage
 
+// Slaps the dough as if it were let go with this force, which still dough could never have.
+pub fn let_go(take game: Kitchen, force: Force) -> Kitchen {
+  game.slap_on(force)
+  _ = game.take_cues()
+  game
+}
+
 test "each touch, slap and fall is announced once" {
   var game = Kitchen()
   baker.tap(edit game, :flour, stage.middle)

@@ -3,6 +3,7 @@ import ../motion/mesh
 import ../motion/sheet { Forces, Pin, Sheet, ticks_per_second }
 import ../motion/vector { Vector, ramp }
 import ../rules/patch { Heat, degree, dough_weight }
+import ../rules/slap { Force }
 import ../rules/wall { Leverage }
 import ./naan { Naan }
 import ./stage
@@ -10,8 +11,10 @@ import ./stage
 const gravity = 1500.0
 const ticks_per_bake = ticks_per_second / 10
 
-// The slap widens the bread by this much.
-const splat = 1.03
+// A bread lands this far from the oven's sides, top and coals, which leaves it room to sag, and for
+// the spread that even the softest slap gives it.
+const margin = 16.0
+const least_splat = splat_of(0)
 
 const air_heat: Heat = 250 * degree
 
@@ -62,21 +65,40 @@ pub spec fn peels_by_load(before: Oven, after: Oven, naan: Naan) -> Bool {
 }
 
 // Slaps the bread on the wall, in whatever shape it had been swung to.
-pub fn Oven.new(edit naan: Naan) -> Oven {
-  claim not result.stuck.has(false)
+pub fn Oven.new(edit naan: Naan, force: Force) -> Oven {
+  claim result.stuck.count(is_stuck => is_stuck)
+    == if force < 40 { 1600 + 20 * force } else { 2400 }
+  claim identical(naan.dough, old naan.dough)
 
+  splat = splat_on(naan.sheet, force)
   naan.sheet.give(1.0)
-  naan.sheet.move_by(onto_wall(naan.sheet))
+  naan.sheet.move_by(onto_wall(naan.sheet, splat))
   for i in 0..mesh.patches.size { naan.sheet.spread(i, splat) }
   middle = naan.sheet.middle()
   anchors = naan.sheet.points.map(point => middle.toward(point, splat))
-  Oven { stuck: List.filled(mesh.patches.size, true), anchors }
+  Oven { stuck: slap.sticks(distances_from_middle(naan.sheet), force), anchors }
 }
 
-// How far a bread has to be moved to be clear of the oven's sides and its coals.
-fn onto_wall(bread: Sheet) -> Vector {
-  box = bread.bounds()
-  margin = 16.0
+fn splat_of(force: Force) -> F64 { F64(1000 + slap.widening(force)) / 1000.0 }
+
+// What a slap multiplies this bread's size by. A hard one takes it no further than full size.
+fn splat_on(bread: Sheet, force: Force) -> F64 {
+  max(min(splat_of(force), sheet.longest / bread.length()), least_splat)
+}
+
+// In micrometers.
+fn distances_from_middle(bread: Sheet) -> List<Int> {
+  middle = bread.middle()
+  List.filled_by(
+    mesh.patches.size,
+    i => (1000.0 * bread.patch(i).middle().distance_to(middle)).to_int_clamped(),
+  )
+}
+
+// How far a bread has to be moved to be clear of the oven's sides and its coals, once it's spread.
+fn onto_wall(bread: Sheet, splat: F64) -> Vector {
+  middle = bread.middle()
+  box = sheet.bounds_of(bread.points.map(point => point + (point - middle) * (splat - least_splat)))
   Vector(
     max(margin - box.left, 0.0) + min(stage.width - margin - box.right, 0.0),
     max(min(stage.coals_top - margin - box.bottom, 0.0), margin - box.top),

@@ -5,11 +5,7 @@ import ./kitchen { Kitchen }
 import ./stage
 
 fn verdict_after(take shaped: Kitchen, seconds: F64) -> Verdict {
-  var game = slapped(shaped)
-  game.advance(seconds)
-  game.make(:take_out)
-  :plate(served) = game.scene else panic("the bread wasn't served")
-  served
+  baker.verdict_in(slapped(shaped), seconds)
 }
 
 test "an even naan passes through six verdicts as it bakes" {

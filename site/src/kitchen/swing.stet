@@ -48,9 +48,7 @@ pub fn Swing.new(naan: Naan) -> Swing {
 pub fn Swing.force(self) -> Force { 100 * @effort / most_effort }
 
 // Letting go counts only if the press was made here, and not back on the bench.
-pub fn Swing.is_ended_by(self, move: Move) -> Bool {
-  move is :slap or (move is :release and @drag_start is not none)
-}
+pub fn Swing.is_let_go_by(self, move: Move) -> Bool { move is :release and @drag_start is not none }
 
 pub fn Swing.make(edit self, move: Move) {
   match move {
