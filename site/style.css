@@ -114,6 +114,7 @@ h2 { font: 600 1.5rem/1.2 var(--font-heading); font-variant-numeric: tabular-num
 .meter { display: grid; grid-template-columns: 5.6em 1fr 2.8em; gap: 8px; align-items: center }
 .meter .track div { background: var(--saffron) }
 .meter b, dd { font-weight: 600; font-variant-numeric: tabular-nums; text-align: right }
+.heat { display: flex; justify-content: space-between; font-variant-numeric: tabular-nums }
 
 /* Each band runs to the end of the scale, under the ones that follow it. */
 .force { grid-template-columns: auto 1fr 1.9em }

@@ -1,6 +1,6 @@
 // The third scene, in which the bread sags, bakes and, if it's left too long, peels off the wall.
 import ../motion/mesh
-import ../motion/sheet { Forces, Pin, Sheet, ticks_per_second }
+import ../motion/sheet { Bounds, Forces, Pin, Sheet, ticks_per_second }
 import ../motion/vector { Vector, ramp }
 import ../rules/patch { Heat, degree, dough_weight }
 import ../rules/slap { Force }
@@ -11,10 +11,17 @@ import ./stage
 const gravity = 1500.0
 const ticks_per_bake = ticks_per_second / 10
 
-// A bread lands this far from the oven's sides, top and coals, which leaves it room to sag, and for
-// the spread that even the softest slap gives it.
-const margin = 16.0
+// Even the softest slap spreads a bread by this much, and the wall's margin has room for it.
 const least_splat = splat_of(0)
+
+// A wild slap can throw a bread's edge past that margin, and a loose edge can droop past it. So
+// these stop it, for as long as most of the bread is on the wall.
+const wall_edges = Bounds {
+  left: 1.0,
+  top: 1.0,
+  right: stage.width - 1.0,
+  bottom: stage.coals_top - 1.0,
+}
 
 const air_heat: Heat = 250 * degree
 
@@ -99,10 +106,16 @@ fn distances_from_middle(bread: Sheet) -> List<Int> {
 fn onto_wall(bread: Sheet, splat: F64) -> Vector {
   middle = bread.middle()
   box = sheet.bounds_of(bread.points.map(point => point + (point - middle) * (splat - least_splat)))
+  margin = stage.wall_margin
   Vector(
     max(margin - box.left, 0.0) + min(stage.width - margin - box.right, 0.0),
     max(min(stage.coals_top - margin - box.bottom, 0.0), margin - box.top),
   )
+}
+
+// The wall's heat where a bread's middle would land.
+pub fn landing_degrees(bread: Sheet, force: Force) -> Int {
+  degrees_at(bread.middle() + onto_wall(bread, splat_on(bread, force))).round().to_int_clamped()
 }
 
 // A bread has fallen as soon as its last patch lets go, though it's still in view for a while.
@@ -140,7 +153,8 @@ pub fn Oven.tick(edit self, edit naan: Naan) {
 
   if not @has_fallen() { @ticks_on_wall += 1 }
   @ticks += 1
-  naan.tick(Forces { pins: @pins(), gravity, drag: 3.0 })
+  fence = if @stuck_percent() >= 50 { some(wall_edges) } else { none }
+  naan.tick(Forces { pins: @pins(), gravity, drag: 3.0, fence })
   @sag(edit naan)
   if @stuck.has(false) { naan.curls = @curled(naan.curls) }
   if @ticks % ticks_per_bake == 0 {
@@ -187,9 +201,7 @@ fn Oven.curled(self, curls: [F64]) -> List<F64> {
 }
 
 // The wall is 350 °C at the top, and 450 °C by the coals.
-fn degrees_at(place: Vector) -> Int {
-  (350.0 + 100.0 * place.y / stage.coals_top).to_int_clamped(350, 450)
-}
+fn degrees_at(place: Vector) -> F64 { 350.0 + 100.0 * place.y / stage.coals_top }
 
 fn heats(stuck: [Bool], bread: Sheet) -> List<Heat> {
   // Loose dough is heated only by the air, at 250 °C.
@@ -200,7 +212,8 @@ fn heats(stuck: [Bool], bread: Sheet) -> List<Heat> {
 
   var found = List<Heat>()
   for i, is_stuck in stuck {
-    found.push(if is_stuck { degrees_at(bread.patch(i).middle()) * degree } else { air_heat })
+    degrees = degrees_at(bread.patch(i).middle()).to_int_clamped(350, 450)
+    found.push(if is_stuck { degrees * degree } else { air_heat })
   }
 
   found

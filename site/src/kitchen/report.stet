@@ -3,6 +3,7 @@ import ../motion/vector { Vector }
 import ../rules/slap { Force }
 import ../rules/verdict { Tasting, Verdict }
 import ./kitchen { Kitchen }
+import ./oven { landing_degrees }
 
 pub table Step | label: Str | way_on: Str {
   pat          | "Pat"      | "Lift it to the oven"
@@ -22,7 +23,9 @@ pub data Report {
   cloth: F64 = 0.0,
   // Where the dough hangs from, while it's being swung.
   pinch: Vector? = none,
+  // The force that letting go would slap it with, and the wall's heat where it would land.
   force: Force = 0,
+  degrees: Int = 0,
   seconds_baked: Int = 0,
   stuck_percent: Int = 0,
   strain_percent: Int = 0,
@@ -44,13 +47,19 @@ pub fn Report.on(kitchen: Kitchen) -> Report {
 
   match kitchen.scene {
     :bench(bench) => Report { ..basics, cloth: bench.cloth() }
-    :swing(swing) => Report { ..basics, step: :swing, pinch: swing.hand, force: swing.force() }
-    :oven(oven) => Report {
+    :swing(swing) => Report {
+      ..basics,
+      step: :swing,
+      pinch: swing.hand,
+      force: swing.force(),
+      degrees: landing_degrees(kitchen.naan.sheet, swing.force()),
+    }
+    :oven(wall) => Report {
       ..basics,
       step: :bake,
-      seconds_baked: oven.seconds(),
-      stuck_percent: oven.stuck_percent(),
-      strain_percent: oven.strain_percent(kitchen.naan),
+      seconds_baked: wall.seconds(),
+      stuck_percent: wall.stuck_percent(),
+      strain_percent: wall.strain_percent(kitchen.naan),
     }
     :plate(judged) => Report {
       ..basics,

@@ -11,9 +11,8 @@ const gravity = 2700.0
 const pinch_radius = 36.0
 const resting_place = Vector(stage.middle.x, 50.0)
 
-// How far the hand may stray from its resting place.
+// How far the hand may stray to either side of its resting place.
 const sideways_reach = 110.0
-const upright_reach = 25.0
 
 // Relaxed dough keeps this much of its stretch in each second of hard swinging.
 const yield_rate = 2.2
@@ -33,6 +32,8 @@ pub type Swing {
   grip: List<Pin>,
   pub readonly hand: Vector,
   goal: Vector = resting_place,
+  // How far the dough hangs below the hand. It follows slowly, or the hand would feed each bounce.
+  drop: F64,
   // Where the drag began, if there is one. The hand copies its movement from there.
   drag_start: Vector? = none,
   effort: Int where 0 <= it <= most_effort = 0,
@@ -42,7 +43,11 @@ pub type Swing {
 pub fn Swing.new(naan: Naan) -> Swing {
   overhead = naan.sheet.middle() - Vector(0.0, stage.height)
   hand = naan.sheet.points[naan.sheet.nearest_point(overhead)]
-  Swing { grip: grasp(naan.sheet, hand, pinch_radius), hand }
+  Swing {
+    grip: grasp(naan.sheet, hand, pinch_radius),
+    hand,
+    drop: naan.sheet.bounds().bottom - hand.y,
+  }
 }
 
 pub fn Swing.force(self) -> Force { 100 * @effort / most_effort }
@@ -64,13 +69,19 @@ pub fn Swing.make(edit self, move: Move) {
 
 fn within_reach(offset: Vector) -> Vector {
   x = offset.x.clamp(-sideways_reach, sideways_reach)
-  resting_place + Vector(x, offset.y.clamp(-upright_reach, upright_reach))
+  resting_place + Vector(x, max(offset.y, stage.wall_margin - resting_place.y))
+}
+
+// The hand goes down until the dough is just above the coals, and can always rest.
+fn Swing.lowest(self) -> F64 {
+  max(stage.coals_top - stage.wall_margin - @drop, resting_place.y)
 }
 
 pub fn Swing.tick(edit self, edit naan: Naan) {
-  step = ((@goal - @hand) * 0.14).limited_to(9.0)
+  step = ((Vector(@goal.x, min(@goal.y, @lowest())) - @hand) * 0.14).limited_to(9.0)
   @hand += step
   naan.tick(Forces { pins: pull.held_at(@grip, @hand), gravity, drag: 2.6 })
+  @drop += (naan.sheet.bounds().bottom - @hand.y - @drop) * 0.018
 
   vigor = ramp(step.x.abs() / tick_seconds, 20.0, 300.0)
   naan.sheet.give(yield_rate * vigor * naan.slackness() * naan.room_to_grow() * tick_seconds)

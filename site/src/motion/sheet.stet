@@ -26,8 +26,8 @@ const taut_length = longest - 0.1
 // Draws a point toward a place. A strength of 1 holds it there.
 pub data Pin { point: Int, place: Vector, strength: F64 }
 
-// `drag` is the rate at which the sheet loses its speed, per second.
-pub data Forces { pins: List<Pin> = [], gravity: F64 = 0.0, drag: F64 }
+// `drag` is the rate at which the sheet loses its speed, per second. No point passes the `fence`.
+pub data Forces { pins: List<Pin> = [], gravity: F64 = 0.0, drag: F64, fence: Bounds? = none }
 
 pub type Sheet {
   pub readonly points: List<Vector>,
@@ -58,6 +58,10 @@ pub data Bounds { left: F64, top: F64, right: F64, bottom: F64 }
 pub fn Bounds.width(self) -> F64 { @right - @left }
 pub fn Bounds.height(self) -> F64 { @bottom - @top }
 pub fn Bounds.middle(self) -> Vector { Vector(@left + @right, @top + @bottom) / 2.0 }
+
+fn Bounds.nearest_to(self, place: Vector) -> Vector {
+  Vector(place.x.clamp(@left, @right), place.y.clamp(@top, @bottom))
+}
 
 pub fn bounds_of(points: [Vector]) -> Bounds {
   var left = points[0].x, right = points[0].x, top = points[0].y, bottom = points[0].y
@@ -181,6 +185,10 @@ pub fn Sheet.tick(edit self, forces: Forces) {
     @spring()
     for pin in forces.pins {
       @points[pin.point] = @points[pin.point].toward(pin.place, pin.strength)
+    }
+
+    if forces.fence is some(fence) {
+      for edit point in @points { point = fence.nearest_to(point) }
     }
 
     while @length() > longest { @shorten_toward(@held_place(forces.pins)) }

@@ -24,7 +24,7 @@ pub fn draw(pen: Pen, pinch: Vector) {
   ])
   pen.close_path()
   stroke(pen, 21.0, skin)
-  trace_line(pen, [Vector(11.0, -42.0), Vector(50.0, -200.0)])
+  trace_line(pen, [Vector(11.0, -42.0), Vector(89.0, -358.0)])
   stroke(pen, 35.0, skin)
 
   // These are two bangles.

@@ -42,9 +42,11 @@ pub view BenchPanel() {
 pub view SwingPanel() {
   <h2>"Swing it: {game.report.length_cm} cm long"</h2>
   <p class="how">
-    "Drag from side to side, and its own weight draws it into a teardrop. Let go to slap it on the wall."
+    "Drag from side to side to build force, and up or down to aim. Let go to slap it. "
+    "A soft slap leaves the edges loose, and a hard one thins it."
   </p>
   <ForceMeter/>
+  <p class="heat">"Wall's heat where it will land" <b>"{game.report.degrees} °C"</b></p>
   <Meter label="Tightness" percent={game.report.tightness_percent}/>
 }
 
