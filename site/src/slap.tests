@@ -1,6 +1,8 @@
 // Judging a slap, fluffing it and rescuing it, on the page.
 import test_tabs { BrowserTab, css, wait }
-import ./helpers { is_raw_dough, open_kitchen, pass, pat_out, point, scale }
+import ./helpers {
+  color, doneness, is_raw_dough, meter, open_kitchen, pass, pat_out, point, scale, tap,
+}
 
 with test_tabs
 
@@ -62,4 +64,61 @@ test "a finger drags a round up and down the wall, whose heat is shown, and buil
     expect (degrees(tab) - shown).abs() <= 1 and force(tab) == 0
     expect is_raw_dough(tab, 240.0, 310.0) == is_low and is_raw_dough(tab, 240.0, 80.0) != is_low
   }
+}
+
+fn advice(tab: BrowserTab) -> Text { tab.texts(css(".advice"))[0] }
+
+// Lifts a round, and then presses and lets go without swinging.
+fn fluff(tab: BrowserTab) {
+  tab.click("Lift it to the oven")
+  pass(tab, 3s)
+  tap(tab, 40.0, 200.0)
+}
+
+test "a fluffed slap is pressed on with Flour still chosen, and bakes as a classic" {
+  set_time_limit(180s)
+  tab = open_kitchen()
+  pat_out(tab)
+  tab.click("Flour")
+  fluff(tab)
+  expect meter(tab, "On the wall") == 66 and advice(tab) == "Press the edges on! 6 seconds left."
+  wait(1s)
+  expect advice(tab) == "Press the edges on! 5 seconds left."
+  point(tab, 330.0, 170.0)
+  tab.pointer_down()
+  for step in 1..=12 {
+    point(tab, 240.0 + 90.0 * (F64(step) / 2.0).cos(), 170.0 + 100.0 * (F64(step) / 2.0).sin())
+    wait(100ms)
+  }
+
+  tab.pointer_up()
+  expect meter(tab, "On the wall") == 100 and advice(tab) == "It sags, and then it grips."
+  pass(tab, 17s)
+  tab.click("Take it out")
+  wait(100ms)
+  expect tab.texts(css("h2")) == ["Tandoori classic"] and doneness(tab)[0] == "100%"
+}
+
+test "the keys alone can fluff a slap and press it on, and a ring shows where the palm is" {
+  set_time_limit(180s)
+  tab = open_kitchen()
+  pat_out(tab)
+  tab.press_in("Lift it to the oven", "enter")
+  pass(tab, 3s)
+  tab.press_in(css("canvas"), "space")
+  expect meter(tab, "On the wall") == 66
+  tab.key_down("space")
+  strokes = [("right", 4), ("up", 6), ("left", 8), ("down", 8), ("right", 8)]
+  for (arrow, tenths) in strokes {
+    tab.key_down(arrow)
+    wait(100ms * tenths)
+    tab.key_up(arrow)
+
+    // The palm is now at 308 mm, and its ring passes over the bare wall 53 mm further on.
+    if tenths == 4 {
+      expect color(tab, 360.7, 200.0).b > color(tab, 366.0, 200.0).b + 50
+    }
+  }
+
+  expect meter(tab, "On the wall") == 100
 }

@@ -55,6 +55,10 @@ pub fn play(cue: Cue) {
       out.hiss(1400.0, 0.8, 0.14)
       out.hiss(6000.0, 0.2, 2.0)
     }
+    :press_on => {
+      out.thump(170.0, 0.08)
+      out.hiss(5000.0, 0.06, 0.3)
+    }
     :fall => out.hiss(350.0, 0.8, 1.6)
   }
 }

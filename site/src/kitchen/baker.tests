@@ -95,3 +95,12 @@ pub fn verdict_in(take game: Kitchen, seconds: F64) -> Verdict {
   :plate(served) = game.scene else panic("the bread wasn't served")
   served
 }
+
+// Sweeps a palm over the whole wall.
+pub fn press_all_over(edit game: Kitchen) {
+  for y in 0..=400 by 80 {
+    game.make(:press(:hand, Vector(0.0, F64(y))))
+    game.make(:drag(Vector(stage.width, F64(y))))
+    game.make(:release)
+  }
+}

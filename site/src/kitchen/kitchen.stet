@@ -24,7 +24,7 @@ pub type Move =
   | start_over
 
 // Something that has just happened, for the page to mark with a sound or a puff.
-pub type Cue = touch(tool: Tool, place: Vector) | slap | fall
+pub type Cue = touch(tool: Tool, place: Vector) | slap | press_on | fall
 
 pub type Scene = bench(Bench) | swing(Swing) | oven(Oven) | plate(Verdict)
 
@@ -63,7 +63,9 @@ pub type Kitchen {
   // A patch that has peeled never sticks again.
   claim every method {
     if old @scene is :oven(before) and @scene is :oven(after) {
-      every i, is_stuck in after.stuck { before.stuck[i] or not is_stuck }
+      every i in 0..after.stuck.size {
+        if oven.has_peeled(before, i) { oven.has_peeled(after, i) }
+      }
     }
   }
   // The verdict on the plate always fits the figures that are shown beside it.
@@ -131,9 +133,17 @@ pub fn Kitchen.make(edit self, move: Move) {
     is_lost(@scene) == is_lost(old @scene)
   }
 
-  // No other move disturbs a bread in the oven, so none loosens a patch or sticks one back on.
-  claim if old @scene is :oven(_) and move is not :start_over | :take_out {
-    identical(self, old self)
+  // In the oven, any other move can only press on dough that missed, and is heard exactly when it
+  // does. It doesn't move, thin, print, wet or flour the dough.
+  claim if old @scene is :oven(before) and move is not :start_over | :take_out {
+    @scene is :oven(after)
+      and oven.sticks_by_palm(before, after, @naan.sheet, move)
+      and identical(self, Kitchen { ..old self, scene: @scene, cues: @cues })
+      and if after.stuck == before.stuck {
+        identical(@cues, old @cues)
+      } else {
+        identical(@cues, old @cues + [Cue.press_on])
+      }
   }
 
   // It can always be taken out, and while any of it holds, it's judged just as it is.
@@ -160,7 +170,8 @@ pub fn Kitchen.make(edit self, move: Move) {
       @slap_on(force)
     }
     :swing(swing) => swing.make(move)
-    :oven(_) => if move is :take_out { @take_out() }
+    :oven(_) if move is :take_out => @take_out()
+    :oven(wall) => if wall.make(@naan.sheet, move) { @cues.push(:press_on) }
     :plate(_) => return
   }
 }

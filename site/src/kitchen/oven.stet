@@ -5,8 +5,10 @@ import ../motion/vector { Vector, ramp }
 import ../rules/patch { Heat, degree, dough_weight }
 import ../rules/slap { Force }
 import ../rules/wall { Leverage }
+import ./kitchen { Move }
 import ./naan { Naan }
 import ./stage
+import ./touches { Tool }
 
 const gravity = 1500.0
 const ticks_per_bake = ticks_per_second / 10
@@ -28,23 +30,35 @@ const air_heat: Heat = 250 * degree
 // Dough slides down the wall for this long, until it has set.
 const setting_seconds = 4.0
 
+// Dough that missed the wall can be pressed on for this long.
+const pressing_seconds = 6
+
 pub type Oven {
   // Whether each patch is on the wall.
   pub readonly stuck: List<Bool>,
+  // Whether it has never been on. A patch that's neither stuck nor missed has peeled.
+  pub readonly missed: List<Bool>,
+  // Where the palm is, while it's pressing.
+  pub readonly palm: Vector? = none,
   // Where each point touches the wall.
   anchors: List<Vector>,
   // The ticks since the slap, and how many of them the bread has spent on the wall.
   ticks: Int = 0,
   ticks_on_wall: Int = 0,
 }
-  claim @stuck.size == mesh.patches.size
+  claim @stuck.size == mesh.patches.size and @missed.size == @stuck.size
+  claim every i, is_stuck in @stuck { not (is_stuck and @missed[i]) }
   claim @has_fallen() or @ticks_on_wall == @ticks
   // The seconds on the wall keep time until the bread has fallen, and then they stand still.
   claim every method {
     @seconds() == if old @has_fallen() { old @seconds() } else { @ticks / ticks_per_second }
   }
-  // Only a tick can change which patches are on the wall.
-  claim every method except [tick] { @stuck == old @stuck }
+  // Only a tick or a press can change which patches are on the wall.
+  claim every method except [tick, make, press] { @stuck == old @stuck }
+
+pub spec fn has_peeled(oven: Oven, index: Int) -> Bool {
+  not oven.stuck[index] and not oven.missed[index]
+}
 
 // The patches are baked and then weighed at every sixth tick, which is ten times a second.
 spec fn has_just_baked(oven: Oven) -> Bool { oven.ticks % 6 == 0 }
@@ -65,16 +79,41 @@ pub spec fn peels_by_load(before: Oven, after: Oven, naan: Naan) -> Bool {
   if naan.dough.patches.size != before.stuck.size { return false }
   loads = wall.loads(naan.dough, before.stuck, leverages(before.stuck, naan.sheet))
   is_weighed = has_just_baked(after)
-  after.ticks == before.ticks + 1 and every i, was_stuck in before.stuck {
-    after.stuck[i]
-      == (was_stuck and not (is_weighed and loads[i] > wall.grip(naan.dough.patches[i])))
+  after.ticks == before.ticks + 1
+    and after.missed == before.missed
+    and every i, was_stuck in before.stuck {
+      after.stuck[i]
+        == (was_stuck and not (is_weighed and loads[i] > wall.grip(naan.dough.patches[i])))
+    }
+}
+
+// Whether a move brings the palm over a patch. A drag covers all the way from where it last was.
+spec fn passes_over(move: Move, palm: Vector?, bread: Sheet, index: Int) -> Bool {
+  match move {
+    :press(_, place) => is_under_palm(bread, index, place, place)
+    :drag(place) => palm is some(last) and is_under_palm(bread, index, last, place)
+    else => false
   }
+}
+
+// What a move may do to the wall. In the first six seconds, and unless the bread has fallen, it
+// sticks the missed patches that the palm passes over. Every other patch stays as it was.
+pub spec fn sticks_by_palm(before: Oven, after: Oven, bread: Sheet, move: Move) -> Bool {
+  is_in_time = before.seconds() < 6 and before.stuck.has(true)
+  after.ticks == before.ticks
+    and after.seconds() == before.seconds()
+    and every i, was_missed in before.missed {
+      is_pressed_on = is_in_time and was_missed and passes_over(move, before.palm, bread, i)
+      after.stuck[i] == (before.stuck[i] or is_pressed_on)
+        and after.missed[i] == (was_missed and not is_pressed_on)
+    }
 }
 
 // Slaps the bread on the wall, in whatever shape it had been swung to.
 pub fn Oven.new(edit naan: Naan, force: Force) -> Oven {
   claim result.stuck.count(is_stuck => is_stuck)
     == if force < 40 { 1600 + 20 * force } else { 2400 }
+  claim every i, is_stuck in result.stuck { result.missed[i] == not is_stuck }
   claim identical(naan.dough, old naan.dough)
 
   splat = splat_on(naan.sheet, force)
@@ -83,7 +122,8 @@ pub fn Oven.new(edit naan: Naan, force: Force) -> Oven {
   for i in 0..mesh.patches.size { naan.sheet.spread(i, splat) }
   middle = naan.sheet.middle()
   anchors = naan.sheet.points.map(point => middle.toward(point, splat))
-  Oven { stuck: slap.sticks(distances_from_middle(naan.sheet), force), anchors }
+  stuck = slap.sticks(distances_from_middle(naan.sheet), force)
+  Oven { stuck, missed: stuck.map(is_stuck => not is_stuck), anchors }
 }
 
 fn splat_of(force: Force) -> F64 { F64(1000 + slap.widening(force)) / 1000.0 }
@@ -147,6 +187,47 @@ pub fn Oven.strain_percent(self, naan: Naan) -> Int {
   100 * dough_weight / max(grip, dough_weight)
 }
 
+// The seconds that are left in which to press it on, or 0 if no press could stick anything.
+pub fn Oven.seconds_to_press(self) -> Int {
+  spec could_stick = @seconds() < 6 and @stuck.has(true) and @missed.has(true)
+  claim result == if could_stick { 6 - @seconds() } else { 0 }
+
+  if @has_fallen() or not @missed.has(true) { return 0 }
+  max(pressing_seconds - @seconds(), 0)
+}
+
+// Returns whether the move stuck anything. It's always the palm, whichever tool was chosen.
+pub fn Oven.make(edit self, bread: Sheet, move: Move) -> Bool {
+  claim sticks_by_palm(old self, self, bread, move)
+  claim result == (@stuck != old @stuck)
+
+  last = @palm.take()
+  match move {
+    :press(_, place) => @press(bread, place, place)
+    :drag(place) => last is some(from) and @press(bread, from, place)
+    else => false
+  }
+}
+
+fn Oven.press(edit self, bread: Sheet, from: Vector, to: Vector) -> Bool {
+  @palm = to
+  if @seconds_to_press() == 0 { return false }
+  pressed = List.filled_by(@missed.size, i => @missed[i] and is_under_palm(bread, i, from, to))
+
+  // Dough sticks where it hangs. Drawing it back to where it would have landed would thin it.
+  for point, hold in holds_of(@stuck) {
+    if hold == 0.0 { @anchors[point] = bread.points[point] }
+  }
+
+  @stuck = List.filled_by(pressed.size, i => @stuck[i] or pressed[i])
+  @missed = List.filled_by(pressed.size, i => @missed[i] and not pressed[i])
+  pressed.has(true)
+}
+
+fn is_under_palm(bread: Sheet, index: Int, from: Vector, to: Vector) -> Bool {
+  bread.patch(index).middle().distance_to_line(from, to) < Tool.hand.radius
+}
+
 pub fn Oven.tick(edit self, edit naan: Naan) {
   claim peels_by_load(old self, self, naan)
   claim steams_where_allowed(old naan, naan, self)
@@ -156,7 +237,7 @@ pub fn Oven.tick(edit self, edit naan: Naan) {
   fence = if @stuck_percent() >= 50 { some(wall_edges) } else { none }
   naan.tick(Forces { pins: @pins(), gravity, drag: 3.0, fence })
   @sag(edit naan)
-  if @stuck.has(false) { naan.curls = @curled(naan.curls) }
+  if @stuck.has(false) or naan.curls.any(curl => curl > 0.0) { naan.curls = @curled(naan.curls) }
   if @ticks % ticks_per_bake == 0 {
     naan.dough.bake(heats(@stuck, naan.sheet))
     @stuck = wall.peel(naan.dough, @stuck, leverages(@stuck, naan.sheet))

@@ -27,6 +27,8 @@ pub data Report {
   force: Force = 0,
   degrees: Int = 0,
   seconds_baked: Int = 0,
+  // This is 0 unless a press could stick something.
+  seconds_to_press: Int = 0,
   stuck_percent: Int = 0,
   strain_percent: Int = 0,
   verdict: Verdict? = none,
@@ -58,6 +60,7 @@ pub fn Report.on(kitchen: Kitchen) -> Report {
       ..basics,
       step: :bake,
       seconds_baked: wall.seconds(),
+      seconds_to_press: wall.seconds_to_press(),
       stuck_percent: wall.stuck_percent(),
       strain_percent: wall.strain_percent(kitchen.naan),
     }

@@ -12,6 +12,13 @@ pub fn Vector.distance_to(self, other: Vector) -> F64 { (other - self).length() 
 pub fn Vector.perpendicular(self) -> Vector { Vector(-@y, @x) }
 pub fn Vector.toward(self, other: Vector, part: F64) -> Vector { self + (other - self) * part }
 
+// The line has ends, and may have no length.
+pub fn Vector.distance_to_line(self, from: Vector, to: Vector) -> F64 {
+  along = to - from
+  part = (self - from).dot(along) / max(along.dot(along), 1e-9)
+  @distance_to(from.toward(to, part.clamp(0.0, 1.0)))
+}
+
 // A vector of zero has no direction, and stays zero.
 pub fn Vector.direction(self) -> Vector { self / max(@length(), 1e-9) }
 
@@ -30,4 +37,6 @@ pub fn ramp(value: F64, from: F64, to: F64) -> F64 {
 
 expect Vector(3.0, 4.0).turned(Vector(0.0, 1.0)) == Vector(-4.0, 3.0)
 expect Vector(0.0, 8.0).limited_to(5.0) == Vector(0.0, 5.0)
+expect Vector(5.0, 2.0).distance_to_line(Vector {}, Vector(9.0, 0.0)) == 2.0
+expect Vector(-3.0, 4.0).distance_to_line(Vector {}, Vector(each(0.0, 9.0), 0.0)) == 5.0
 expect ramp(15.0, 20.0, 10.0) == 0.5 and ramp(5.0, 20.0, 10.0) == 1.0

@@ -25,7 +25,7 @@ pub fn Puffs.answer(edit self, cue: Cue, outline: [Vector]) {
     :touch(:flour, place) => for _ in 0..5 {
       @add(:flour, place, Vector.at_angle(7.0 * @rng.float()))
     }
-    :touch(_, _) => return
+    :touch(_, _) | :press_on => return
     :slap => @squeeze_out(:steam, outline, _ => true)
     :fall => @squeeze_out(:smoke, outline, _ => true)
   }

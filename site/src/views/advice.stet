@@ -3,7 +3,7 @@ import ../kitchen/report { Report }
 import ../kitchen/touches { Tool }
 import ../rules/verdict
 
-pub fn about(now: Report, tool: Tool) -> Str {
+pub fn about(now: Report, tool: Tool) -> Text {
   match now.step {
     :pat => at_bench(now, tool)
     :swing => if thick_percent(now) > 80 {
@@ -11,6 +11,8 @@ pub fn about(now: Report, tool: Tool) -> Str {
     } else {
       "Drag to swing it. Let go to slap it!"
     }
+    :bake if now.seconds_to_press > 0 =>
+      "Press the edges on! {now.seconds_to_press.with_noun("second", "seconds")} left."
     :bake => in_oven(now)
     :eat => ""
   }
@@ -49,6 +51,9 @@ expect about(Report { ..fresh, gauge_percents: [0, 100, 0] }, :hand).starts_with
 expect about(Report { ..fresh, length_cm: 32 }, :hand) == "That's as big as the oven can take."
 expect about(cooked, :hand).starts_with("It's cooked through.")
 expect about(Report { ..cooked, strain_percent: 55 }, :hand) == "It's losing its grip!"
+
+expect about(Report { ..cooked, strain_percent: 95, seconds_to_press: 1 }, :flour)
+  == "Press the edges on! 1 second left."
 
 // Dough is shown as 31 cm a little before it's taut, and still takes prints then.
 expect about(Report { ..fresh, length_cm: 31 }, :fingertip) == "That's as big as the oven can take."

@@ -52,7 +52,10 @@ pub view SwingPanel() {
 
 pub view OvenPanel() {
   <h2>"{game.report.seconds_baked} s on the wall"</h2>
-  <p class="how">"It needs about twenty seconds. As it dries, it loses its grip on the wall."</p>
+  <p class="how">
+    "It needs about twenty seconds, and loses its grip as it dries. "
+    "Edges that missed stay pale, unless you press them on in the first six."
+  </p>
   <Doneness/>
   <Meter label="On the wall" percent={game.report.stuck_percent}/>
   <Meter label="Grip in use" percent={game.report.strain_percent}/>

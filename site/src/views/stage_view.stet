@@ -32,9 +32,9 @@ fn present(edit engine: Engine, edit painter: Painter, seconds: F64) {
   picture = engine.picture(game.shows_map, game.is_buttered)
   painter.advance(game.report, picture, cues, seconds)
   painter.paint(game.report, picture)
-  if game.report.step == :pat and controls.hand is some(place) {
-    painter.show_reach(game.tool, place)
-  }
+  place = controls.hand else return
+  if game.report.step == :pat { painter.show_reach(game.tool, place) }
+  if game.report.seconds_to_press > 0 { painter.show_reach(:hand, place) }
 }
 
 pub fn save_picture() {
