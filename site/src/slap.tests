@@ -122,3 +122,25 @@ test "the keys alone can fluff a slap and press it on, and a ring shows where th
 
   expect meter(tab, "On the wall") == 100
 }
+
+// How many millimeters of deep shadow lie below the middle of the bread.
+fn shadow_below(tab: BrowserTab) -> Int {
+  var depth = 0
+  for y in 260..330 by 2 {
+    if color(tab, 240.0, F64(y)).r < 80 { depth += 2 }
+  }
+
+  depth
+}
+
+test "on a phone, a loose rim casts a wide shadow until it's pressed on" {
+  set_time_limit(180s)
+  tab = open_kitchen()
+  pat_out(tab)
+  tab.resize(360, 740)
+  fluff(tab)
+  wait(2s)
+  expect shadow_below(tab) >= 14
+  tap(tab, 240.0, 260.0)
+  expect shadow_below(tab) <= 4
+}

@@ -4,6 +4,11 @@ pub Color is vector
 
 pub fn Color.new(r: F64, g: F64, b: F64) -> Color { Color { r, g, b } }
 
+// A depth of 1 is the deepest shadow. It loses more blue than red, as it does in real dough.
+pub fn Color.in_shadow(self, depth: F64) -> Color {
+  Color(@r * (1.0 - 0.36 * depth), @g * (1.0 - 0.48 * depth), @b * (1.0 - 0.62 * depth))
+}
+
 // Raw dough, and then each fifth of the way to charcoal.
 const crust_stops = [
   Color(240.0, 226.0, 196.0),

@@ -8,16 +8,29 @@ import ./raster { Image, pixels_per_mm }
 import ./shading { Look }
 import ./surface
 
-pub data Picture { image: Image, outline: List<Vector>, prints: List<Mark>, garnish: List<Mark> }
+pub data Picture {
+  image: Image,
+  outline: List<Vector>,
+  // The outline of the shadow that loose dough casts on the wall. It's empty if none is loose.
+  shadow: List<Vector>,
+  prints: List<Mark>,
+  garnish: List<Mark>,
+}
 
 // Something that lies on a patch, and turns with it.
 pub data Mark { place: Vector, angle: F64 }
 
-// Bread that has curled away from the wall droops in this direction.
-const droop = Vector(-0.15, 0.55)
+// For each millimeter that dough has curled away from the wall, it droops by this much, and is
+// drawn in by this part of the way to the bread's middle.
+const droop = Vector(-0.05, 0.13)
+const foreshortening = 0.0013
+
+// Its shadow falls away from the lamp, and spreads out so that it shows on every side.
+const shadow_fall = Vector(0.22, 0.3)
+const shadow_spread = 0.6
 
 pub fn Picture.new(naan: Naan, look: Look) -> Picture {
-  places = List.filled_by(mesh.disc.size, i => naan.sheet.points[i] + droop * naan.curls[i])
+  places = curled_places(naan)
   points = in_pixels(places)
   samples = surface.samples(naan, look.skin)
   var image = Image.covering(bounds_of(points))
@@ -29,7 +42,24 @@ pub fn Picture.new(naan: Naan, look: Look) -> Picture {
   var prints = List<Mark>()
   for index in naan.prints { prints.push(mark_on(places, index)) }
   garnish = if look.is_buttered and not look.shows_map { scatter(places) } else { List<Mark>() }
-  Picture { image, outline: places[mesh.rim_start..], prints, garnish }
+  Picture { image, outline: places[mesh.rim_start..], shadow: shadow_of(naan), prints, garnish }
+}
+
+fn curled_places(naan: Naan) -> List<Vector> {
+  middle = naan.sheet.middle()
+  List.filled_by(mesh.disc.size, i => {
+    point = naan.sheet.points[i]
+    point + (droop + (middle - point) * foreshortening) * naan.curls[i]
+  })
+}
+
+fn shadow_of(naan: Naan) -> List<Vector> {
+  if not naan.has_curled() { return [] }
+  middle = naan.sheet.middle()
+  List.filled_by(mesh.disc.size - mesh.rim_start, i => {
+    (point, curl) = (naan.sheet.points[mesh.rim_start + i], naan.curls[mesh.rim_start + i])
+    point + (shadow_fall + (point - middle).direction() * shadow_spread) * curl
+  })
 }
 
 fn scatter(places: [Vector]) -> List<Mark> {

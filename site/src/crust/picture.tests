@@ -1,4 +1,4 @@
-import ../kitchen/baker { patted, slapped, tap }
+import ../kitchen/baker { count_stuck, floured, patted, slapped, tap }
 import ./skin { Skin }
 
 fn channel(image: Image, place: Vector, offset: Int) -> Int {
@@ -48,4 +48,23 @@ test "a bread that has left the stage still makes an image" {
   naan.sheet.move_by(Vector(each(-900.0, 0.0, 900.0), each(-900.0, 900.0)))
   image = Picture(naan, Look()).image
   expect image.height == 1 and image.pixels.size == 4 * image.width
+}
+
+test "a flap that has peeled casts a wide shadow and darkens its crease, and the rest doesn't" {
+  set_time_limit(120s)
+  var game = slapped(floured(patted(), bottom: 150))
+  expect Picture(game.naan, Look()).shadow.is_empty()
+  while count_stuck(game) > 2150 { game.advance(0.1) }
+  game.advance(0.3)
+  peeled = Picture(game.naan, Look())
+  (bread, shadow) = (bounds_of(peeled.outline), bounds_of(peeled.shadow))
+  expect shadow.top < bread.top - 10.0 and shadow.bottom == bread.bottom
+
+  flat = Picture(Naan { ..game.naan, curls: Naan().curls }, Look())
+  inside = curled_places(game.naan)[..mesh.point_on(19, 0)]
+  creased = inside.filter(point => {
+    0 < green(peeled.image, point) < green(flat.image, point) - 60
+  })
+
+  expect creased.size > 20 and creased.all(point => point.y < bread.middle().y)
 }

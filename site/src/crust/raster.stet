@@ -38,7 +38,7 @@ pub fn Image.fill(edit self, shape: Triangle, a: Sample, b: Sample, c: Sample, l
     right = to.ceil().to_int_clamped(@left, @left + @width)
     var sample = a + per_row * (F64(y) - shape.a.y) + per_column * (F64(left) - shape.a.x)
     for x in left..right {
-      @put(x, y, look.shade(sample))
+      @put(x, y, look.shade(sample).in_shadow(sample.shadow))
       sample += per_column
     }
   }

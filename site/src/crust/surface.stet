@@ -18,6 +18,8 @@ pub data Sample {
   // These are 1 for a full blister, and for a crust that's just right.
   rise: F64,
   browning: F64,
+  // From 0 in the open to 1 in the crease beside loose dough.
+  shadow: F64 = 0.0,
 }
 
 pub Sample is vector
@@ -29,6 +31,7 @@ pub fn samples(naan: Naan, skin: Skin) -> List<Sample> {
   rises = mesh.at_points(i => F64(patches[i].rise()) / 100.0)
   brownings = mesh.at_points(i => (F64(patches[i].browning) / F64(patch.golden)).pow(0.8))
   slopes = slopes_of(naan.sheet.points, heights_of(thicknesses, rises, naan.curls))
+  shadows = shadows_of(naan)
   List.filled_by(mesh.disc.size, point => Sample {
     u: skin.places[point].x,
     v: skin.places[point].y,
@@ -38,7 +41,19 @@ pub fn samples(naan: Naan, skin: Skin) -> List<Sample> {
     dampness: dampnesses[point],
     rise: rises[point],
     browning: brownings[point],
+    shadow: shadows[point],
   })
+}
+
+// Dough is in shadow where the dough around it stands further off the wall than it does.
+fn shadows_of(naan: Naan) -> List<F64> {
+  if not naan.has_curled() { return List.filled(mesh.disc.size, 0.0) }
+  var around = copy naan.curls
+  for _ in 0..5 {
+    around = mesh.at_points(i => mesh.patches[i].mean_of(around))
+  }
+
+  List.filled_by(around.size, point => ramp(around[point] - naan.curls[point], 0.0, 3.5))
 }
 
 // Drying in the oven shouldn't look like flour, so this fades as the dough warms.

@@ -70,6 +70,8 @@ pub fn Naan.room_to_grow(self) -> F64 { ramp(@sheet.length(), full_length, large
 
 pub fn Naan.is_taut(self) -> Bool { @room_to_grow() == 0.0 }
 
+pub fn Naan.has_curled(self) -> Bool { @curls.any(curl => curl > 0.0) }
+
 // Slides the bread a little of the way to the middle of the stage.
 pub fn Naan.drift_to_middle(edit self) {
   @sheet.move_by((stage.middle - @sheet.bounds().middle()) * 0.06)

@@ -237,7 +237,7 @@ pub fn Oven.tick(edit self, edit naan: Naan) {
   fence = if @stuck_percent() >= 50 { some(wall_edges) } else { none }
   naan.tick(Forces { pins: @pins(), gravity, drag: 3.0, fence })
   @sag(edit naan)
-  if @stuck.has(false) or naan.curls.any(curl => curl > 0.0) { naan.curls = @curled(naan.curls) }
+  if @stuck.has(false) or naan.has_curled() { naan.curls = @curled(naan.curls) }
   if @ticks % ticks_per_bake == 0 {
     naan.dough.bake(heats(@stuck, naan.sheet))
     @stuck = wall.peel(naan.dough, @stuck, leverages(@stuck, naan.sheet))
@@ -274,11 +274,7 @@ fn Oven.sag(edit self, edit naan: Naan) {
 
 // A loose patch stands a little further out than its neighbors, so a long flap curls the most.
 fn Oven.curled(self, curls: [F64]) -> List<F64> {
-  mesh.at_points(i => {
-    corners = mesh.patches[i]
-    around = (curls[corners.a] + curls[corners.b] + curls[corners.c]) / 3.0
-    if @stuck[i] { 0.0 } else { 0.99 * around + 0.4 }
-  })
+  mesh.at_points(i => if @stuck[i] { 0.0 } else { 0.92 * mesh.patches[i].mean_of(curls) + 2.2 })
 }
 
 // The wall is 350 °C at the top, and 450 °C by the coals.

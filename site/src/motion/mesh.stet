@@ -7,6 +7,9 @@ pub const rings = 20
 // A patch's corners, as positions in a list of points, in clockwise order.
 pub data Corners { a: u16, b: u16, c: u16 }
 
+// Given a number for each point, gives the mean at these three.
+pub fn Corners.mean_of(self, values: [F64]) -> F64 { (values[@a] + values[@b] + values[@c]) / 3.0 }
+
 // The points of a disc whose radius is 1, from its middle outward.
 pub const disc: List<Vector> = lay_points()
 pub const patches: List<Corners> = join_points()

@@ -2,6 +2,8 @@
 import browser
 import math { tau }
 import ../crust/picture { Mark, Picture }
+import ../crust/raster { pixels_per_mm }
+import ../kitchen/stage
 import ../motion/vector { Vector }
 import ./pen { Pen, lay, stroke, trace_line }
 
@@ -30,6 +32,7 @@ pub fn draw(pen: Pen, spare: Pen, picture: Picture) {
     image.top,
   )
 
+  if not picture.shadow.is_empty() { cast_loose_shadow(pen, picture.shadow) }
   trace_line(pen, picture.outline)
   cast_shadow(pen)
   pen.save()
@@ -59,6 +62,19 @@ fn draw_whorl(pen: Pen, mark: Mark) {
     pen.ellipse(mark.place.x, mark.place.y, radius * 1.3, radius, mark.angle, gap, gap + 5.5)
     stroke(pen, 0.55, "rgb(196 146 88 / {0.55 - 0.07 * F64(ridge)})")
   }
+}
+
+// The shape itself is drawn above the stage, so that only its blurred shadow shows.
+fn cast_loose_shadow(pen: Pen, outline: [Vector]) {
+  pen.save()
+  pen.translate(0, -4.0 * stage.height)
+  trace_line(pen, outline)
+  pen.shadow_offset_y = 4.0 * stage.height * pixels_per_mm
+  pen.shadow_color = "rgb(6 2 0 / 0.8)"
+  pen.shadow_blur = 16
+  pen.fill_style = "black"
+  pen.fill()
+  pen.restore()
 }
 
 fn cast_shadow(pen: Pen) {
