@@ -79,7 +79,7 @@ aside > footer { display: flex; flex-wrap: wrap; justify-content: space-between;
 .next { height: 46px; font-size: 1.05rem; font-weight: 600 }
 
 /* Every scene's panel is as tall as the rest, so the button below it stays under the pointer. */
-.panel { display: grid; gap: 12px; align-content: start; min-height: 222px }
+.panel { display: grid; gap: 12px; align-content: start; min-height: 256px }
 .panel :is(h2, p) { margin: 0 }
 .how { min-height: 3em; color: #d9c6ae }
 .beside { display: flex; gap: 8px; align-items: center }
@@ -88,7 +88,7 @@ aside > footer { display: flex; flex-wrap: wrap; justify-content: space-between;
 .beside button:hover { background: rgb(255 226 190 / 0.14) }
 h2 { font: 600 1.5rem/1.2 var(--font-heading); font-variant-numeric: tabular-nums lining-nums }
 
-.doneness { display: grid; grid-template-columns: repeat(3, 1fr); gap: 6px }
+.doneness { display: grid; grid-template-columns: repeat(3, 1fr); gap: 6px; margin: 0 }
 .doneness div { padding: 8px 12px; border-radius: var(--radius); background: rgb(255 226 190 / 0.06) }
 .doneness dd { margin: 0; font-size: 1.35rem; text-align: left }
 
@@ -114,7 +114,7 @@ h2 { font: 600 1.5rem/1.2 var(--font-heading); font-variant-numeric: tabular-num
 .meter { display: grid; grid-template-columns: 5.6em 1fr 2.8em; gap: 8px; align-items: center }
 .meter .track div { background: var(--saffron) }
 .meter b, dd { font-weight: 600; font-variant-numeric: tabular-nums; text-align: right }
-.heat { display: flex; justify-content: space-between; font-variant-numeric: tabular-nums }
+.figure { display: flex; justify-content: space-between; font-variant-numeric: tabular-nums }
 
 /* Each band runs to the end of the scale, under the ones that follow it. */
 .force { grid-template-columns: auto 1fr 1.9em }

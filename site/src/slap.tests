@@ -47,7 +47,7 @@ test "the arrow keys fill the force in about three seconds, and its needle passe
 }
 
 fn degrees(tab: BrowserTab) -> Int {
-  tab.texts(css(".heat b"))[0].replace(" °C", "").to_int() else panic("the heat has no figure")
+  tab.texts(css(".figure b"))[0].replace(" °C", "").to_int() else panic("the heat has no figure")
 }
 
 test "a finger drags a round up and down the wall, whose heat is shown, and builds no force" {
@@ -97,6 +97,7 @@ test "a fluffed slap is pressed on with Flour still chosen, and bakes as a class
   tab.click("Take it out")
   wait(100ms)
   expect tab.texts(css("h2")) == ["Tandoori classic"] and doneness(tab)[0] == "100%"
+  expect tab.texts(css(".figure b")) == ["Force 0, soft, 396 °C"]
 }
 
 test "the keys alone can fluff a slap and press it on, and a ring shows where the palm is" {
@@ -143,4 +144,35 @@ test "on a phone, a loose rim casts a wide shadow until it's pressed on" {
   expect shadow_below(tab) >= 14
   tap(tab, 240.0, 260.0)
   expect shadow_below(tab) <= 4
+}
+
+test "the main button slaps cleanly whatever the meter reads, and the plate says so" {
+  set_time_limit(180s)
+  tab = open_kitchen()
+  pat_out(tab)
+  tab.click("Lift it to the oven")
+  pass(tab, 3s)
+  shown = degrees(tab)
+  expect force(tab) == 0 and 396 <= shown <= 398
+  tab.click("Slap it on the wall")
+  expect meter(tab, "On the wall") == 100 and advice(tab) == "It sags, and then it grips."
+  pass(tab, 20s)
+  tab.click("Take it out")
+  wait(100ms)
+  expect tab.texts(css("h2")) == ["Tandoori classic"]
+  expect tab.texts(css(".figure b")) == ["Force 50, clean, {shown} °C"]
+}
+
+test "the main button stays in one place at every step, and on a phone's screen" {
+  set_time_limit(120s)
+  (width, height) = each((1280, 800), (360, 740))
+  tab = open_kitchen()
+  tab.resize(width, height)
+  first = tab.bounding_box(css(".next"))
+  expect first.y + first.height < F64(height)
+  for _ in 0..3 {
+    tab.click(css(".next"))
+    wait(100ms)
+    expect tab.bounding_box(css(".next")) == first
+  }
 }

@@ -92,7 +92,7 @@ pub fn count_stuck(game: Kitchen) -> Int { oven_of(game).stuck.count(is_stuck =>
 pub fn verdict_in(take game: Kitchen, seconds: F64) -> Verdict {
   game.advance(seconds)
   game.make(:take_out)
-  :plate(served) = game.scene else panic("the bread wasn't served")
+  :plate(served, _) = game.scene else panic("the bread wasn't served")
   served
 }
 

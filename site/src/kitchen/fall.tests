@@ -21,7 +21,7 @@ test "a bread that's taken out as it falls is lost, whether or not it's still in
   expect (game.naan.sheet.bounds().top < stage.height) == is_in_view and game.scene is :oven(_)
 
   game.make(:take_out)
-  expect game.scene == :plate(:fallen) and Tasting.of(game.naan.dough).charred == 100
+  expect game.scene is :plate(:fallen, _) and Tasting.of(game.naan.dough).charred == 100
   game.advance(3.0)
   expect game.take_cues() == [:fall]
 }
@@ -34,7 +34,7 @@ test "a bread whose top has peeled is judged as it is, while its bottom still ho
 
   game.make(:take_out)
   game.advance(3.0)
-  expect game.scene == :plate(:classic) and game.naan.dough == dough
+  expect game.scene is :plate(:classic, _) and game.naan.dough == dough
   expect game.take_cues().is_empty()
 }
 
@@ -55,5 +55,5 @@ test "the seconds stop at the last patch, and a bread that's left alone falls al
   }
 
   expect depth > stage.height and game.take_cues() == [:fall]
-  expect game.scene == :plate(:fallen) and Tasting.of(game.naan.dough).charred == 100
+  expect game.scene is :plate(:fallen, _) and Tasting.of(game.naan.dough).charred == 100
 }

@@ -46,7 +46,9 @@ test "letting go slaps with the force shown, and the main button with 50 whateve
     by_hand.make(:release)
     by_button.make(:slap)
     expect oven_of(by_hand) == oven_of(let_go(game, Report.on(game).force))
-    expect oven_of(by_button) == oven_of(let_go(game, 50))
+    expect oven_of(by_hand).slap.degrees == Report.on(game).degrees
+    expect oven_of(by_button).slap.force == 50 and not oven_of(by_button).slap.was_let_go
+    expect after(by_button, 0.2).naan == after(let_go(game, 50), 0.2).naan
   }
 }
 

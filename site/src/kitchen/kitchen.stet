@@ -2,7 +2,7 @@
 import ../motion/sheet { tick_seconds, ticks_per_second }
 import ../motion/vector { Vector }
 import ../rules/dough { keeps_shares }
-import ../rules/slap { Force, button_force }
+import ../rules/slap { Force, Slap, button_force }
 import ../rules/verdict { Tasting, Verdict, judge }
 import ./bench { Bench }
 import ./naan { Naan }
@@ -26,14 +26,22 @@ pub type Move =
 // Something that has just happened, for the page to mark with a sound or a puff.
 pub type Cue = touch(tool: Tool, place: Vector) | slap | press_on | fall
 
-pub type Scene = bench(Bench) | swing(Swing) | oven(Oven) | plate(Verdict)
+pub type Scene = bench(Bench) | swing(Swing) | oven(Oven) | plate(Verdict, Slap)
 
 // A bread is lost from the moment that no patch of it is on the wall.
 spec fn is_lost(scene: Scene) -> Bool {
   match scene {
     :bench(_) | :swing(_) => false
     :oven(wall) => every is_stuck in wall.stuck { not is_stuck }
-    :plate(served) => served == :fallen
+    :plate(served, _) => served == :fallen
+  }
+}
+
+spec fn slap_in(scene: Scene) -> Slap? {
+  match scene {
+    :bench(_) | :swing(_) => none
+    :oven(wall) => wall.slap
+    :plate(_, slapped) => slapped
   }
 }
 
@@ -57,9 +65,9 @@ pub type Kitchen {
     if is_lost(old @scene) { is_lost(@scene) or @scene is :bench(_) }
   }
   // It's always served charred all over.
-  claim if @scene is :plate(:fallen) { Tasting.of(@naan.dough).charred == 100 }
+  claim if @scene is :plate(:fallen, _) { Tasting.of(@naan.dough).charred == 100 }
   // No other bread keeps the baker waiting.
-  claim @reading_ticks == 0 or @scene is :plate(:fallen)
+  claim @reading_ticks == 0 or @scene is :plate(:fallen, _)
   // A patch that has peeled never sticks again.
   claim every method {
     if old @scene is :oven(before) and @scene is :oven(after) {
@@ -68,8 +76,12 @@ pub type Kitchen {
       }
     }
   }
+  // The slap is remembered just as it was, in the oven and on the plate.
+  claim every method {
+    if slap_in(old @scene) is some(slapped) { slap_in(@scene) == slapped or @scene is :bench(_) }
+  }
   // The verdict on the plate always fits the figures that are shown beside it.
-  claim if @scene is :plate(served) and served != :fallen {
+  claim if @scene is :plate(served, _) and served != :fallen {
     served == judge(Tasting.of(@naan.dough), @naan.prints.size, false)
   }
 
@@ -92,10 +104,10 @@ pub fn Kitchen.advance(edit self, seconds: F64) {
 
 fn Kitchen.tick(edit self) {
   // Only a lost bread reaches the plate by itself.
-  claim if @scene is :plate(_) { identical(@scene, old @scene) or is_lost(old @scene) }
+  claim if @scene is :plate(_, _) { identical(@scene, old @scene) or is_lost(old @scene) }
 
   // The baker then gets one second to read its verdict, which is 60 ticks.
-  claim if old @scene is :oven(_) and @scene is :plate(_) {
+  claim if old @scene is :oven(_) and @scene is :plate(_, _) {
     @reading_ticks == 60
   } else {
     @reading_ticks == max(old @reading_ticks - 1, 0)
@@ -110,7 +122,7 @@ fn Kitchen.tick(edit self) {
   claim if @scene is :oven(after) { oven.steams_where_allowed(old @naan, @naan, after) }
 
   // No tick leaves the dough longer than the wall can take. On the plate it only slides.
-  claim @scene is :plate(_) or not (@naan.sheet.length() > 314.0)
+  claim @scene is :plate(_, _) or not (@naan.sheet.length() > 314.0)
 
   match edit @scene {
     :bench(bench) => bench.tick(edit @naan)
@@ -120,7 +132,7 @@ fn Kitchen.tick(edit self) {
       @reading_ticks = ticks_per_second
     }
     :oven(wall) => wall.tick(edit @naan)
-    :plate(_) => {
+    :plate(_, _) => {
       @naan.drift_to_middle()
       @reading_ticks = max(@reading_ticks - 1, 0)
     }
@@ -129,7 +141,7 @@ fn Kitchen.tick(edit self) {
 
 pub fn Kitchen.make(edit self, move: Move) {
   // Once a bread has been slapped on, no move decides whether it's lost.
-  claim if old @scene is :oven(_) | :plate(_) and move is not :start_over {
+  claim if old @scene is :oven(_) | :plate(_, _) and move is not :start_over {
     is_lost(@scene) == is_lost(old @scene)
   }
 
@@ -146,12 +158,30 @@ pub fn Kitchen.make(edit self, move: Move) {
       }
   }
 
+  // Letting go slaps with the force shown, and the main button with 50. Nothing else slaps.
+  claim if old @scene is :swing(swing) {
+    if move is :slap or swing.is_let_go_by(move) {
+      spec force = if move is :slap { 50 } else { swing.force() }
+      @scene is :oven(wall)
+        and wall.slap == Slap {
+          force,
+          degrees: oven.landing_degrees(old @naan.sheet, force),
+          was_let_go: move is :release,
+        }
+        and oven.has_just_been_slapped(wall)
+        and identical(@naan.dough, old @naan.dough)
+    } else {
+      @scene is :swing(_) | :bench(_)
+    }
+  }
+
   // It can always be taken out, and while any of it holds, it's judged just as it is.
   spec is_taken_out = old @scene is :oven(_) and move is :take_out
-  claim if is_taken_out { @scene is :plate(_) }
+  claim if is_taken_out { @scene is :plate(_, _) }
   claim if is_taken_out and not is_lost(old @scene) {
     identical(@naan.dough, old @naan.dough)
-      and @scene == :plate(judge(Tasting.of(@naan.dough), old @naan.prints.size, false))
+      and @scene is :plate(served, _)
+      and served == judge(Tasting.of(@naan.dough), old @naan.prints.size, false)
   }
 
   // No move begins a second of reading, and only new dough cuts it short.
@@ -164,29 +194,29 @@ pub fn Kitchen.make(edit self, move: Move) {
       bench.make(edit @naan, move)
       @cues.append(replace(edit bench.cues, []))
     }
-    :swing(_) if move is :slap => @slap_on(button_force)
+    :swing(_) if move is :slap => @slap_on(button_force, was_let_go: false)
     :swing(swing) if swing.is_let_go_by(move) => {
       force = swing.force()
-      @slap_on(force)
+      @slap_on(force, was_let_go: true)
     }
     :swing(swing) => swing.make(move)
     :oven(_) if move is :take_out => @take_out()
     :oven(wall) => if wall.make(@naan.sheet, move) { @cues.push(:press_on) }
-    :plate(_) => return
+    :plate(_, _) => return
   }
 }
 
-fn Kitchen.slap_on(edit self, force: Force) {
+fn Kitchen.slap_on(edit self, force: Force, was_let_go: Bool) {
   require @scene is :swing(_)
 
-  @scene = :oven(Oven(edit @naan, force))
+  @scene = :oven(Oven(edit @naan, force, was_let_go))
   @cues.push(:slap)
 }
 
 // This is the only way to the plate, whether the baker asks for the bread or its fall has ended.
 fn Kitchen.take_out(edit self) {
   :oven(wall) = @scene else panic("the bread isn't in the oven")
-  has_fallen = wall.has_fallen()
-  @scene = :plate(plate.serve(edit @naan, has_fallen))
+  (has_fallen, slapped) = (wall.has_fallen(), wall.slap)
+  @scene = :plate(plate.serve(edit @naan, has_fallen), slapped)
   if has_fallen { @cues.push(:fall) }
 }

@@ -3,7 +3,7 @@ import ./stage
 
 // Slaps the dough as if it were let go with this force, which still dough could never have.
 pub fn let_go(take game: Kitchen, force: Force) -> Kitchen {
-  game.slap_on(force)
+  game.slap_on(force, was_let_go: true)
   _ = game.take_cues()
   game
 }

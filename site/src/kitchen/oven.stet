@@ -3,7 +3,7 @@ import ../motion/mesh
 import ../motion/sheet { Bounds, Forces, Pin, Sheet, ticks_per_second }
 import ../motion/vector { Vector, ramp }
 import ../rules/patch { Heat, degree, dough_weight }
-import ../rules/slap { Force }
+import ../rules/slap { Force, Slap }
 import ../rules/wall { Leverage }
 import ./kitchen { Move }
 import ./naan { Naan }
@@ -34,6 +34,7 @@ const setting_seconds = 4.0
 const pressing_seconds = 6
 
 pub type Oven {
+  pub readonly slap: Slap,
   // Whether each patch is on the wall.
   pub readonly stuck: List<Bool>,
   // Whether it has never been on. A patch that's neither stuck nor missed has peeled.
@@ -53,6 +54,7 @@ pub type Oven {
   claim every method {
     @seconds() == if old @has_fallen() { old @seconds() } else { @ticks / ticks_per_second }
   }
+  claim every method { @slap == old @slap }
   // Only a tick or a press can change which patches are on the wall.
   claim every method except [tick, make, press] { @stuck == old @stuck }
 
@@ -109,13 +111,21 @@ pub spec fn sticks_by_palm(before: Oven, after: Oven, bread: Sheet, move: Move) 
     }
 }
 
+// As many patches have stuck as the force calls for, and the rest have missed.
+pub spec fn has_just_been_slapped(oven: Oven) -> Bool {
+  count = if oven.slap.force < 40 { 1600 + 20 * oven.slap.force } else { 2400 }
+  oven.seconds() == 0
+    and oven.stuck.count(is_stuck => is_stuck) == count
+    and every i, is_stuck in oven.stuck { oven.missed[i] == not is_stuck }
+}
+
 // Slaps the bread on the wall, in whatever shape it had been swung to.
-pub fn Oven.new(edit naan: Naan, force: Force) -> Oven {
-  claim result.stuck.count(is_stuck => is_stuck)
-    == if force < 40 { 1600 + 20 * force } else { 2400 }
-  claim every i, is_stuck in result.stuck { result.missed[i] == not is_stuck }
+pub fn Oven.new(edit naan: Naan, force: Force, was_let_go: Bool) -> Oven {
+  claim result.slap == Slap { force, degrees: landing_degrees(old naan.sheet, force), was_let_go }
+  claim has_just_been_slapped(result)
   claim identical(naan.dough, old naan.dough)
 
+  degrees = landing_degrees(naan.sheet, force)
   splat = splat_on(naan.sheet, force)
   naan.sheet.give(1.0)
   naan.sheet.move_by(onto_wall(naan.sheet, splat))
@@ -123,7 +133,12 @@ pub fn Oven.new(edit naan: Naan, force: Force) -> Oven {
   middle = naan.sheet.middle()
   anchors = naan.sheet.points.map(point => middle.toward(point, splat))
   stuck = slap.sticks(distances_from_middle(naan.sheet), force)
-  Oven { stuck, missed: stuck.map(is_stuck => not is_stuck), anchors }
+  Oven {
+    slap: Slap { force, degrees, was_let_go },
+    stuck,
+    missed: stuck.map(is_stuck => not is_stuck),
+    anchors,
+  }
 }
 
 fn splat_of(force: Force) -> F64 { F64(1000 + slap.widening(force)) / 1000.0 }

@@ -61,7 +61,7 @@ test "a fingerprint that's made in the ball is still there once it has been patt
 test "fresh dough grips with 12.5 mg a square millimeter, and wet dough with half as much again" {
   var round = Naan { ..Naan(), sheet: Sheet(stage.middle, 100.0) }
   round.measure()
-  on_wall = Oven(edit round, 50)
+  on_wall = Oven(edit round, 50, false)
 
   // The round is 31,400 square millimeters, so 120 g hangs from a grip of 392 g, and then 589 g.
   expect on_wall.strain_percent(round) == 30
@@ -72,7 +72,7 @@ test "fresh dough grips with 12.5 mg a square millimeter, and wet dough with hal
 test "patches that have peeled add nothing to the grip" {
   var round = Naan { ..Naan(), sheet: Sheet(stage.middle, 100.0) }
   round.measure()
-  var on_wall = Oven(edit round, 50)
+  var on_wall = Oven(edit round, 50, false)
 
   // The first 600 patches are the middle quarter of the round, which leaves a grip of 294 g.
   for i in 0..600 { on_wall.stuck[i] = false }
@@ -87,7 +87,7 @@ test "the wall is hotter toward the coals" {
 
 test "a loose patch is heated only by the air" {
   var round = Naan { ..Naan(), sheet: Sheet(stage.middle, 100.0) }
-  var on_wall = Oven(edit round, 50)
+  var on_wall = Oven(edit round, 50, false)
   on_wall.stuck[0] = false
   for _ in 0..6 { on_wall.tick(edit round) }
 
@@ -99,7 +99,7 @@ test "a loose patch is heated only by the air" {
 test "the part that's on the wall is rounded down, but is 0 only once the last patch has gone" {
   (count, percent) = each((2400, 100), (2399, 99), (48, 2), (47, 1), (1, 1), (0, 0))
   var ball = Naan()
-  on_wall = Oven { ..Oven(edit ball, 50), stuck: List.filled_by(2400, i => i < count) }
+  on_wall = Oven { ..Oven(edit ball, 50, false), stuck: List.filled_by(2400, i => i < count) }
   expect on_wall.stuck_percent() == percent
 }
 

@@ -1,6 +1,6 @@
 // All that the page is told about the kitchen.
 import ../motion/vector { Vector }
-import ../rules/slap { Force }
+import ../rules/slap { Force, Slap }
 import ../rules/verdict { Tasting, Verdict }
 import ./kitchen { Kitchen }
 import ./oven { landing_degrees }
@@ -32,6 +32,7 @@ pub data Report {
   stuck_percent: Int = 0,
   strain_percent: Int = 0,
   verdict: Verdict? = none,
+  slap: Slap? = none,
   // Whether a lost bread reached the plate by itself less than a second ago.
   has_just_landed: Bool = false,
 }
@@ -64,10 +65,11 @@ pub fn Report.on(kitchen: Kitchen) -> Report {
       stuck_percent: wall.stuck_percent(),
       strain_percent: wall.strain_percent(kitchen.naan),
     }
-    :plate(judged) => Report {
+    :plate(judged, slapped) => Report {
       ..basics,
       step: :eat,
       verdict: judged,
+      slap: slapped,
       has_just_landed: kitchen.has_just_landed(),
     }
   }

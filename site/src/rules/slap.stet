@@ -4,6 +4,9 @@ pub type Force = Int where 0 <= it <= 100
 
 pub const button_force: Force = 50
 
+// How a bread met the wall. `degrees` is the wall's heat where its middle landed.
+pub data Slap { force: Force, degrees: Int, was_let_go: Bool }
+
 pub table Band | label: Str | least: Int {
   soft         | "Soft"     | 0
   clean        | "Clean"    | 40

@@ -2,6 +2,7 @@
 import icons { Icon }
 import ../game
 import ../kitchen/touches { Tool }
+import ../rules/slap { band_of }
 import ./gauges { Doneness, ForceMeter, Meter }
 import ./stage_view { save_picture }
 import ./verdicts
@@ -46,7 +47,7 @@ pub view SwingPanel() {
     "A soft slap leaves the edges loose, and a hard one thins it."
   </p>
   <ForceMeter/>
-  <p class="heat">"Wall's heat where it will land" <b>"{game.report.degrees} °C"</b></p>
+  <p class="figure">"Wall's heat where it will land" <b>"{game.report.degrees} °C"</b></p>
   <Meter label="Tightness" percent={game.report.tightness_percent}/>
 }
 
@@ -63,10 +64,14 @@ pub view OvenPanel() {
 
 pub view PlatePanel() {
   served = game.report.verdict else return
+  slapped = game.report.slap else return
 
   <h2>{verdicts.title(served)}</h2>
   <p class="how">{verdicts.remark(served)}</p>
   <Doneness/>
+  <p class="figure">
+    "Slap" <b>"Force {slapped.force}, {band_of(slapped.force).name}, {slapped.degrees} °C"</b>
+  </p>
   <div class="beside">
     <label>
       <input
