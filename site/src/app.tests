@@ -178,7 +178,7 @@ test "a bread that's raw on one side and burnt on the other is the worst of both
   expect tab.texts(css("h2")) == ["Worst of both"]
   expect tab.texts(css(".how"))
     == ["Raw and burnt parts together spoil most of it. Pat it more evenly."]
-  tab.click("Menu 1/10")
+  tab.click("Menu 1/11")
   expect tab.texts(css(".baked b")) == ["Worst of both"]
 }
 
@@ -220,7 +220,7 @@ test "a round that has dropped out of sight is lost to the coals, and the menu t
   tab.click("Take it out")
   expect step(tab) == "Eat" and tab.texts(css("h2")) == ["Lost to the coals"]
   expect doneness(tab)[2] == "100%"
-  tab.click("Menu 1/10")
+  tab.click("Menu 1/11")
   expect tab.texts(css(".baked b")) == ["Lost to the coals"]
 }
 
@@ -315,7 +315,7 @@ fn serve_raw(tab: BrowserTab) {
 test "the menu ticks off each kind of bread once, and remembers it after a reload" {
   set_time_limit(120s)
   tab = open_kitchen()
-  expect tab.is_visible("Menu 0/10")
+  expect tab.is_visible("Menu 0/11")
   for _ in 0..2 {
     serve_raw(tab)
     tab.click("Bake another")
@@ -323,8 +323,8 @@ test "the menu ticks off each kind of bread once, and remembers it after a reloa
   }
 
   tab.reload()
-  tab.click("Menu 1/10")
-  expect tab.count(css(".breads li")) == 10 and tab.texts(css(".baked b")) == ["Warm dough"]
+  tab.click("Menu 1/11")
+  expect tab.count(css(".breads li")) == 11 and tab.texts(css(".baked b")) == ["Warm dough"]
   tab.click("Back to the kitchen")
   expect tab.count(css(".breads li")) == 0
 }
@@ -338,8 +338,8 @@ test "a baker who had made the first nine breads keeps every tick" {
       + `"flatbread","raw","burnt","fallen"]}`,
   )
   tab.reload()
-  tab.click("Menu 9/10")
-  expect tab.texts(css(".breads li:not(.baked) b")) == ["Worst of both"]
+  tab.click("Menu 9/11")
+  expect tab.texts(css(".breads li:not(.baked) b")) == ["Baker's pride", "Worst of both"]
 }
 
 test "the kitchen goes on working when the menu can't be saved" {
@@ -353,7 +353,7 @@ test "the kitchen goes on working when the menu can't be saved" {
 test "time stands still while the menu is open, and while the tab is hidden" {
   tab = open_kitchen()
   for _ in 0..5 { tab.press_in(css("canvas"), "space") }
-  tab.click("Menu 0/10")
+  tab.click("Menu 0/11")
   wait(2s)
   tab.press("escape")
   expect meter(tab, "Tightness") == 49

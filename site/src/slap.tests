@@ -176,3 +176,59 @@ test "the main button stays in one place at every step, and on a phone's screen"
     expect tab.bounding_box(css(".next")) == first
   }
 }
+
+fn hold(tab: BrowserTab, arrow: Str, time: Duration) {
+  tab.key_down(arrow)
+  wait(time)
+  tab.key_up(arrow)
+}
+
+// Pats twice around the ball by the keys, from the corners and sides of a square.
+fn pat_out_by_keys(tab: BrowserTab) {
+  tab.focus(css("canvas"))
+  hold(tab, "up", 200ms)
+  for pat in 0..16 {
+    tab.press("space")
+    wait(600ms)
+    hold(tab, ["right", "down", "left", "up"][(pat + 1) / 2 % 4], 200ms)
+  }
+}
+
+test "a baker who had all ten breads makes the eleventh with the keys alone" {
+  set_time_limit(180s)
+  tab = open_kitchen()
+  tab.store(
+    :local,
+    "baked",
+    `{"names":["classic","leopard","pillow","signature","cracker",`
+      + `"flatbread","raw","burnt","lopsided","fallen"]}`,
+  )
+  tab.reload()
+  expect tab.is_visible("Menu 10/11")
+  bake_pride_by_keys(tab)
+  expect tab.is_visible("Menu 11/11")
+}
+
+test "the menu ticks the baker's pride alone" {
+  set_time_limit(180s)
+  tab = open_kitchen()
+  bake_pride_by_keys(tab)
+  tab.click("Menu 1/11")
+  expect tab.texts(css(".baked b")) == ["Baker's pride"]
+}
+
+fn bake_pride_by_keys(tab: BrowserTab) {
+  pat_out_by_keys(tab)
+  tab.press_in("Lift it to the oven", "enter")
+  wait(1s)
+  tab.focus(css("canvas"))
+  tab.key_down("space")
+  hold(tab, "down", 1s)
+  _ = swing_by_keys(tab, 45)
+  shown = "Force {force(tab)}, clean, {degrees(tab)} °C"
+  tab.key_up("space")
+  pass(tab, 20s)
+  tab.press_in("Take it out", "enter")
+  wait(200ms)
+  expect tab.texts(css("h2")) == ["Baker's pride"] and tab.texts(css(".figure b")) == [shown]
+}

@@ -81,8 +81,8 @@ pub type Kitchen {
     if slap_in(old @scene) is some(slapped) { slap_in(@scene) == slapped or @scene is :bench(_) }
   }
   // The verdict on the plate always fits the figures that are shown beside it.
-  claim if @scene is :plate(served, _) and served != :fallen {
-    served == judge(Tasting.of(@naan.dough), @naan.prints.size, false)
+  claim if @scene is :plate(served, slapped) and served != :fallen {
+    served == judge(Tasting.of(@naan.dough), @naan.prints.size, false, slapped)
   }
 
 pub fn Kitchen.new() -> Kitchen { Kitchen { naan: Naan(), scene: :bench(Bench()) } }
@@ -180,8 +180,8 @@ pub fn Kitchen.make(edit self, move: Move) {
   claim if is_taken_out { @scene is :plate(_, _) }
   claim if is_taken_out and not is_lost(old @scene) {
     identical(@naan.dough, old @naan.dough)
-      and @scene is :plate(served, _)
-      and served == judge(Tasting.of(@naan.dough), old @naan.prints.size, false)
+      and @scene is :plate(served, slapped)
+      and served == judge(Tasting.of(@naan.dough), old @naan.prints.size, false, slapped)
   }
 
   // No move begins a second of reading, and only new dough cuts it short.
@@ -217,6 +217,6 @@ fn Kitchen.slap_on(edit self, force: Force, was_let_go: Bool) {
 fn Kitchen.take_out(edit self) {
   :oven(wall) = @scene else panic("the bread isn't in the oven")
   (has_fallen, slapped) = (wall.has_fallen(), wall.slap)
-  @scene = :plate(plate.serve(edit @naan, has_fallen), slapped)
+  @scene = :plate(plate.serve(edit @naan, has_fallen, slapped), slapped)
   if has_fallen { @cues.push(:fall) }
 }

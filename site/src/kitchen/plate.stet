@@ -1,6 +1,7 @@
 // The last scene, in which the bread is judged.
 import ../motion/mesh
 import ../rules/patch { Heat, degree }
+import ../rules/slap { Slap }
 import ../rules/verdict { Tasting, Verdict, judge }
 import ./naan { Naan }
 import ./stage
@@ -8,7 +9,7 @@ import ./stage
 const coals_heat: Heat = 600 * degree
 
 // A bread that fell is fished out of the coals, but not before it has burned all over.
-pub fn serve(edit naan: Naan, has_fallen: Bool) -> Verdict {
+pub fn serve(edit naan: Naan, has_fallen: Bool, slap: Slap) -> Verdict {
   if has_fallen {
     naan.sheet.move_by(stage.middle - naan.sheet.bounds().middle())
     heats = List.filled(mesh.patches.size, coals_heat)
@@ -18,5 +19,5 @@ pub fn serve(edit naan: Naan, has_fallen: Bool) -> Verdict {
   }
 
   naan.curls.fill(0.0)
-  judge(Tasting.of(naan.dough), naan.prints.size, has_fallen)
+  judge(Tasting.of(naan.dough), naan.prints.size, has_fallen, slap)
 }

@@ -2,6 +2,7 @@
 import ../motion/vector { Vector }
 import ./baker { patted, slapped, tap }
 import ./kitchen { Kitchen }
+import ./report { Report }
 import ./stage
 
 fn verdict_after(take shaped: Kitchen, seconds: F64) -> Verdict {
@@ -64,4 +65,47 @@ test "patting one spot and wetting it all makes the worst of both, on any side a
 
   baker.cover(edit game, :water)
   expect verdict_after(game, 20.0) == :lopsided
+}
+
+// Holds the dough as low as it goes, and swings it until the meter reads this much.
+fn let_go_low(take game: Kitchen, force: Int, reach: F64) -> Kitchen {
+  game.make(:press(:hand, stage.middle))
+  game.make(:drag(stage.middle + Vector(0.0, 200.0)))
+  game.advance(1.0)
+  var ticks = 0
+  while Report.on(game).force < force {
+    game.make(:drag(stage.middle + Vector(if ticks / 24 % 2 == 0 { reach } else { -reach }, 200.0)))
+    game.advance(1.0 / 60.0)
+    ticks += 1
+  }
+
+  game.make(:release)
+  game
+}
+
+test "a clean slap that's let go by the coals makes the baker's pride, however wide the swing" {
+  set_time_limit(180s)
+  round = baker.hung(patted())
+  for (force, reach) in [(40, 30.0), (40, 110.0), (60, 30.0), (60, 110.0)] {
+    expect baker.verdict_in(let_go_low(round, force, reach), 20.0) == :pride
+  }
+}
+
+test "the same bread is only a classic if the slap was a little soft or hard, even if it's rescued" {
+  set_time_limit(120s)
+  var game = let_go_low(baker.hung(patted()), each(39, 61), 60.0)
+  game.advance(1.0)
+  baker.press_all_over(edit game)
+  expect baker.count_stuck(game) == 2400 and baker.oven_of(game).slap.degrees >= 410
+  expect baker.verdict_in(game, 19.0) == :classic
+}
+
+test "the main button makes only a classic, even by the coals" {
+  set_time_limit(120s)
+  var game = baker.hung(patted())
+  game.make(:press(:hand, stage.middle))
+  game.make(:drag(stage.middle + Vector(0.0, 200.0)))
+  game.advance(3.0)
+  game.make(:slap)
+  expect baker.oven_of(game).slap.degrees >= 410 and baker.verdict_in(game, 20.0) == :classic
 }

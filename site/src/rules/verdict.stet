@@ -1,6 +1,7 @@
 // Judges a finished bread.
 import ./dough { Dough }
 import ./patch { Patch, golden }
+import ./slap { Slap, band_of }
 
 pub type Percent = Int where 0 <= it <= 100
 
@@ -31,6 +32,7 @@ fn percent(dough: Dough, passes: fn(Patch) -> Bool) -> Int {
 
 pub type Verdict =
   | classic
+  | pride
   | leopard
   | pillow
   | signature
@@ -41,13 +43,13 @@ pub type Verdict =
   | lopsided
   | fallen
 
-pub fn judge(tasting: Tasting, prints: Int, has_fallen: Bool) -> Verdict {
+pub fn judge(tasting: Tasting, prints: Int, has_fallen: Bool, slap: Slap) -> Verdict {
   // A bread is praised exactly when it didn't fall, and no more than half of it is spoiled.
   claim is_praise(result) == (not has_fallen and tasting.doughy + tasting.charred <= 50)
 
   // A fault is only named if the bread has it.
   claim (result is :fallen) == has_fallen
-  claim if not has_fallen { deserves(result, tasting, prints) }
+  claim if not has_fallen { deserves(result, tasting, prints, slap) }
 
   if has_fallen { return :fallen }
   if tasting.doughy > 50 { return :raw }
@@ -57,20 +59,25 @@ pub fn judge(tasting: Tasting, prints: Int, has_fallen: Bool) -> Verdict {
   if prints >= 5 { return :signature }
   if tasting.blistered < 40 { return :flatbread }
   if tasting.charred >= 10 { return :leopard }
-  if tasting.doughy >= 10 { :pillow } else { :classic }
+  if tasting.doughy >= 10 { return :pillow }
+  is_masterly = slap.was_let_go and band_of(slap.force) == :clean and slap.degrees >= 410
+  if is_masterly { :pride } else { :classic }
 }
 
 spec fn is_praise(name: Verdict) -> Bool {
-  name is :classic | :leopard | :pillow | :signature | :cracker | :flatbread
+  name is :classic | :pride | :leopard | :pillow | :signature | :cracker | :flatbread
 }
 
 // What each name tells the baker. Only one fits any bread that didn't fall.
-spec fn deserves(name: Verdict, tasting: Tasting, prints: Int) -> Bool {
+spec fn deserves(name: Verdict, tasting: Tasting, prints: Int, slap: Slap) -> Bool {
   is_edible = tasting.doughy + tasting.charred <= 50
   is_soft = is_edible and tasting.thin < 40
   is_plain_naan = is_soft and prints < 5 and tasting.blistered >= 40
+  is_just_right = is_plain_naan and tasting.charred < 10 and tasting.doughy < 10
+  is_well_slapped = slap.was_let_go and 40 <= slap.force <= 60 and slap.degrees >= 410
   match name {
-    :classic => is_plain_naan and tasting.charred < 10 and tasting.doughy < 10
+    :classic => is_just_right and not is_well_slapped
+    :pride => is_just_right and is_well_slapped
     :leopard => is_plain_naan and tasting.charred >= 10
     :pillow => is_plain_naan and tasting.charred < 10 and tasting.doughy >= 10
     :signature => is_soft and prints >= 5

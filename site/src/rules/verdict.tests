@@ -43,8 +43,10 @@ test "dough counts as blistered from a rise of 40" {
   }
 }
 
+const by_button = Slap { force: 50, degrees: 397, was_let_go: false }
+
 fn verdict_on(blistered: Int, doughy: Int, charred: Int, thin: Int, prints: Int) -> Verdict {
-  judge(Tasting { blistered, doughy, charred, thin }, prints, false)
+  judge(Tasting { blistered, doughy, charred, thin }, prints, false, by_button)
 }
 
 // Each pair of rows stands on either side of one threshold.
@@ -86,3 +88,28 @@ test "neither fingerprints nor thinness redeem a bread that's mostly spoiled" {
 }
 
 expect verdict_on(60, 20, 30, 0, 28) == :signature
+
+fn verdict_by_slap(force: slap.Force, degrees: Int, was_let_go: Bool, charred: Int) -> Verdict {
+  judge(Tasting { blistered: 100, charred }, 0, false, Slap { force, degrees, was_let_go })
+}
+
+test verdict_by_slap {
+  40, 410, true, 9  => :pride
+  60, 410, true, 0  => :pride
+  39, 410, true, 0  => :classic
+  61, 410, true, 0  => :classic
+  50, 409, true, 0  => :classic
+  50, 450, false, 0 => :classic
+  50, 410, true, 10 => :leopard
+}
+
+test "the slap renames no bread but a classic" (
+  tasting: Tasting,
+  prints: u8,
+  has_fallen: Bool,
+  slapped: Slap,
+) {
+  plain = judge(tasting, prints, has_fallen, by_button)
+  named = judge(tasting, prints, has_fallen, slapped)
+  expect named == plain or (plain == :classic and named == :pride)
+}

@@ -30,7 +30,10 @@ pub view Menu() {
   if @is_open {
     <dialog.Dialog aria-label="The menu" on.close={@is_open = false}>
       <h2>"The menu"</h2>
-      <p>"One ball of dough can end in {Verdict.all.size} ways. Can you bake them all?"</p>
+      <p>
+        "One ball of dough can end in {Verdict.all.size} ways. Can you bake them all? "
+        "The recipes assume a clean slap."
+      </p>
       <ul class="breads">
         for kind in Verdict.all { <Bread kind={kind} is_baked={@baked.has(kind)}/> }
       </ul>

@@ -3,6 +3,7 @@ import ../rules/verdict { Verdict }
 
 pub table title(verdict: Verdict) -> Str {
   :classic   => "Tandoori classic"
+  :pride     => "Baker's pride"
   :leopard   => "Leopard spots"
   :pillow    => "Soft pillow"
   :signature => "Signed by the baker"
@@ -16,6 +17,7 @@ pub table title(verdict: Verdict) -> Str {
 
 pub table remark(verdict: Verdict) -> Str {
   :classic   => "Blistered, golden and cooked through. Somebody fetch the dal."
+  :pride     => "One clean slap, right down by the coals, and baked to perfection."
   :leopard   => "Smoky and spotted, and taken out just in time."
   :pillow    => "Pale and tender, and still a little doughy where it's thickest."
   :signature => "Your fingerprints are all over this one."
@@ -28,7 +30,8 @@ pub table remark(verdict: Verdict) -> Str {
 }
 
 pub table recipe(verdict: Verdict) -> Str {
-  :classic   => "Pat it evenly, and bake it for twenty seconds."
+  :classic   => "Pat it evenly, slap it with the button, and bake it for twenty seconds."
+  :pride     => "Pat it evenly, let go with a clean force at 410 °C or more, and bake for twenty seconds."
   :leopard   => "Hold your nerve until it starts to char."
   :pillow    => "Take it out while it's still a little doughy."
   :signature => "Leave five fingerprints or more."
