@@ -138,7 +138,7 @@ h2 { font: 600 1.5rem/1.2 var(--font-heading); font-variant-numeric: tabular-num
 .gauge-right { background: rgb(244 200 96) }
 .gauge-thick { background: rgb(104 156 206) }
 
-dialog { background: #261912 }
+dialog { width: min(40rem, 100vw - 32px); max-width: none; background: #261912 }
 .breads { display: grid; gap: 10px; margin: 18px 0; padding: 0; list-style: none }
 .breads li { display: flex; gap: 12px; align-items: center; margin: 0 }
 .breads svg { flex: none; width: 22px; height: 22px; color: #a8937c }

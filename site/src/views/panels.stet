@@ -42,12 +42,13 @@ pub view BenchPanel() {
 
 pub view SwingPanel() {
   <h2>"Swing it: {game.report.length_cm} cm long"</h2>
-  <p class="how">
-    "Drag from side to side to build force, and up or down to aim. Let go to slap it. "
-    "A soft slap leaves the edges loose, and a hard one thins it."
-  </p>
   <ForceMeter/>
   <p class="figure">"Wall's heat where it will land" <b>"{game.report.degrees} °C"</b></p>
+  <p class="how">
+    "Drag from side to side for force, and up or down to aim. Let go to slap it. "
+    "Soft leaves the edges loose, hard thins it, and clean at 410 °C or more can earn a baker's pride. "
+    "The button always slaps with 50."
+  </p>
   <Meter label="Tightness" percent={game.report.tightness_percent}/>
 }
 
