@@ -12,18 +12,19 @@ experimental, and this one has only been tried in Chromium.
 
 1. **Pat.** Tap the dough to pat it, or drag to pull it. Work makes it tight, and *Rest it* relaxes
    it. You can also press in fingerprints, and dab on water or flour.
-2. **Swing.** Lift it to the oven and drag from side to side, which draws it into a teardrop. Let go
-   to slap it on the wall.
-3. **Bake.** It takes about twenty seconds. Much longer, and it dries, peels and falls in the coals.
-   It has fallen from the moment that its last patch leaves the wall, and then *Take it out* can't
-   save it.
+2. **Swing.** Lift it to the oven and drag from side to side, which draws it into a teardrop and
+   builds force. Drag up or down to aim, and let go to slap it on the wall.
+3. **Bake.** Press on any edges that missed. It takes about twenty seconds. Much longer, and it
+   dries, peels and falls in the coals. It has fallen from the moment that its last patch leaves the
+   wall, and then *Take it out* can't save it.
 4. **Eat.** Butter it and save a picture. *Show thickness on the naan* reveals why it baked as it
-   did, and the *Menu* remembers which of the ten breads you've made.
+   did, and the *Menu* remembers which of the eleven breads you've made.
 
 For one second after a lost bread reaches the plate by itself, the main button does nothing, so that
 a late press can't throw the verdict away. *New dough* always works at once.
 
-Without a pointer, Tab to the picture. The arrow keys move your hand, and Space presses.
+Without a pointer, Tab to the picture. The arrow keys move your hand, and Space presses. Hold
+Space while you use the arrows to drag, and let it go to slap.
 
 ## The slap
 
@@ -52,9 +53,15 @@ The dough is 120,000 mg, shared among 2,400 triangular patches. These are proved
   least 25% of its weight in water and has reached 100 °C. The steam comes from its own water, and
   stays. A patch with none doesn't rise, two seconds of steaming always lift it a little, and more
   steam never lowers it.
-- **A patch peels when its load exceeds its grip, and only then.** The slap sticks every patch, and
-  they're weighed after each baking. No move or tick loosens one in any other way, or sticks one
-  back on.
+- **A slap sticks as many patches as its force calls for,** and the rest have missed. Letting go
+  slaps with the swing's force, and the main button with 50. The force and the heat are kept just as
+  they were, all the way to the plate.
+- **After that, a patch sticks only by a press.** It sticks exactly when it missed, the palm passes
+  over it, the count of seconds is under 6 and the bread hasn't fallen. A press changes nothing in
+  the dough, and calls for its sound exactly when it sticks something.
+- **A patch peels when its load exceeds its grip, and only then.** They're weighed after each
+  baking. No move or tick loosens one in any other way, and one that has peeled never sticks again.
+- **The part that's on the wall is rounded down,** and is 0 exactly when the bread has fallen.
 - **Loads go by share, and grips by area and moisture.** The stuck patches carry exactly the bread's
   weight, each in proportion to its share times its leverage, to within a milligram. So if none
   peels, their grips add up to at least that weight. Grip is 12.5 mg a square millimeter at 40%
@@ -77,8 +84,9 @@ The dough is 120,000 mg, shared among 2,400 triangular patches. These are proved
 - **The count of seconds on the wall stops when the bread has fallen,** and not before.
 - **A bread that didn't fall is praised exactly when its doughy and charred figures add up to 50 or
   less.** Over 50% doughy is "Warm dough", over 50% charred is "Charcoal", and any other total over
-  50 is "Worst of both". It gets the one name that fits its figures and its fingerprints, as
-  `deserves` in `rules/verdict.stet` lists them, and that name fits for as long as it's on the plate.
+  50 is "Worst of both". It gets the one name that fits its figures, its fingerprints and its slap,
+  as `deserves` in `rules/verdict.stet` lists them, and that name fits for as long as it's on the
+  plate.
 
 The proofs say nothing about a call that panics or never ends, and it isn't proved that none can.
 
@@ -88,6 +96,14 @@ These are only tested:
   tight dough resists, that swinging makes a teardrop, and that the bread sags.
 - What's fed to the rules: each patch's area and leverage, the wall's heat, whether a gesture is a
   pat or a pull, that a press anywhere on the dough touches it, and the count of fingerprints.
+- How fast the force fills and empties, that aiming builds none, and the heat that's shown.
+- That the patches which stick are the nearest to the middle, that a hard slap widens the bread, and
+  that loose dough bakes at 250 °C. Each has a proved rule, but measuring the distances and passing
+  those rules' answers on is only tested.
+- Which patches are under the palm, and that dough is no thinner once it has been pressed on.
+- That a bread lies clear of the sides and the coals, however it's aimed and spread.
+- That the main button's bread moves and bakes as it did before slaps had a force, until its first
+  patch peels. Five breads are compared with figures from that game.
 - That swinging tightens the dough, and that it relaxes while it hangs still.
 - Measuring the length, which goes by every third point of the rim and can be about a centimeter
   short. That the longest dough hangs without shaking, and fits on the wall above the coals.
@@ -97,7 +113,8 @@ These are only tested:
   ticks only that bread.
 - The figures for blisters, dough and char. They go by area, to the nearest percent, so a bread
   that's 100% charred may still have a speck that isn't.
-- That fingerprints bake flat and dark, and that each of the ten breads can be made by its recipe.
+- That fingerprints bake flat and dark, and that each of the eleven breads can be made by its
+  recipe, with a clean slap.
 - The controls, the other figures and the picture. The rules decide how far each patch rises and
   browns, but the painter blends neighboring patches and chooses the outline of each blister.
 
@@ -113,7 +130,16 @@ The sounds run during the tests, but nobody has listened to them.
   press on an old print is heard, and the print still counts once.
 - Dough may fold over itself, as when a pull is dragged in circles. The fold stays, and each layer
   bakes and grips as if it were alone.
-- Dough that's swung low may dip into the coals unharmed.
+- Dough that's swung low may dip into the coals unharmed. The hand goes no lower than leaves it
+  hanging just above them, so full-size dough can be aimed up but not down.
+- A swing is brisk when the hand moves sideways at over 9 cm a second, which the arrow keys manage.
+  One quick drag to the side builds a little force too.
+- A bread that would spread too near the coals or a side lands further in, and the heat that's shown
+  allows for that. It's the heat for letting go, to the nearest degree.
+- While at least half of a bread is on the wall, its edge stops short of the sides and the coals.
+- A hard slap widens full-size dough by the usual 3%, though it gets no longer.
+- The palm is as wide as it is on the bench, and sticks whatever it overlaps, even if its middle is
+  off the bread. Dough is stuck where it hangs.
 - *New dough* throws any bread away unjudged, even during its fall.
 - Areas are measured to a hundredth of a square millimeter, up to 400 mm² for a patch.
 - Water and flour change a patch's moisture, but not its weight. Only the oven dries it otherwise.
