@@ -44,7 +44,6 @@ pub fn sticks(distances: [Int], force: Force) -> List<Bool> {
   outward = List.filled_by(distances.size, i => i).sorted_by(i => distances[i])
   var stuck = List.filled(distances.size, false)
   for rank in 0..min(1600 + 20 * force, outward.size) {
-    invariant stuck.count(is_stuck => is_stuck) == rank
     invariant every at, i in outward { stuck[i] == (at < rank) }
 
     stuck[outward[rank]] = true
