@@ -18,7 +18,8 @@ experimental, and this one has only been tried in Chromium.
    dries, peels and falls in the coals. It has fallen from the moment that its last patch leaves the
    wall, and then *Take it out* can't save it.
 4. **Eat.** Butter it and save a picture. *Show thickness on the naan* reveals why it baked as it
-   did, and the *Menu* remembers which of the eleven breads you've made.
+   did, and the *Menu* remembers which of the eleven breads you've made. If it came out too soon,
+   *Put it back* for a few more seconds.
 
 For one second after a lost bread reaches the plate by itself, the main button does nothing, so that
 a late press can't throw the verdict away. *New dough* always works at once.
@@ -39,6 +40,18 @@ Space while you use the arrows to drag, and let it go to slap.
   It never sticks one that has peeled, and can't save a bread that has fallen.
 - **"Baker's pride"** is a "Tandoori classic" that was slapped by letting go, with a clean force, at
   410 °C or more.
+
+## Putting it back
+
+- ***Put it back*** returns the bread to the place that it was taken from, as often as you like. It
+  bakes on from where it stopped, and the seconds carry on. Nothing happens to it on the plate.
+- **It isn't a new slap.** There's no sound, puff or jolt, and the bread gets no wider. The first
+  slap's force and heat stay on the plate, and still count toward "Baker's pride".
+- **Loose dough is still loose.** What had peeled stays off, and what had missed can be pressed on
+  for whatever is left of the first six seconds on the wall.
+- **A bread that's lost to the coals can't be put back,** so its plate has no such button.
+- **It's judged afresh each time,** and the menu ticks every name that reaches the plate.
+- The button switches *Garlic butter* off, and hands the focus to the main button.
 
 ## The rules
 
