@@ -7,7 +7,7 @@ import ../rules/verdict { Tasting, Verdict, judge }
 import ./bench { Bench }
 import ./naan { Naan }
 import ./oven { Oven }
-import ./plate
+import ./plate { Spot }
 import ./swing { Swing }
 import ./touches { Tool }
 
@@ -21,12 +21,13 @@ pub type Move =
   | lift
   | slap
   | take_out
+  | put_back
   | start_over
 
 // Something that has just happened, for the page to mark with a sound or a puff.
 pub type Cue = touch(tool: Tool, place: Vector) | slap | press_on | fall
 
-pub type Scene = bench(Bench) | swing(Swing) | oven(Oven) | plate(Verdict, Slap)
+pub type Scene = bench(Bench) | swing(Swing) | oven(Oven) | plate(Verdict, Spot)
 
 // A bread is lost from the moment that no patch of it is on the wall.
 spec fn is_lost(scene: Scene) -> Bool {
@@ -41,7 +42,7 @@ spec fn slap_in(scene: Scene) -> Slap? {
   match scene {
     :bench(_) | :swing(_) => none
     :oven(wall) => wall.slap
-    :plate(_, slapped) => slapped
+    :plate(_, spot) => spot.wall.slap
   }
 }
 
@@ -81,8 +82,8 @@ pub type Kitchen {
     if slap_in(old @scene) is some(slapped) { slap_in(@scene) == slapped or @scene is :bench(_) }
   }
   // The verdict on the plate always fits the figures that are shown beside it.
-  claim if @scene is :plate(served, slapped) and served != :fallen {
-    served == judge(Tasting.of(@naan.dough), @naan.prints.size, false, slapped)
+  claim if @scene is :plate(served, spot) and served != :fallen {
+    served == judge(Tasting.of(@naan.dough), @naan.prints.size, false, spot.wall.slap)
   }
 
 pub fn Kitchen.new() -> Kitchen { Kitchen { naan: Naan(), scene: :bench(Bench()) } }
@@ -180,8 +181,8 @@ pub fn Kitchen.make(edit self, move: Move) {
   claim if is_taken_out { @scene is :plate(_, _) }
   claim if is_taken_out and not is_lost(old @scene) {
     identical(@naan.dough, old @naan.dough)
-      and @scene is :plate(served, slapped)
-      and served == judge(Tasting.of(@naan.dough), old @naan.prints.size, false, slapped)
+      and @scene is :plate(served, spot)
+      and served == judge(Tasting.of(@naan.dough), old @naan.prints.size, false, spot.wall.slap)
   }
 
   // No move begins a second of reading, and only new dough cuts it short.
@@ -202,6 +203,7 @@ pub fn Kitchen.make(edit self, move: Move) {
     :swing(swing) => swing.make(move)
     :oven(_) if move is :take_out => @take_out()
     :oven(wall) => if wall.make(@naan.sheet, move) { @cues.push(:press_on) }
+    :plate(served, _) if move is :put_back and served != :fallen => @put_back()
     :plate(_, _) => return
   }
 }
@@ -216,7 +218,16 @@ fn Kitchen.slap_on(edit self, force: Force, was_let_go: Bool) {
 // This is the only way to the plate, whether the baker asks for the bread or its fall has ended.
 fn Kitchen.take_out(edit self) {
   :oven(wall) = @scene else panic("the bread isn't in the oven")
-  (has_fallen, slapped) = (wall.has_fallen(), wall.slap)
-  @scene = :plate(plate.serve(edit @naan, has_fallen, slapped), slapped)
+  (has_fallen, spot) = (wall.has_fallen(), Spot(wall, @naan))
+  @scene = :plate(plate.serve(edit @naan, has_fallen, spot.wall.slap), spot)
   if has_fallen { @cues.push(:fall) }
+}
+
+fn Kitchen.put_back(edit self) {
+  require @scene is :plate(served, _) and served != :fallen
+
+  :plate(_, spot) = @scene else panic("the bread isn't on the plate")
+  @naan.sheet = spot.sheet
+  @naan.curls = spot.curls
+  @scene = :oven(spot.wall)
 }

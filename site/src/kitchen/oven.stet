@@ -224,6 +224,9 @@ pub fn Oven.make(edit self, bread: Sheet, move: Move) -> Bool {
   }
 }
 
+// Ends a press, so that no later drag sweeps the bread from where the palm was left.
+pub fn Oven.lift_palm(edit self) { @palm = none }
+
 fn Oven.press(edit self, bread: Sheet, from: Vector, to: Vector) -> Bool {
   @palm = to
   if @seconds_to_press() == 0 { return false }

@@ -1,12 +1,23 @@
 // The last scene, in which the bread is judged.
 import ../motion/mesh
+import ../motion/sheet { Sheet }
 import ../rules/patch { Heat, degree }
 import ../rules/slap { Slap }
 import ../rules/verdict { Tasting, Verdict, judge }
 import ./naan { Naan }
+import ./oven { Oven }
 import ./stage
 
 const coals_heat: Heat = 600 * degree
+
+// Where a bread was taken from, and how it hung there. On the plate it slides and lies flat, so
+// this is what lets it go back exactly as it was.
+pub data Spot { wall: Oven, sheet: Sheet, curls: List<F64> }
+
+pub fn Spot.new(take wall: Oven, naan: Naan) -> Spot {
+  wall.lift_palm()
+  Spot { wall, sheet: naan.sheet, curls: naan.curls }
+}
 
 // A bread that fell is fished out of the coals, but not before it has burned all over.
 pub fn serve(edit naan: Naan, has_fallen: Bool, slap: Slap) -> Verdict {

@@ -65,11 +65,11 @@ pub fn Report.on(kitchen: Kitchen) -> Report {
       stuck_percent: wall.stuck_percent(),
       strain_percent: wall.strain_percent(kitchen.naan),
     }
-    :plate(judged, slapped) => Report {
+    :plate(judged, spot) => Report {
       ..basics,
       step: :eat,
       verdict: judged,
-      slap: slapped,
+      slap: spot.wall.slap,
       has_just_landed: kitchen.has_just_landed(),
     }
   }
