@@ -46,7 +46,7 @@ aside > footer { display: flex; flex-wrap: wrap; justify-content: space-between;
 .stage canvas:active { cursor: grabbing }
 
 @media (prefers-reduced-motion: no-preference) {
-  [data-step="bake"] canvas { animation: jolt 0.3s ease-out }
+  [data-step="bake"]:not(.put-back) canvas { animation: jolt 0.3s ease-out }
   [data-step="swing"] canvas, [data-step="eat"] canvas { animation: arrive 0.5s ease-out }
 }
 @keyframes jolt { 0% { scale: 1.025 } 30% { scale: 0.99; rotate: 0.4deg } 60% { rotate: -0.2deg } }
@@ -87,6 +87,14 @@ aside > footer { display: flex; flex-wrap: wrap; justify-content: space-between;
 .beside button { border-color: rgb(255 226 190 / 0.3); background: rgb(255 226 190 / 0.06) }
 .beside button:hover { background: rgb(255 226 190 / 0.14) }
 h2 { font: 600 1.5rem/1.2 var(--font-heading); font-variant-numeric: tabular-nums lining-nums }
+
+/* A touch screen has larger text, which would make the swing's panel too tall. */
+@media (pointer: coarse) { .panel { gap: 10px } }
+
+/* The plate's three controls share a row, since a second would push the main button down. */
+.serving { gap: 6px }
+.serving label { gap: 8px; font-size: 0.875rem }
+.serving button { flex: none; padding-inline: 8px }
 
 .doneness { display: grid; grid-template-columns: repeat(3, 1fr); gap: 6px; margin: 0 }
 .doneness div { padding: 8px 12px; border-radius: var(--radius); background: rgb(255 226 190 / 0.06) }

@@ -18,7 +18,8 @@ view Page() {
     </header>
     <Stage/>
     <aside>
-      <section class="panel">
+      // The second half of a double click on "Put it back" lands here, and mustn't take the focus.
+      <section class="panel" on.mousedown={if game.is_put_back { event.prevent_default() }}>
         match game.report.step {
           :pat => <BenchPanel/>
           :swing => <SwingPanel/>

@@ -10,6 +10,9 @@ pub var tool = Tool.hand
 pub var shows_map = false
 pub var is_buttered = false
 
+// True from a press of "Put it back" until the bread next leaves the oven.
+pub var is_put_back = false
+
 var waiting_moves: List<Move> = []
 
 pub fn choose(choice: Tool) { @tool = choice }
@@ -26,9 +29,17 @@ pub fn go_on() {
     :pat => make(:lift)
     :swing => make(:slap)
     :bake => make(:take_out)
+    // The report is a frame behind, so the bread may already be on its way back.
+    :eat if @is_put_back => make(:take_out)
     // A press that was meant for "Take it out" mustn't throw the verdict away.
     :eat => if not @report.has_just_landed { start_over() }
   }
+}
+
+pub fn put_back() {
+  make(:put_back)
+  @is_put_back = true
+  @is_buttered = false
 }
 
 pub fn start_over() {
@@ -40,4 +51,5 @@ pub fn start_over() {
 pub fn play_frame(edit engine: Engine, seconds: F64) {
   @report = engine.play(@waiting_moves, seconds)
   @waiting_moves.clear()
+  if @report.step != :bake { @is_put_back = false }
 }

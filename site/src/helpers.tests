@@ -1,8 +1,10 @@
 // Steps that the page's tests share. Places are in the stage's millimeters.
-import test_tabs { BrowserTab, TestColor, css, open_tab, wait }
+import test_tabs { BrowserTab, TestColor, css, open_blank_tab, wait }
 
-pub fn open_kitchen() -> BrowserTab {
-  tab = open_tab("/")
+pub fn open_kitchen(has_touch_screen: Bool = false) -> BrowserTab {
+  tab = open_blank_tab()
+  if has_touch_screen { tab.add_touch_screen() }
+  tab.visit("/")
   tab.set_frame_rate(10)
   wait(200ms)
   tab

@@ -166,7 +166,7 @@ test "the main button slaps cleanly whatever the meter reads, and the plate says
 test "the main button stays in one place at every step, and on a phone's screen" {
   set_time_limit(120s)
   (width, height) = each((1280, 800), (360, 740))
-  tab = open_kitchen()
+  tab = open_kitchen(has_touch_screen: each(false, true))
   tab.resize(width, height)
   first = tab.bounding_box(css(".next"))
   expect first.y + first.height < F64(height)

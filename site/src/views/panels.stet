@@ -73,7 +73,7 @@ pub view PlatePanel() {
   <p class="figure">
     "Slap" <b>"Force {slapped.force}, {band_of(slapped.force).name}, {slapped.degrees} °C"</b>
   </p>
-  <div class="beside">
+  <div class="beside serving">
     <label>
       <input
         type="checkbox"
@@ -83,8 +83,15 @@ pub view PlatePanel() {
       />
       "Garlic butter"
     </label>
-    <button class="small" on.click={await save_picture()}>
-      <Icon name={icons.camera}/>"Save a picture"
-    </button>
+    <button class="small" on.click={await save_picture()}>"Save a picture"</button>
+    if served != :fallen {
+      <button class="small" on.click={put_back()}>"Put it back"</button>
+    }
   </div>
+}
+
+// The button is about to go, so it hands the focus on.
+fn put_back() {
+  game.put_back()
+  Window.focus("next")
 }

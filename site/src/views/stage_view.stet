@@ -44,7 +44,7 @@ pub fn save_picture() {
 }
 
 pub view Stage() {
-  <div class="stage" data-step={game.report.step.name}>
+  <div class="stage" class.put-back={game.is_put_back} data-step={game.report.step.name}>
     <canvas
       id="stage"
       width="960"

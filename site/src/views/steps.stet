@@ -20,6 +20,7 @@ pub view NextButton() {
   var is_press_early = false
 
   <button
+    id="next"
     class="primary next"
     on.pointerdown={@is_press_early = game.report.has_just_landed}
     on.keydown={if not event.repeat { @is_press_early = game.report.has_just_landed }}

@@ -1,0 +1,172 @@
+// Putting a bread back on the wall, on the page.
+import test_tabs { BrowserTab, css, wait }
+import ./helpers { color, doneness, meter, open_kitchen, pass, pat_out, slap, step }
+
+with test_tabs
+
+fn heading(tab: BrowserTab) -> Text { tab.texts(css("h2"))[0] }
+
+fn take_out(tab: BrowserTab) {
+  tab.click("Take it out")
+  expect step(tab) == "Eat"
+}
+
+fn put_back(tab: BrowserTab) {
+  tab.click("Put it back")
+  expect step(tab) == "Bake"
+}
+
+// Serves a round that has only just been slapped on.
+fn serve_round(tab: BrowserTab) {
+  pat_out(tab)
+  slap(tab)
+  take_out(tab)
+}
+
+test "one round is put back three times, and the menu keeps all four of its names" {
+  set_time_limit(180s)
+  tab = open_kitchen()
+  pat_out(tab)
+  slap(tab)
+  pass(tab, 7750ms)
+  take_out(tab)
+  expect heading(tab) == "Warm dough" and doneness(tab)[1] == "100%"
+  slapped = tab.texts(css(".figure b"))
+  expect slapped[0].starts_with("Force 50, clean, 39")
+  pass(tab, 5s)
+
+  stays = [(8, 6s, "Soft pillow"), (14, 5s, "Tandoori classic"), (20, 5500ms, "Leopard spots")]
+  for (seconds, stay, name) in stays {
+    figures = doneness(tab)
+    put_back(tab)
+    expect heading(tab) == "{seconds} s on the wall"
+    if seconds == 8 { expect doneness(tab) == figures }
+    expect meter(tab, "On the wall") == 100
+    pass(tab, stay)
+    take_out(tab)
+    expect heading(tab) == name and tab.texts(css(".figure b")) == slapped
+  }
+
+  expect tab.is_visible("Menu 4/11")
+  tab.reload()
+  tab.click("Menu 4/11")
+  expect tab.texts(css(".baked b"))
+    == ["Tandoori classic", "Leopard spots", "Soft pillow", "Warm dough"]
+}
+
+test "putting a buttered bread back switches the butter off, in the oven and on the plate" {
+  set_time_limit(180s)
+  tab = open_kitchen()
+  pat_out(tab)
+  slap(tab)
+  pass(tab, 5s)
+  plain = color(tab, 200.0, 200.0)
+  take_out(tab)
+  tab.click("Garlic butter")
+  wait(200ms)
+  expect tab.is_checked("Garlic butter") and color(tab, 200.0, 220.0).b < plain.b - 30
+  put_back(tab)
+  expect (color(tab, 200.0, 200.0).b - plain.b).abs() < 10
+  take_out(tab)
+  expect not tab.is_checked("Garlic butter")
+}
+
+test "by the keys, it hands the focus to the main button, however soon that's pressed" {
+  set_time_limit(180s)
+  tab = open_kitchen()
+  serve_round(tab)
+  for key in ["enter", "space"] {
+    tab.focus("Save a picture")
+    tab.press("tab")
+    expect tab.is_focused("Put it back")
+    tab.press(key)
+    expect step(tab) == "Bake" and tab.is_focused("Take it out")
+    tab.press(key)
+    expect step(tab) == "Eat"
+  }
+
+  // There's no frame between these two.
+  tab.press_in("Put it back", "enter")
+  tab.press("enter")
+  expect step(tab) == "Eat" and heading(tab) == "Warm dough"
+  tab.press("enter")
+  expect step(tab) == "Pat"
+}
+
+test "holding Enter on it only puts the bread back" {
+  set_time_limit(180s)
+  tab = open_kitchen()
+  serve_round(tab)
+  tab.focus("Put it back")
+  tab.key_down("enter")
+  for _ in 0..3 {
+    expect step(tab) == "Bake"
+    tab.key_repeat("enter")
+  }
+
+  tab.key_up("enter")
+  expect step(tab) == "Bake"
+  tab.press("enter")
+  expect step(tab) == "Eat"
+}
+
+test "a double click on it only puts the bread back, and leaves the focus on the main button" {
+  set_time_limit(180s)
+  tab = open_kitchen()
+  serve_round(tab)
+  tab.double_click("Put it back")
+  wait(500ms)
+  expect step(tab) == "Bake" and tab.is_focused("Take it out")
+
+  // A person's second click comes after the button has gone.
+  take_out(tab)
+  tab.point_at("Put it back", 20.0, 10.0)
+  for _ in 0..2 {
+    tab.pointer_down()
+    tab.pointer_up()
+    wait(200ms)
+  }
+
+  expect step(tab) == "Bake" and tab.is_focused("Take it out")
+}
+
+test "it's shown only on the plate, and not for a lost bread" {
+  set_time_limit(180s)
+  tab = open_kitchen()
+  for name in ["Pat", "Swing", "Bake"] {
+    expect step(tab) == name and not tab.is_visible("Put it back")
+    tab.click(css(".next"))
+  }
+
+  expect step(tab) == "Eat" and tab.is_visible("Put it back")
+  put_back(tab)
+  pass(tab, 5s)
+  expect heading(tab) == "Lost to the coals" and not tab.is_visible("Put it back")
+}
+
+test "the picture jolts for each slap, but not for a bread that's put back" {
+  set_time_limit(180s)
+  jolted = css(`[data-step="bake"]:not(.put-back) canvas`)
+  tab = open_kitchen()
+  serve_round(tab)
+  put_back(tab)
+  expect tab.count(jolted) == 0
+  tab.click("New dough")
+  wait(100ms)
+  slap(tab)
+  expect tab.count(jolted) == 1
+}
+
+test "on a phone, a finger reaches it without scrolling, and the main button doesn't move" {
+  set_time_limit(180s)
+  tab = open_kitchen(has_touch_screen: each(false, true))
+  tab.resize(360, 740)
+  next = tab.bounding_box(css(".next"))
+  expect next.y.is_near(660.5, 1.0)
+  serve_round(tab)
+  button = tab.bounding_box("Put it back")
+  expect tab.bounding_box(css(".next")) == next and button.y + button.height < next.y
+  expect button.x + button.width <= 360.0 and not tab.overflows_horizontally(css("html"))
+  tab.tap("Put it back")
+  expect step(tab) == "Bake" and tab.bounding_box(css(".next")) == next
+}
