@@ -129,11 +129,15 @@ h2 { font: 600 1.5rem/1.2 var(--font-heading); font-variant-numeric: tabular-num
 .bands { position: relative; height: 26px }
 .bands span { position: absolute; inset-block: 0; right: 0; padding-left: 7px; border-left: 2px solid var(--soot); background: #3a2a1f; color: #d9c6ae; font-size: 0.8rem; line-height: 26px }
 .bands .band-soft { border: 0; border-radius: 6px }
-.bands .band-clean { background: #3d4a22 }
+.bands .band-clean { padding-left: 2%; background: #3d4a22 }
 .bands :is(.band-clean, .band-hard) { border-radius: 0 6px 6px 0 }
 .bands [aria-current="true"] { background: var(--saffron); color: var(--soot); font-weight: 600 }
 .bands .band-clean[aria-current="true"] { background: #a9d15c }
-.bands i { position: absolute; inset-block: -4px; width: 3px; margin-left: -1px; border-radius: 2px; background: #fff; box-shadow: 0 0 0 1px var(--soot) }
+
+/* The needle is in two halves, below the names and above them, so that it never covers a letter. */
+.bands i, .bands i::before { position: absolute; width: 3px; height: 10px; border-radius: 2px; background: #fff; box-shadow: 0 0 0 1px var(--soot) }
+.bands i { top: 22px; margin-left: -1px }
+.bands i::before { content: ""; bottom: 28px }
 
 .thickness { display: grid; gap: 12px; padding-top: 18px; border-top: 1px solid var(--hairline) }
 .thickness dl { display: grid; grid-template-columns: 1fr auto; gap: 2px }

@@ -1,5 +1,5 @@
 // Judging a slap, fluffing it and rescuing it, on the page.
-import test_tabs { BrowserTab, css, wait }
+import test_tabs { BoundingBox, BrowserTab, css, wait }
 import ./helpers {
   color, doneness, is_raw_dough, meter, open_kitchen, pass, pat_out, point, scale, tap,
 }
@@ -44,6 +44,24 @@ test "the arrow keys fill the force in about three seconds, and its needle passe
   }
 
   expect 2800ms <= time <= 3300ms
+}
+
+test "from empty to full, the needle marks the force and stays off the line that the names are on" {
+  set_time_limit(120s)
+  tab = open_kitchen(has_touch_screen: each(false, true))
+  tab.resize(360, 740)
+  tab.click("Lift it to the oven")
+  wait(1s)
+  tab.focus(css("canvas"))
+  tab.key_down("space")
+  bands = tab.bounding_box(css(".bands"))
+  names = BoundingBox { ..bands, y: bands.y + bands.height / 2.0 - 8.0, height: 16.0 }
+  for wanted in [0, 5, 46, 66, 100] {
+    _ = swing_by_keys(tab, wanted)
+    needle = tab.bounding_box(css(".bands i"))
+    expect needle.overlaps(bands) and not needle.overlaps(names)
+    expect needle.x.is_near(bands.x + F64(force(tab)) / 100.0 * bands.width, 2.0)
+  }
 }
 
 fn degrees(tab: BrowserTab) -> Int {

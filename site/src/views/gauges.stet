@@ -11,7 +11,7 @@ pub view Meter(label: Str, percent: Int) {
   </div>
 }
 
-// Each band begins where it does on the scale, and a needle passes over them.
+// Each band begins where it does on the scale, and a needle passes along them.
 pub view ForceMeter() {
   live force = game.report.force
 
