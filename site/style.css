@@ -70,6 +70,13 @@ aside > footer { display: flex; flex-wrap: wrap; justify-content: space-between;
 
 /* The advice has to stay off the dough, so it goes by the picture's size and not the window's. */
 @container (max-width: 560px) { .advice { bottom: 6px; font-size: 0.95rem } }
+
+/* A bread can hang down to the coals, which begin 93% of the way down. In a small picture there's
+   no room below that, so the advice is set on one line and hangs over the picture's edge. */
+:is([data-step="swing"], [data-step="bake"]) .advice {
+  @container (width > 280px) { inset: 93.5% 0 auto; padding-block: 0.2em }
+  @container (280px < width <= 560px) { padding-inline: 0.7em; font-size: min(0.95rem, 4.4cqi) }
+}
 @container (max-width: 280px) { .advice { position: static; margin-top: 8px } }
 
 .steps { display: flex; gap: 6px; margin: 0; padding: 0; list-style: none }

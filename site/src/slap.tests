@@ -164,6 +164,48 @@ test "on a phone, a loose rim casts a wide shadow until it's pressed on" {
   expect shadow_below(tab) <= 4
 }
 
+// How far down the stage the advice begins, in millimeters.
+fn advice_top(tab: BrowserTab) -> F64 {
+  (tab.bounding_box(css(".advice")).y - tab.bounding_box(css("canvas")).y) / scale(tab)
+}
+
+// The coals begin at 372 mm, and a bread on the wall stops short of them.
+fn expect_advice_to_be_clear(tab: BrowserTab) {
+  sizes = [(320, 640), (640, 360), (844, 390), (600, 900), (1280, 800), (1600, 1000), (360, 740)]
+  for (width, height) in sizes {
+    tab.resize(width, height)
+    box = tab.bounding_box(css(".advice"))
+    expect advice_top(tab) > 372.0 and not box.overlaps(tab.bounding_box(css(".panel")))
+    expect box.x >= 0.0 and box.x + box.width <= F64(width) and box.y + box.height <= F64(height)
+  }
+}
+
+test "in any window the advice is in view, and off a round that's fluffed as low as it goes" {
+  set_time_limit(180s)
+  tab = open_kitchen()
+  pat_out(tab)
+  tab.click("Lift it to the oven")
+  pass(tab, 1s)
+  expect_advice_to_be_clear(tab)
+  tab.finger_down(css("canvas"), 100.0 * scale(tab), 100.0 * scale(tab))
+  tab.finger_move(css("canvas"), 100.0 * scale(tab), 390.0 * scale(tab))
+  pass(tab, 3s)
+  tab.finger_up()
+  stages = [
+    (200ms, "Press the edges on! 6 seconds left."),
+    (4750ms, "Press the edges on! 1 second left."),
+    (500ms, "It's heating up, and the thin spots are first."),
+  ]
+  for (time, words) in stages {
+    pass(tab, time)
+    expect advice(tab) == words
+    expect_advice_to_be_clear(tab)
+
+    // Dough has far more blue in it than the wall has.
+    expect color(tab, 240.0, 350.0).b > 100 and color(tab, 240.0, advice_top(tab)).b < 100
+  }
+}
+
 test "the main button slaps cleanly whatever the meter reads, and the plate says so" {
   set_time_limit(180s)
   tab = open_kitchen()
