@@ -46,6 +46,15 @@ spec fn slap_in(scene: Scene) -> Slap? {
   }
 }
 
+// The wall that the bread is on, or was taken from.
+spec fn wall_in(scene: Scene) -> Oven? {
+  match scene {
+    :bench(_) | :swing(_) => none
+    :oven(wall) => wall
+    :plate(_, spot) => spot.wall
+  }
+}
+
 pub type Kitchen {
   pub readonly naan: Naan,
   pub readonly scene: Scene,
@@ -69,12 +78,28 @@ pub type Kitchen {
   claim if @scene is :plate(:fallen, _) { Tasting.of(@naan.dough).charred == 100 }
   // No other bread keeps the baker waiting.
   claim @reading_ticks == 0 or @scene is :plate(:fallen, _)
-  // A patch that has peeled never sticks again.
+  // A bread is served as lost exactly when nothing of it was left on the wall.
+  claim if @scene is :plate(served, spot) { (served == :fallen) == spot.wall.has_fallen() }
+  // A patch that has peeled never sticks again, even by way of the plate.
   claim every method {
-    if old @scene is :oven(before) and @scene is :oven(after) {
+    if wall_in(old @scene) is some(before) and wall_in(@scene) is some(after) {
       every i in 0..after.stuck.size {
         if oven.has_peeled(before, i) { oven.has_peeled(after, i) }
       }
+    }
+  }
+  // The seconds never start again for the same bread.
+  claim every method {
+    if wall_in(old @scene) is some(before) and @scene is not :bench(_) {
+      wall_in(@scene) is some(after) and after.seconds() >= before.seconds()
+    }
+  }
+  // Waiting on the plate changes nothing in the bread, or in how it will go back. No seconds pass.
+  claim every method except [make, put_back] {
+    if old @scene is :plate(_, _) {
+      identical(@scene, old @scene)
+        and identical(@naan.dough, old @naan.dough)
+        and identical(@naan.prints, old @naan.prints)
     }
   }
   // The slap is remembered just as it was, in the oven and on the plate.
@@ -183,6 +208,28 @@ pub fn Kitchen.make(edit self, move: Move) {
     identical(@naan.dough, old @naan.dough)
       and @scene is :plate(served, spot)
       and served == judge(Tasting.of(@naan.dough), old @naan.prints.size, false, spot.wall.slap)
+  }
+
+  // It keeps its fingerprints, and the plate remembers just how it hung.
+  claim if old @scene is :oven(wall) and move is :take_out {
+    @scene is :plate(_, spot)
+      and oven.is_same_but_for_palm(wall, spot.wall)
+      and identical(spot.sheet, old @naan.sheet)
+      and identical(spot.curls, old @naan.curls)
+      and identical(@naan.prints, old @naan.prints)
+  }
+
+  // Unless it's lost, it can always be put back, in silence and just as it hung. Nothing else but
+  // new dough does anything on the plate.
+  claim if old @scene is :plate(_, spot) and move is not :start_over {
+    if move is :put_back and not is_lost(old @scene) {
+      @scene is :oven(wall)
+        and identical(wall, spot.wall)
+        and identical(@naan, Naan { ..old @naan, sheet: spot.sheet, curls: spot.curls })
+        and identical(@cues, old @cues)
+    } else {
+      identical(self, old self)
+    }
   }
 
   // No move begins a second of reading, and only new dough cuts it short.

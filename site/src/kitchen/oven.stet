@@ -62,6 +62,10 @@ pub spec fn has_peeled(oven: Oven, index: Int) -> Bool {
   not oven.stuck[index] and not oven.missed[index]
 }
 
+pub spec fn is_same_but_for_palm(before: Oven, after: Oven) -> Bool {
+  identical(after, Oven { ..before, palm: none })
+}
+
 // The patches are baked and then weighed at every sixth tick, which is ten times a second.
 spec fn has_just_baked(oven: Oven) -> Bool { oven.ticks % 6 == 0 }
 
