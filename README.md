@@ -95,6 +95,12 @@ The dough is 120,000 mg, shared among 2,400 triangular patches. These are proved
   does. Only new dough cuts them short. That they last one second, and that the main button waits
   for them, is only tested.
 - **The count of seconds on the wall stops when the bread has fallen,** and not before.
+- **Any bread that isn't lost can be put back, and goes back exactly as it was taken out:** in the
+  same place and shape, with the same patches stuck, missed and peeled, and at the same count of
+  seconds. Putting it back calls for no sound or puff. A lost bread can't be put back.
+- **Nothing happens to a bread on the plate.** Neither waiting nor being put back changes any
+  patch's thickness, moisture, heat, steam or browning, or the fingerprints. The seconds stand still
+  there, and never go back for the same bread.
 - **A bread that didn't fall is praised exactly when its doughy and charred figures add up to 50 or
   less.** Over 50% doughy is "Warm dough", over 50% charred is "Charcoal", and any other total over
   50 is "Worst of both". It gets the one name that fits its figures, its fingerprints and its slap,
@@ -117,6 +123,10 @@ These are only tested:
 - That a bread lies clear of the sides and the coals, however it's aimed and spread.
 - That the main button's bread moves and bakes as it did before slaps had a force, until its first
   patch peels. Five breads are compared with figures from that game.
+- That a bread which is put back goes on to move, bake and peel exactly like one that was left in.
+- The *Put it back* button itself: where it's shown, the focus, a double click, the butter, that the
+  picture doesn't jolt, and that the menu ticks each name.
+- That the force meter's needle stays off its names, and the advice stays below a bread on the wall.
 - That swinging tightens the dough, and that it relaxes while it hangs still.
 - Measuring the length, which goes by every third point of the rim and can be about a centimeter
   short. That the longest dough hangs without shaking, and fits on the wall above the coals.
@@ -153,6 +163,8 @@ The sounds run during the tests, but nobody has listened to them.
 - A hard slap widens full-size dough by the usual 3%, though it gets no longer.
 - The palm is as wide as it is on the bench, and sticks whatever it overlaps, even if its middle is
   off the bread. Dough is stuck where it hangs.
+- The text beside a bread that has been put back can't be selected until it's out again, so that the
+  second half of a double click doesn't take the focus from the main button.
 - *New dough* throws any bread away unjudged, even during its fall.
 - Areas are measured to a hundredth of a square millimeter, up to 400 mm² for a patch.
 - Water and flour change a patch's moisture, but not its weight. Only the oven dries it otherwise.
