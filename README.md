@@ -55,8 +55,12 @@ Space while you use the arrows to drag, and let it go to slap.
 
 ## The rules
 
-The dough is 120,000 mg, shared among 2,400 triangular patches. These are proved, in
-`site/src/rules`, `site/src/kitchen` and `site/src/motion`:
+The dough is 120,000 mg, shared among 2,400 triangular patches, and the game moves in *ticks*, 60 to
+a second. The rules below are proved, in `site/src/rules`, `site/src/kitchen` and `site/src/motion`.
+
+The proofs stop short of the page. It's only tested that ticks keep time with the clock, that your
+presses reach the rules, and that the page shows and plays what the rules decide. Nor is it proved
+that the game can't crash or hang.
 
 - **Each patch keeps its whole-number share.** Through a whole game, whatever the moves and however
   long it runs, each has the share that it has in a fresh ball, and they add up to the ball's
@@ -70,51 +74,51 @@ The dough is 120,000 mg, shared among 2,400 triangular patches. These are proved
   slaps with the swing's force, and the main button with 50. The force and the heat are kept just as
   they were, all the way to the plate.
 - **After that, a patch sticks only by a press.** It sticks exactly when it missed, the palm passes
-  over it, the count of seconds is under 6 and the bread hasn't fallen. A press changes nothing in
-  the dough, and calls for its sound exactly when it sticks something.
-- **A patch peels when its load exceeds its grip, and only then.** They're weighed after each
-  baking. No move or tick loosens one in any other way, and one that has peeled never sticks again.
-- **The part that's on the wall is rounded down,** and is 0 exactly when the bread has fallen.
+  over it, the bread has had under six seconds on the wall, and it hasn't fallen. A press changes
+  nothing in the dough, and makes a sound exactly when it sticks something.
+- **A patch peels when its load exceeds its grip, and only then.** The two are compared ten
+  times a second. A patch that has peeled never sticks again.
+- **The *On the wall* figure is 0% exactly when the bread has fallen.** Otherwise it's the
+  percentage of patches that are stuck, rounded down, but at least 1%.
 - **Loads go by share, and grips by area and moisture.** The stuck patches carry exactly the bread's
-  weight, each in proportion to its share times its leverage, to within a milligram. So if none
-  peels, their grips add up to at least that weight. Grip is 12.5 mg a square millimeter at 40%
-  water, and in proportion to both, so fresh dough of up to 6 mm can hold twice its own weight.
+  weight. Each carries a part in proportion to its share times its *leverage*, which is how hard the
+  bread pulls at that place, to within a milligram. So if none peels, their grips add up to at least
+  that weight. Grip is 12.5 mg a square millimeter at 40% water, and grows in proportion to area and
+  to moisture. So a fresh patch of up to 6 mm can hold twice its own weight.
 - **Work tightens the dough and rest relaxes it,** until it's fully tight or fully slack. On the
   bench, it tightens with each pat, each fingerprint and each tick of a pull, and relaxes with each
   tick in which it isn't pulled. Water and flour do neither.
-- **A fingertip's touch calls for its sound exactly when it presses a print.** It always prints
-  unless the dough is taut, and then it changes nothing. Telling when dough is taut, passing the
-  call on and the advice are only tested.
-- **Dough stops growing at about 31 cm.** No tick on the bench, in the swing or in the oven leaves
-  it measuring over 31.4 cm. It's measured at every step of its motion, and drawn in until it fits.
+- **A fingertip that touches the dough leaves a print and makes a sound,** unless the dough is taut.
+  Then it's silent and changes nothing. Telling when dough is taut is only tested.
+- **Dough stops growing at about 31 cm.** This is checked as it moves: on the bench, in the swing
+  and in the oven, it's measured and drawn in until it measures 31.4 cm or less. The measuring is
+  only tested, and the dough can really be about a centimeter longer.
 - **A bread is lost to the coals exactly when no patch of it is left on the wall.** From then on it
-  can only be served as lost, with its char measured at the full 100%, whether you take it out or
-  wait. While any patch holds, you can take the bread out, which changes none of its dough. It's
-  judged by its figures, and is never called lost.
-- **A lost bread that reaches the plate by itself gets 60 ticks to be read,** and no other bread
-  does. Only new dough cuts them short. That they last one second, and that the main button waits
-  for them, is only tested.
-- **The count of seconds on the wall stops when the bread has fallen,** and not before.
+  can only be served as lost and 100% charred, whether you take it out or wait. While any patch
+  holds, you can take the bread out, which changes none of its dough. It's judged by its figures,
+  and is never called lost.
+- **A lost bread that reaches the plate by itself starts a one-second pause,** and no other bread
+  does. Only *New dough* cuts it short. That the main button waits for it is only tested.
+- **The seconds count only time on the wall.** They stop when the bread falls or is on the plate,
+  and never go back for the same bread.
 - **Any bread that isn't lost can be put back, and goes back exactly as it was taken out:** in the
   same place and shape, with the same patches stuck, missed and peeled, and at the same count of
-  seconds. Putting it back calls for no sound or puff. A lost bread can't be put back.
-- **Nothing happens to a bread on the plate.** Neither waiting nor being put back changes any
-  patch's thickness, moisture, heat, steam or browning, or the fingerprints. The seconds stand still
-  there, and never go back for the same bread.
-- **A bread that didn't fall is praised exactly when its doughy and charred figures add up to 50 or
-  less.** Over 50% doughy is "Warm dough", over 50% charred is "Charcoal", and any other total over
-  50 is "Worst of both". It gets the one name that fits its figures, its fingerprints and its slap,
-  as `deserves` in `rules/verdict.stet` lists them, and that name fits for as long as it's on the
-  plate.
+  seconds. Putting it back makes no sound or puff. A lost bread can't be put back.
+- **The dough doesn't change on the plate.** Neither waiting nor being put back changes any patch's
+  thickness, moisture, heat, steam or browning, or the fingerprints.
+- **A bread that didn't fall gets a good name exactly when its doughy and charred figures add up to
+  50% or less.** Otherwise it's "Warm dough" if it's over 50% doughy, "Charcoal" if it's over 50%
+  charred, and "Worst of both" if it's neither. Which good name it gets depends on its figures, its
+  fingerprints and its slap, as `deserves` in `rules/verdict.stet` lists them. The name fits for as
+  long as it's on the plate.
 
-The proofs say nothing about a call that panics or never ends, and it isn't proved that none can.
-
-These are only tested:
+These are only tested too:
 
 - The motion, which is in floating point: that quick pulls spring back and slow ones stay, that
   tight dough resists, that swinging makes a teardrop, and that the bread sags.
 - What's fed to the rules: each patch's area and leverage, the wall's heat, whether a gesture is a
-  pat or a pull, that a press anywhere on the dough touches it, and the count of fingerprints.
+  pat, a pull or letting go of a swing, and the count of fingerprints. That a press anywhere on the
+  dough touches it, except while it's resting under the cloth.
 - How fast the force fills and empties, that aiming builds none, and the heat that's shown.
 - That the patches which stick are the nearest to the middle, that a hard slap widens the bread, and
   that loose dough bakes at 250 °C. Each has a proved rule, but measuring the distances and passing
@@ -126,14 +130,13 @@ These are only tested:
 - That a bread which is put back goes on to move, bake and peel exactly like one that was left in.
 - The *Put it back* button itself: where it's shown, the focus, a double click, the butter, that the
   picture doesn't jolt, and that the menu ticks each name.
-- That the force meter's needle stays off its names, and the advice stays below a bread on the wall.
+- That the force meter's needle stays off its names, what the advice says, and that it stays below a
+  bread on the wall.
 - That swinging tightens the dough, and that it relaxes while it hangs still.
-- Measuring the length, which goes by every third point of the rim and can be about a centimeter
-  short. That the longest dough hangs without shaking, and fits on the wall above the coals.
+- That the longest dough hangs without shaking, and fits on the wall above the coals.
 - How fast dough warms and browns, what water and flour do, and how deep a fingerprint is.
 - That a falling bread is seen to drop, and reaches the plate if you press nothing. That its smoke
-  and sound are called for once, that the page shows its seconds and its verdict, and that the menu
-  ticks only that bread.
+  and sound come once, and that the menu ticks only that bread.
 - The figures for blisters, dough and char. They go by area, to the nearest percent, so a bread
   that's 100% charred may still have a speck that isn't.
 - That fingerprints bake flat and dark, and that each of the eleven breads can be made by its
