@@ -56,3 +56,60 @@ by 568 to 1920 by 1080. No real phone or other browser was used, and nobody list
   every half second until it fell. The 40 whose results were read all matched a bread that was left
   in, and stayed clear of the sides and coals while half was stuck. The longest was really 32.1 cm,
   which is within the error that README.md gives for measuring.
+
+## 2027-01-08, a second review, at 491b349
+
+The code is the same as above, so this review looked elsewhere, and didn't try those findings again.
+
+### Bug: after the browser resets its graphics, the picture is broken until a reload
+
+A browser wipes its canvases and hands them back when its graphics process restarts, as it may after
+a driver's reset or when a phone is short of memory. Here the restart was forced, so this doesn't
+show how often a baker would meet it.
+
+**Input.** Open the built page in a Chromium that draws canvases on the GPU. Without one, these flags
+do it: `--enable-gpu --ignore-gpu-blocklist --enable-gpu-rasterization --use-angle=swiftshader
+--enable-unsafe-swiftshader`. At the bench or on the plate, send the DevTools command
+`Browser.crashGpuProcess`. The canvas gets `contextlost` and then `contextrestored`. Go on playing.
+
+**Right answer.** The picture comes back as it was, since the canvas works again and the bread is
+unharmed. README.md says "Tap the dough to pat it", so the dough must be drawn where a tap finds it.
+
+**What it did.** The bench, wall, coals and plate are gone, and the dough is drawn at half size in the
+top left quarter. Nothing is ever rubbed out, so the hand and the steam leave smears, and the fire
+becomes a solid yellow bar. Five taps on the ball did nothing, and five on the empty middle of the
+picture patted it. *Save a picture* gave a small naan with a black ring, in the corner of an empty
+image. There's no message, and *New dough* doesn't help. A reload does, but loses the bread. It was
+seen with a mouse at 1280 by 800, and with a touch screen at 390 by 800.
+
+### Smaller bug: a double click on *Back to the kitchen* slaps the dough, with no force
+
+**Input.** At 1366 by 768, lift an even round to the oven. Open the *Menu*, as if to read a recipe,
+and click *Back to the kitchen* twice, 0.15 seconds apart.
+
+**Right answer.** The menu closes, and the dough still hangs from the hand. The baker only asked to
+close the menu, and a slap can't be undone. Where the second click lands on *New dough* or the main
+button, it already doesn't press them.
+
+**What it did.** The dough was slapped with force 0, and *On the wall* read 66%. Left for twenty
+seconds, it was a "Soft pillow", 24% doughy. The slap was also seen with a mouse at 1280 by 800, 1440
+by 800 and 1920 by 1000, and with a touch screen at 1280 by 800. It didn't happen at phone sizes,
+where that button isn't over the picture.
+
+### For the owner to decide
+
+- **In high contrast (`forced-colors`), the force meter has no needle.** The bars and the three color
+  keys for thickness vanish too. The figures and the bands' names can still be read.
+
+### What else was tried, with no bug found
+
+It was all in Chromium, with no real phone, and nobody listened to it.
+
+- Letting go outside the picture, a second mouse button during a swing, pulling with the page's text
+  selected, and holding Enter on the main button.
+- Storage that the browser blocks, leaving the page and coming back in mid-swing, the menu in light
+  mode, a double click on *Menu*, and closing it by a click outside.
+- Pushing a round's edge in toward its far side, and baking it.
+- Without the page: a round left for five minutes on the bench or in the hand kept its size and
+  thickness. Eight long pulls from the very middle didn't fool the measure of length. Five prints in
+  rounds of 6 to 30 pats, wet or not, all baked flat and charred.
