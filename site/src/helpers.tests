@@ -1,5 +1,6 @@
 // Steps that the page's tests share. Places are in the stage's millimeters.
 import test_tabs { BrowserTab, TestColor, css, open_blank_tab, wait }
+import ./motion/vector { Vector }
 
 pub fn open_kitchen(has_touch_screen: Bool = false) -> BrowserTab {
   tab = open_blank_tab()
@@ -80,3 +81,37 @@ pub fn slap(tab: BrowserTab) {
 }
 
 pub fn doneness(tab: BrowserTab) -> List<Text> { tab.texts(css(".doneness dd")) }
+
+// How far the page has been scrolled, in pixels.
+pub fn scroll_of(tab: BrowserTab) -> F64 { -tab.bounding_box(css("html")).y }
+
+pub fn scroll_to(tab: BrowserTab, top: F64) {
+  tab.scroll_by(css("html"), 0.0, top - scroll_of(tab))
+}
+
+// In pixels, from the window's top left corner.
+pub fn middle_of(tab: BrowserTab, target: Str) -> Vector {
+  box = tab.bounding_box(target)
+  Vector(box.x + box.width / 2.0, box.y + box.height / 2.0)
+}
+
+pub type Pointer = mouse | finger
+
+// Clicks or taps a point of the window, whatever has come to be there.
+pub fn press_at(tab: BrowserTab, pointer: Pointer, spot: Vector) {
+  y = spot.y + scroll_of(tab)
+  if pointer == :finger {
+    tab.finger_down(css("html"), spot.x, y)
+    tab.finger_up()
+  } else {
+    tab.point_at(css("html"), spot.x, y)
+    tab.pointer_down()
+    tab.pointer_up()
+  }
+}
+
+pub fn press_twice_at(tab: BrowserTab, pointer: Pointer, spot: Vector, gap: Duration = 150ms) {
+  press_at(tab, pointer, spot)
+  wait(gap)
+  press_at(tab, pointer, spot)
+}

@@ -1,6 +1,9 @@
 // Putting a bread back on the wall, on the page.
 import test_tabs { BrowserTab, css, wait }
-import ./helpers { color, doneness, meter, open_kitchen, pass, pat_out, slap, step }
+import ./helpers {
+  color, doneness, meter, middle_of, open_kitchen, pass, pat_out, press_at, press_twice_at,
+  scroll_of, scroll_to, slap, step,
+}
 
 with test_tabs
 
@@ -169,4 +172,49 @@ test "on a phone, a finger reaches it without scrolling, and the main button doe
   expect button.x + button.width <= 360.0 and not tab.overflows_horizontally(css("html"))
   tab.tap("Put it back")
   expect step(tab) == "Bake" and tab.bounding_box(css(".next")) == next
+}
+
+// Serves a round that has had eight seconds, with a touch screen.
+fn serve_on_phone() -> BrowserTab {
+  tab = open_kitchen(has_touch_screen: true)
+  pat_out(tab)
+  slap(tab)
+  pass(tab, 7750ms)
+  take_out(tab)
+  tab
+}
+
+fn expect_enter_to_take_it_out(tab: BrowserTab) {
+  expect step(tab) == "Bake" and tab.is_focused("Take it out")
+  tab.press("enter")
+  expect step(tab) == "Eat" and tab.attribute("Sound", "aria-pressed") == "true"
+  wait(500ms)
+}
+
+test "on a short phone, one tap or two leave the picture in view and the main button in focus" {
+  set_time_limit(180s)
+  tab = serve_on_phone()
+  for (width, height) in [(390, 664), (375, 667), (360, 640)] {
+    tab.resize(width, height)
+    for is_double in [false, true] {
+      scroll_to(tab, 0.0)
+      spot = middle_of(tab, "Put it back")
+      if is_double { press_twice_at(tab, :finger, spot) } else { press_at(tab, :finger, spot) }
+      wait(100ms)
+      picture = tab.bounding_box(css("canvas"))
+      expect scroll_of(tab) == 0.0 and picture.y >= 0.0 and picture.y + picture.height < F64(height)
+      expect_enter_to_take_it_out(tab)
+    }
+  }
+}
+
+test "on a phone that's held sideways, Enter takes the bread out after a double tap" {
+  set_time_limit(180s)
+  tab = serve_on_phone()
+  tab.resize(740, 360)
+  scroll_to(tab, 0.0)
+  button = tab.bounding_box("Put it back")
+  scroll_to(tab, (button.y + button.height - 360.0).ceil())
+  press_twice_at(tab, :finger, middle_of(tab, "Put it back"))
+  expect_enter_to_take_it_out(tab)
 }
