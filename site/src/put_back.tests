@@ -1,9 +1,11 @@
 // Putting a bread back on the wall, on the page.
+import random
 import test_tabs { BrowserTab, css, wait }
 import ./helpers {
-  color, doneness, meter, middle_of, open_kitchen, pass, pat_out, press_at, press_twice_at,
+  Pointer, color, doneness, meter, middle_of, open_kitchen, pass, pat_out, press_at, press_twice_at,
   scroll_of, scroll_to, slap, step,
 }
+import ./motion/vector { Vector }
 
 with test_tabs
 
@@ -217,4 +219,33 @@ test "on a phone that's held sideways, Enter takes the bread out after a double 
   scroll_to(tab, (button.y + button.height - 360.0).ceil())
   press_twice_at(tab, :finger, middle_of(tab, "Put it back"))
   expect_enter_to_take_it_out(tab)
+}
+
+// A tab is slow to open and a round is slow to pat, so the cases are drawn inside the test.
+test "in any window, however it's pressed, the page stays put and the main button has the focus" {
+  set_time_limit(240s)
+  pointer = each(Pointer.all)
+  tab = open_kitchen(has_touch_screen: pointer == :finger)
+  serve_round(tab)
+  var rng = random.new(Int(pointer))
+  for turn in 0..12 {
+    height = 320 + rng.below(500)
+    tab.resize(320 + rng.below(if turn % 2 == 0 { 120 } else { 900 }), height)
+
+    // The button is in view, and more often near the window's foot, where the main one isn't.
+    scroll_to(tab, 0.0)
+    box = tab.bounding_box("Put it back")
+    scroll_to(tab, (box.y + box.height - F64(height) + 200.0 * rng.float().powi(3)).ceil())
+    scrolled = scroll_of(tab)
+    offset = Vector(box.width * (rng.float() - 0.5), box.height * (rng.float() - 0.5)) * 0.8
+    spot = middle_of(tab, "Put it back") + offset
+    match turn % 3 {
+      0 => tab.press_in("Put it back", "enter")
+      1 => press_at(tab, pointer, spot)
+      else => press_twice_at(tab, pointer, spot, gap: 100ms * rng.below(8))
+    }
+
+    expect step(tab) == "Bake" and scroll_of(tab) == scrolled
+    expect_enter_to_take_it_out(tab)
+  }
 }
