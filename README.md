@@ -51,7 +51,8 @@ Space while you use the arrows to drag, and let it go to slap.
   for whatever is left of the first six seconds on the wall.
 - **A bread that's lost to the coals can't be put back,** so its plate has no such button.
 - **It's judged afresh each time,** and the menu ticks every name that reaches the plate.
-- The button switches *Garlic butter* off, and hands the focus to the main button.
+- The button switches *Garlic butter* off, and hands the focus to the main button. The page stays
+  where it is, even if the main button is out of view.
 
 ## The rules
 
@@ -129,7 +130,7 @@ These are only tested too:
   patch peels. Five breads are compared with figures from that game.
 - That a bread which is put back goes on to move, bake and peel exactly like one that was left in.
 - The *Put it back* button itself: where it's shown, the focus, a double click, the butter, that the
-  picture doesn't jolt, and that the menu ticks each name.
+  page doesn't scroll or the picture jolt, and that the menu ticks each name.
 - That the force meter's needle stays off its names, what the advice says, and that it stays below a
   bread on the wall.
 - That swinging tightens the dough, and that it relaxes while it hangs still.

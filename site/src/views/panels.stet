@@ -1,4 +1,5 @@
 // The controls for each scene.
+import browser
 import icons { Icon }
 import ../game
 import ../kitchen/touches { Tool }
@@ -90,8 +91,9 @@ pub view PlatePanel() {
   </div>
 }
 
-// The button is about to go, so it hands the focus on.
+// The button is about to go, so it hands the focus on. The main button may be out of view, and
+// scrolling to it would take the bread out of sight.
 fn put_back() {
   game.put_back()
-  Window.focus("next")
+  document.element("button#next").focus(prevent_scroll: true)
 }
