@@ -1,15 +1,18 @@
 #!/usr/bin/env python3
 # A game whose graphics are reset has to look just like one whose graphics aren't. A page test can't
 # wipe a canvas, so this plays the built page. With --crash, it really crashes Chromium's GPU.
+import functools
 import math
 import os
 import pathlib
+import random
 import sys
 
 sys.dont_write_bytecode = True
 from chromium import PROGRAM, Chromium
 
 IS_CRASH = "--crash" in sys.argv
+CANVAS_COUNT = 6
 GPU_FLAGS = [
     "--enable-gpu", "--ignore-gpu-blocklist", "--enable-gpu-rasterization",
     "--use-angle=swiftshader", "--enable-unsafe-swiftshader", "--disable-gpu-process-crash-limit",
@@ -112,6 +115,29 @@ def wipe_all(page):
         page.run(f"rig.restore({canvas})")
 
 
+# A browser may lose any of the page's canvases, including those that aren't on the page.
+def wipe_one(canvas, page):
+    canvases = number_canvases(page)
+    assert len(canvases) == CANVAS_COUNT, f"the page has {len(canvases)} canvases"
+    page.run(f"rig.lose({canvas})")
+    play(page, 0.25)
+    page.run(f"rig.restore({canvas})")
+
+
+# It may hand them back in any order, and the page may draw a frame before it has them all.
+def wipe_unevenly(rng, page):
+    canvases = list(number_canvases(page))
+    for canvas in canvases:
+        page.run(f"rig.lose({canvas})")
+    rng.shuffle(canvases)
+    early = rng.randrange(1, len(canvases))
+    for canvas in canvases[:early]:
+        page.run(f"rig.restore({canvas})")
+    play(page, 0.25)
+    for canvas in canvases[early:]:
+        page.run(f"rig.restore({canvas})")
+
+
 def crash_gpu(page):
     page.tell_browser("Browser.crashGpuProcess")
     page.run("rig.heard('contextlost')")
@@ -134,6 +160,11 @@ def main():
         resets = {"a crash": crash_gpu, "another crash": crash_gpu}
     else:
         resets = {"a wipe": wipe_all, "another wipe": wipe_all}
+        rng = random.Random(1)
+        for i in range(CANVAS_COUNT):
+            resets[f"a wipe of canvas {i}"] = functools.partial(wipe_one, i)
+        for i in range(3):
+            resets[f"uneven wipe {i}"] = functools.partial(wipe_unevenly, rng)
 
     expected = bake({name: leave_alone for name in resets})
     assert len({tuple(picture) for picture, _ in expected.values()}) > 4, "nothing was drawn"
