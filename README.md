@@ -5,8 +5,9 @@ spots blister differently. It's a web page on a 2D canvas, written in Stet. Stet
 experimental, and this one has only been tried in Chromium.
 
     stet run --watch    # serves the page, and needs Node 22.15 or later
-    stet test           # needs Chromium too
+    stet test --scripts # needs Chromium and Python too
     stet prove
+    slow/gpu_crash.sh   # really crashes Chromium's GPU, which test/graphics_reset.py only imitates
 
 ## How to bake
 
@@ -142,6 +143,7 @@ These are only tested too:
   that's 100% charred may still have a speck that isn't.
 - That fingerprints bake flat and dark, and that each of the eleven breads can be made by its
   recipe, with a clean slap.
+- That after a graphics reset, the picture and the figures are those of a game that had none.
 - The controls, the other figures and the picture. The rules decide how far each patch rises and
   browns, but the painter blends neighboring patches and chooses the outline of each blister.
 
@@ -176,6 +178,8 @@ The sounds run during the tests, but nobody has listened to them.
   it's patted out afterward.
 - Time stands still while the menu is open or the tab is hidden, and so does a lost bread's second.
   A press that begins in that second does nothing, however long it's held.
+- If the browser resets its graphics, the picture comes back by itself as soon as it can be drawn.
+  The game goes on meanwhile, with the same bread.
 - Only the menu outlasts a reload.
 
 ## The code

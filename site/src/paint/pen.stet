@@ -17,6 +17,14 @@ pub fn pen_for(canvas: HTMLCanvasElement) -> Pen {
   pen
 }
 
+// When a browser restarts its graphics, it wipes each canvas and resets its pen.
+pub fn is_wiped(pen: Pen) -> Bool { pen.get_transform().a != raster.pixels_per_mm }
+
+// It then takes a while to let the pen draw again. A browser that can't be asked never waits.
+pub fn can_draw(pen: Pen) -> Bool {
+  not (pen.is_context_lost() catch _ { false })
+}
+
 // A canvas that isn't on the page, and is the size of the stage.
 pub fn new_layer() -> Pen { pen_for(document.create_element("canvas")) }
 

@@ -9,7 +9,7 @@ import ./board
 import ./bread
 import ./cloth
 import ./hand
-import ./pen { Pen, lay, new_layer, stroke, trace_circle }
+import ./pen { Pen, can_draw, is_wiped, lay, new_layer, pen_for, stroke, trace_circle }
 import ./puffs { Puffs }
 import ./tandoor
 import ./thali
@@ -35,6 +35,20 @@ pub fn Painter.new(pen: Pen) -> Painter {
     wall: tandoor.backdrop(),
     coals: tandoor.coals(),
     thali: thali.backdrop(),
+  }
+}
+
+// Sets everything up afresh after a graphics reset. The browser hands its canvases back one at a
+// time, so this looks at each of them, and may have to do it again.
+pub fn Painter.recover(edit self) {
+  pens = [@pen, @spare, @board, @wall, @coals, @thali]
+  if pens.any(is_wiped) and can_draw(@pen) {
+    self = Painter {
+      ..Painter(pen_for(@pen.canvas)),
+      puffs: @puffs,
+      step: @step,
+      seconds: @seconds,
+    }
   }
 }
 

@@ -31,6 +31,7 @@ fn present(edit engine: Engine, edit painter: Painter, seconds: F64) {
 
   picture = engine.picture(game.shows_map, game.is_buttered)
   painter.advance(game.report, picture, cues, seconds)
+  painter.recover()
   painter.paint(game.report, picture)
   place = controls.hand else return
   if game.report.step == :pat { painter.show_reach(game.tool, place) }
