@@ -95,16 +95,19 @@ pub fn middle_of(tab: BrowserTab, target: Str) -> Vector {
   Vector(box.x + box.width / 2.0, box.y + box.height / 2.0)
 }
 
+pub fn is_menu_open(tab: BrowserTab) -> Bool { tab.count(css("dialog")) > 0 }
+
 pub type Pointer = mouse | finger
 
 // Clicks or taps a point of the window, whatever has come to be there.
 pub fn press_at(tab: BrowserTab, pointer: Pointer, spot: Vector) {
-  y = spot.y + scroll_of(tab)
+  target = css(if is_menu_open(tab) { "dialog" } else { "html" })
+  box = tab.bounding_box(target)
   if pointer == :finger {
-    tab.finger_down(css("html"), spot.x, y)
+    tab.finger_down(target, spot.x - box.x, spot.y - box.y)
     tab.finger_up()
   } else {
-    tab.point_at(css("html"), spot.x, y)
+    tab.point_at(target, spot.x - box.x, spot.y - box.y)
     tab.pointer_down()
     tab.pointer_up()
   }
