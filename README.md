@@ -25,6 +25,9 @@ experimental, and this one has only been tried in Chromium.
 For one second after a lost bread reaches the plate by itself, the main button does nothing, so that
 a late press can't throw the verdict away. *New dough* always works at once.
 
+A double click or tap that closes the menu does nothing more. A press that begins half a second or
+more after the first is a new one.
+
 Without a pointer, Tab to the picture. The arrow keys move your hand, and Space presses. Hold
 Space while you use the arrows to drag, and let it go to slap.
 
@@ -143,6 +146,7 @@ These are only tested too:
   that's 100% charred may still have a speck that isn't.
 - That fingerprints bake flat and dark, and that each of the eleven breads can be made by its
   recipe, with a clean slap.
+- That the second half of a double click or tap does nothing, on the main button or behind the menu.
 - That after a graphics reset, the picture and the figures are those of a game that had none.
 - The controls, the other figures and the picture. The rules decide how far each patch rises and
   browns, but the painter blends neighboring patches and chooses the outline of each blister.
@@ -171,6 +175,8 @@ The sounds run during the tests, but nobody has listened to them.
   off the bread. Dough is stuck where it hangs.
 - The text beside a bread that has been put back can't be selected until it's out again, so that the
   second half of a double click doesn't take the focus from the main button.
+- A click outside the menu is guarded just as *Back to the kitchen* is. Only a press within 48 pixels
+  of the first can be its second half, so one that's further off works at once.
 - *New dough* throws any bread away unjudged, even during its fall.
 - Areas are measured to a hundredth of a square millimeter, up to 400 mm² for a patch.
 - Water and flour change a patch's moisture, but not its weight. Only the oven dries it otherwise.
@@ -193,7 +199,8 @@ The sounds run during the tests, but nobody has listened to them.
 | `engine.stet` | Runs those four folders as Wasm |
 | `paint/` | The rest of the canvas |
 | `views/`, `app.stet` | The markup |
-| `game.stet`, `controls.stet`, `sounds.stet` | The page's state, its input and its sound |
+| `game.stet`, `sounds.stet` | The page's state and its sound |
+| `controls.stet`, `second_press.stet` | Its input, and the presses that it ignores |
 
 The page uses Stet's look, icons and dialog. It leaves out `widgets/shortcuts`, which runs a command
 for each key press, since the only keys here are ones that are held and let go.

@@ -1,6 +1,8 @@
+import browser
 import icons { Icon }
 import site
 import ./game
+import ./second_press
 import ./sounds
 import ./views/gauges { Thickness }
 import ./views/menu { Menu }
@@ -11,7 +13,11 @@ import ./views/stage_view { Stage }
 const config = site.Config { wasm: ["site/src/engine"] }
 
 view Page() {
-  <main class="dark">
+  <main
+    class="dark"
+    on.mount={second_press.guard(element)}
+    on.pointerdown={second_press.note_page_press(event)}
+  >
     <header>
       <h1>"Slap " <em>"the"</em> " Naan"</h1>
       <Steps/>

@@ -5,6 +5,7 @@ import storage
 import widgets/dialog
 import ../game
 import ../rules/verdict { Verdict }
+import ../second_press
 import ./verdicts
 
 data Progress { names: List<Text> = [] }
@@ -28,7 +29,11 @@ pub view Menu() {
     <Icon name={icons.book_open}/>"Menu {@baked.size}/{Verdict.all.size}"
   </button>
   if @is_open {
-    <dialog.Dialog aria-label="The menu" on.close={@is_open = false}>
+    <dialog.Dialog
+      aria-label="The menu"
+      on.close={@is_open = false}
+      on.pointerdown={second_press.note_menu_press(event)}
+    >
       <h2>"The menu"</h2>
       <p>
         "One ball of dough can end in {Verdict.all.size} ways. Can you bake them all? "
