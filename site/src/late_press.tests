@@ -76,6 +76,21 @@ test "a press that's held until the second is over isn't saved for then, and the
   expect step(tab) == "Pat"
 }
 
+test "a key that did nothing in a lost bread's second doesn't make the next one wait" {
+  set_time_limit(120s)
+  is_held_from_fall = each(false, true)
+  tab = open_kitchen()
+  slap(tab)
+  if is_held_from_fall { tab.key_down("space") }
+  while not is_verdict_shown(tab) { wait(100ms) }
+  wait(800ms)
+  if is_held_from_fall { tab.key_up("space") } else { tab.press("space") }
+  wait(200ms)
+  expect is_verdict_shown(tab)
+  tab.press("enter")
+  expect step(tab) == "Pat"
+}
+
 test "New dough works at once after a lost bread lands, and so does the main button then" {
   set_time_limit(120s)
   tab = lose_a_ball()
