@@ -25,8 +25,12 @@ experimental, and this one has only been tried in Chromium.
 For one second after a lost bread reaches the plate by itself, the main button does nothing, so that
 a late press can't throw the verdict away. *New dough* always works at once.
 
-A double click or tap that closes the menu does nothing more. A press that begins half a second or
-more after the first is a new one.
+A double click or tap on the main button, on *Put it back* or to close the menu does no more than a
+single one. Behind the menu, a press that begins half a second or more after the first is a new one.
+
+Once Enter or Space has worked the main button, a press of either on it that begins less than half a
+second later does nothing, however long it's held, and doesn't lengthen that wait. Clicks and taps
+don't wait, and *Put it back* ends the wait.
 
 Without a pointer, Tab to the picture. The arrow keys move your hand, and Space presses. Hold
 Space while you use the arrows to drag, and let it go to slap.
@@ -146,7 +150,8 @@ These are only tested too:
   that's 100% charred may still have a speck that isn't.
 - That fingerprints bake flat and dark, and that each of the eleven breads can be made by its
   recipe, with a clean slap.
-- That the second half of a double click or tap does nothing, on the main button or behind the menu.
+- That the second half of a double click or tap does nothing, on the main button or behind the menu,
+  and that a quick second key doesn't either.
 - That after a graphics reset, the picture and the figures are those of a game that had none.
 - The controls, the other figures and the picture. The rules decide how far each patch rises and
   browns, but the painter blends neighboring patches and chooses the outline of each blister.
@@ -175,6 +180,8 @@ The sounds run during the tests, but nobody has listened to them.
   off the bread. Dough is stuck where it hangs.
 - The text beside a bread that has been put back can't be selected until it's out again, so that the
   second half of a double click doesn't take the focus from the main button.
+- Enter works the main button as it goes down and Space as it's let go, so the keys' half second
+  counts from then. It's the browser that says which clicks and taps on that button are double.
 - A click outside the menu is guarded just as *Back to the kitchen* is. Only a press within 48 pixels
   of the first can be its second half, so one that's further off works at once.
 - *New dough* throws any bread away unjudged, even during its fall.

@@ -24,7 +24,8 @@ pub fn make(move: Move) {
   sounds.wake()
 }
 
-pub fn go_on() {
+// Returns false if it's too soon to go on.
+pub fn go_on() -> Bool {
   match @report.step {
     :pat => make(:lift)
     :swing => make(:slap)
@@ -32,8 +33,11 @@ pub fn go_on() {
     // The report is a frame behind, so the bread may already be on its way back.
     :eat if @is_put_back => make(:take_out)
     // A press that was meant for "Take it out" mustn't throw the verdict away.
-    :eat => if not @report.has_just_landed { start_over() }
+    :eat if @report.has_just_landed => return false
+    :eat => start_over()
   }
+
+  true
 }
 
 pub fn put_back() {

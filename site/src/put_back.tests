@@ -94,6 +94,7 @@ test "by the keys, it hands the focus to the main button, however soon that's pr
   tab.press_in("Put it back", "enter")
   tab.press("enter")
   expect step(tab) == "Eat" and heading(tab) == "Warm dough"
+  wait(400ms)
   tab.press("enter")
   expect step(tab) == "Pat"
 }

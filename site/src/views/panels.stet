@@ -4,6 +4,7 @@ import icons { Icon }
 import ../game
 import ../kitchen/touches { Tool }
 import ../rules/slap { band_of }
+import ../second_press
 import ./gauges { Doneness, ForceMeter, Meter }
 import ./stage_view { save_picture }
 import ./verdicts
@@ -95,5 +96,6 @@ pub view PlatePanel() {
 // scrolling to it would take the bread out of sight.
 fn put_back() {
   game.put_back()
+  second_press.stop_keys_waiting()
   document.element("button#next").focus(prevent_scroll: true)
 }

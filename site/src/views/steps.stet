@@ -2,6 +2,7 @@
 import icons { Icon }
 import ../game
 import ../kitchen/report { Step }
+import ../second_press
 
 pub view Steps() {
   <ol class="steps">
@@ -14,7 +15,7 @@ pub view Steps() {
 }
 
 // It's one button throughout, so that it keeps the focus. The second half of a double click is
-// ignored, since it would skip a step.
+// ignored, since it would skip a step, and so is a quick second key.
 pub view NextButton() {
   // A click comes when a press is let go, which may be after a landed bread's second is over.
   var is_press_early = false
@@ -23,9 +24,15 @@ pub view NextButton() {
     id="next"
     class="primary next"
     on.pointerdown={@is_press_early = game.report.has_just_landed}
-    on.keydown={if not event.repeat { @is_press_early = game.report.has_just_landed }}
+    on.keydown={
+      if not event.repeat { @is_press_early = game.report.has_just_landed }
+      second_press.guard_key(event, not event.repeat)
+    }
+    on.keyup={second_press.guard_key(event, false)}
     on.click={
-      if event.click_count <= 1 and not @is_press_early { game.go_on() }
+      has_worked = event.click_count <= 1 and not @is_press_early and game.go_on()
+      is_by_key = event.click_count == 0
+      if has_worked and is_by_key { second_press.make_keys_wait(event.time_stamp) }
       @is_press_early = false
     }
   >
