@@ -16,6 +16,11 @@ const fingertip_gap = 0.7
 
 const dent_radius = 6.0
 
+// A press is on an old print if it's within 12 mm of that print's middle, wherever that is now.
+pub spec fn is_on_old_print(naan: Naan, place: Vector) -> Bool {
+  any index in naan.prints { naan.sheet.patch(index).middle().distance_to(place) <= 12.0 }
+}
+
 // Returns false if the dough wouldn't take the touch.
 pub fn touch(edit naan: Naan, tool: Tool, place: Vector) -> Bool {
   // A pat is work, and so is any fingertip that leaves a mark. Water and flour aren't.
@@ -29,6 +34,12 @@ pub fn touch(edit naan: Naan, tool: Tool, place: Vector) -> Bool {
   claim if tool == :fingertip and not old naan.is_taut() {
     has_tightened(old naan.dough, naan.dough) and naan.prints.size > 0
   }
+
+  // Only a fingertip that's on no old print makes a new one, and no touch takes one away.
+  spec is_new =
+    tool == :fingertip and not old naan.is_taut() and not is_on_old_print(old naan, place)
+  claim naan.prints.size == old naan.prints.size + if is_new { 1 } else { 0 }
+  claim every index in old naan.prints { naan.prints.has(index) }
 
   // Dough that's already taut would crumple if it were pushed aside.
   if tool == :fingertip and naan.is_taut() { return false }
