@@ -28,7 +28,8 @@ fn press_of(event: PointerEvent) -> Press {
 
 pub fn is_second_half(event: PointerEvent) -> Bool {
   (first, second) = (@last_menu_press else return false, press_of(event))
-  is_too_soon(first.time, second.time) and first.place.distance_to(second.place) <= double_press_reach
+  is_too_soon(first.time, second.time)
+    and first.place.distance_to(second.place) <= double_press_reach
 }
 
 // A press in the menu is never dropped, so it mustn't count as one on the page too.
@@ -40,8 +41,8 @@ pub fn note_menu_press(event: PointerEvent) {
 
 pub fn note_page_press(event: PointerEvent) { @is_dropping = is_second_half(event) }
 
-// Stet keeps a second half off the buttons, but not off a switch's label, and lets it move the focus.
-// These listeners hear an event before anything inside the page does.
+// Stet keeps a second half off the buttons, but not off a switch's label, and lets it move the
+// focus. These listeners hear an event before anything inside the page does.
 pub fn guard(page: HTMLElement) {
   page.on_mousedown(event => drop(event), capture: true)
   page.on_click(event => drop(event), capture: true)
