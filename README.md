@@ -97,8 +97,13 @@ that the game can't crash or hang.
 - **Work tightens the dough and rest relaxes it,** until it's fully tight or fully slack. On the
   bench, it tightens with each pat, each fingerprint and each tick of a pull, and relaxes with each
   tick in which it isn't pulled. Water and flour do neither.
-- **A fingertip that touches the dough leaves a print and makes a sound,** unless the dough is taut.
+- **A fingertip that touches the dough presses a print and makes a sound,** unless the dough is taut.
   Then it's silent and changes nothing. Telling when dough is taut is only tested.
+- **A press within 12 mm of an old print's middle, wherever that is now, is on that print.** It
+  tightens the dough and is heard, but no new print is counted. Any other press of a fingertip on
+  dough that isn't taut makes one new print, and no touch takes one away. It's only tested that a
+  press on an old print dents the dough as any other does, and that the prints which are counted are
+  the ones that are drawn.
 - **Dough stops growing at about 31 cm.** This is checked as it moves: on the bench, in the swing
   and in the oven, it's measured and drawn in until it measures 31.4 cm or less. The measuring is
   only tested, and the dough can really be about a centimeter longer.
@@ -126,8 +131,8 @@ These are only tested too:
 - The motion, which is in floating point: that quick pulls spring back and slow ones stay, that
   tight dough resists, that swinging makes a teardrop, and that the bread sags.
 - What's fed to the rules: each patch's area and leverage, the wall's heat, whether a gesture is a
-  pat, a pull or letting go of a swing, and the count of fingerprints. That a press anywhere on the
-  dough touches it, except while it's resting under the cloth.
+  pat, a pull or letting go of a swing, and that the fingerprints last from the bench to the oven.
+  That a press anywhere on the dough touches it, except while it's resting under the cloth.
 - How fast the force fills and empties, that aiming builds none, and the heat that's shown.
 - That the patches which stick are the nearest to the middle, that a hard slap widens the bread, and
   that loose dough bakes at 250 °C. Each has a proved rule, but measuring the distances and passing
@@ -164,8 +169,9 @@ The sounds run during the tests, but nobody has listened to them.
   it's taut, so no pull, swing or sag makes it longer. Pats spread it less and less as it nears
   that length, even if it's a narrow strip.
 - Taut dough takes no fingerprints, since it would crumple. That begins at 31.3 cm, so dough that's
-  shown as 31 cm may take a few more, as may taut dough that has been left to shrink a little. A
-  press on an old print is heard, and the print still counts once.
+  shown as 31 cm may take a few more, as may taut dough that has been left to shrink a little.
+- A print's middle is that of the patch nearest the press that made it. A dent pushes the dough
+  around it aside, and old prints with it.
 - Dough may fold over itself, as when a pull is dragged in circles. The fold stays, and each layer
   bakes and grips as if it were alone.
 - Dough that's swung low may dip into the coals unharmed. The hand goes no lower than leaves it

@@ -6,7 +6,7 @@ import ./kitchen { Cue, Move }
 import ./naan { Naan }
 import ./pull { Pull }
 import ./stage
-import ./touches { Tool }
+import ./touches { Tool, is_on_old_print }
 
 // A press this near to the dough counts as being on it.
 const reach = 10.0
@@ -51,9 +51,9 @@ fn Bench.mark(edit self, edit naan: Naan, tool: Tool, place: Vector) {
 }
 
 fn Bench.touch(edit self, edit naan: Naan, tool: Tool, place: Vector) {
-  // A fingertip is heard only when it presses a print into the dough, at the nearest patch.
+  // A fingertip is heard only when it presses an old print, or a new one at the nearest patch.
   claim if tool == :fingertip and @cues.size != old @cues.size {
-    naan.prints.has((old naan.sheet).nearest_patch(place))
+    (is_on_old_print(old naan, place) or naan.prints.has((old naan.sheet).nearest_patch(place)))
       and has_tightened(old naan.dough, naan.dough)
   }
 

@@ -101,19 +101,38 @@ test "every tool touches the dough wherever it's pressed, however wide the patch
 // These are just under and over full size, so a stroke may make the dough taut on its way.
 type Radius = Int where 150 <= it <= 157
 
+// Returns how many presses of a stroke were heard, and how many prints it left.
+fn stroke_over(radius: Radius, from: Vector, to: Vector) -> (Int, Int) {
+  var round = Naan { ..Naan(), sheet: sheet.Sheet(stage.middle, F64(radius)) }, bench = Bench()
+  round.measure()
+  var replayed = copy round, new_prints = 0
+  bench.make(edit round, :press(:fingertip, stage.middle + from))
+  bench.make(edit round, :drag(stage.middle + to))
+  bench.make(edit round, :release)
+
+  // The presses that were heard account for every dent, and those on no old print for every print.
+  for cue in bench.cues {
+    :touch(:fingertip, place) = cue else panic("something else was heard")
+    middles = replayed.prints.map(index => replayed.sheet.patch(index).middle())
+    if middles.all(middle => middle.distance_to(place) > 12.0) { new_prints += 1 }
+    expect touches.touch(edit replayed, :fingertip, place)
+  }
+
+  expect replayed.sheet == round.sheet and round.prints.size == new_prints
+  (bench.cues.size, round.prints.size)
+}
+
 test "a fingertip is heard once for each print that it presses, however large the dough" (
   radius: Radius,
   from: (i8, i8),
   to: (i8, i8),
 ) {
-  var round = Naan { ..Naan(), sheet: sheet.Sheet(stage.middle, F64(radius)) }, bench = Bench()
-  round.measure()
-  bench.make(edit round, :press(:fingertip, stage.middle + Vector(F64(from.0), F64(from.1))))
-  bench.make(edit round, :drag(stage.middle + Vector(F64(to.0), F64(to.1))))
-  bench.make(edit round, :release)
+  _ = stroke_over(radius, Vector(F64(from.0), F64(from.1)), Vector(F64(to.0), F64(to.1)))
+}
 
-  // A stroke's marks are further apart than a patch is wide, so no two share a print.
-  expect bench.cues.size == round.prints.size
+// Its first print is on the dough, further in than it was pressed.
+test "a stroke that begins just off the edge can press its first print twice" {
+  expect stroke_over(150, Vector(110.0, 111.0), Vector(88.0, 89.0)) == (2, 1)
 }
 
 test "a fingertip thins only the dough that's under it" {

@@ -16,7 +16,7 @@ pub data Naan {
   dough: Dough,
   sheet: Sheet,
   // The patch in the middle of each fingerprint.
-  prints: Set<Int> = Set(),
+  prints: List<Int> = [],
   // How far each point has curled away from the wall, in millimeters.
   curls: List<F64> = List.filled(mesh.disc.size, 0.0),
 }

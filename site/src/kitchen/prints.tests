@@ -3,9 +3,11 @@ import math { tau }
 import ../crust/picture { Picture }
 import ../crust/shading { Look }
 import ../motion/vector { Vector }
-import ./baker { hung, patted, tap, verdict_in }
+import ./baker { hung, pat_around, patted, tap, verdict_in }
 import ./kitchen { Kitchen }
+import ./naan { Naan }
 import ./stage
+import ./touches
 
 fn drawn_prints(game: Kitchen) -> List<Vector> {
   Picture(game.naan, Look()).prints.map(mark => mark.place)
@@ -28,4 +30,31 @@ test "eight presses around one spot are all heard but make one print, and five i
   game = hung(game)
   game.make(:slap)
   expect verdict_in(game, 20.0).name == name
+}
+
+test "a press is on a print up to 12 mm from where it's drawn, after the dough has spread under it" {
+  set_time_limit(120s)
+  var game = patted(pats: 4)
+  pressed = stage.middle + Vector(45.0, 0.0)
+  tap(edit game, :fingertip, pressed)
+  pat_around(edit game, pats: 10)
+  middle = drawn_prints(game)[0]
+  expect middle.distance_to(pressed) > 12.0
+
+  for i in 0..8 {
+    for (distance, prints) in [(11.9, 1), (12.1, 2)] {
+      var again = copy game
+      again.make(:press(:fingertip, middle + Vector.at_angle(tau * F64(i) / 8.0) * distance))
+      expect again.naan.prints.size == prints
+    }
+  }
+}
+
+test "a press on an old print dents and tightens the dough just as it would without that print" {
+  var printed = Naan()
+  _ = touches.touch(edit printed, :fingertip, stage.middle)
+  var plain = Naan { ..printed, prints: [] }
+  _ = touches.touch(edit printed, :fingertip, stage.middle + Vector(8.0, 0.0))
+  _ = touches.touch(edit plain, :fingertip, stage.middle + Vector(8.0, 0.0))
+  expect printed.prints.size == 1 and printed.sheet == plain.sheet and printed.dough == plain.dough
 }

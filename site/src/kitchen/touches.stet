@@ -15,6 +15,7 @@ const palm_gap = 0.8
 const fingertip_gap = 0.7
 
 const dent_radius = 6.0
+const print_radius = 12.0
 
 // A press is on an old print if it's within 12 mm of that print's middle, wherever that is now.
 pub spec fn is_on_old_print(naan: Naan, place: Vector) -> Bool {
@@ -70,10 +71,15 @@ fn pat(edit naan: Naan, under: [(Int, F64)]) {
 
 fn poke(edit naan: Naan, place: Vector) {
   nearest = naan.sheet.nearest_patch(place)
+
+  // This comes before the dent, which pushes the old prints aside.
+  is_on_print =
+    naan.prints.any(index => naan.sheet.patch(index).middle().distance_to(place) <= print_radius)
+  if not is_on_print { naan.prints.push(nearest) }
+
   growth = (naan.thickness(nearest) / fingertip_gap).clamp(1.0, 4.4)
   naan.sheet.dent(naan.sheet.patch(nearest).middle(), dent_radius, growth)
   naan.measure()
-  naan.prints.add(nearest)
   naan.dough.work(8)
 }
 
