@@ -1,7 +1,7 @@
 // Judging a slap, fluffing it and rescuing it, on the page.
 import test_tabs { BoundingBox, BrowserTab, css, wait }
 import ./helpers {
-  color, doneness, is_raw_dough, meter, open_kitchen, pass, pat_out, point, scale, tap,
+  color, doneness, is_raw_dough, meter, open_kitchen, pass, pat_out, point, scale, slap, tap,
 }
 
 with test_tabs
@@ -116,6 +116,19 @@ test "a fluffed slap is pressed on with Flour still chosen, and bakes as a class
   wait(100ms)
   expect tab.texts(css("h2")) == ["Tandoori classic"] and doneness(tab)[0] == "100%"
   expect tab.texts(css(".figure b")) == ["Force 0, soft, 396 °C"]
+}
+
+test "a soft pillow is doughy in places, whether that's its loose rim or where it's thickest" {
+  set_time_limit(180s)
+  (is_fluffed, time) = each((true, 19500ms), (false, 14200ms))
+  tab = open_kitchen()
+  pat_out(tab)
+  if is_fluffed { fluff(tab) } else { slap(tab) }
+  pass(tab, time)
+  tab.click("Take it out")
+  wait(100ms)
+  expect tab.texts(css("h2")) == ["Soft pillow"]
+  expect tab.texts(css(".how")) == ["Pale and tender, and still a little doughy in places."]
 }
 
 test "the keys alone can fluff a slap and press it on, and a ring shows where the palm is" {

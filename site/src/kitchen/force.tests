@@ -84,3 +84,13 @@ test "a hard slap spreads full-size dough no more than a clean one does" {
   taut = hung(baker.scribbled_to(313.5))
   expect after(let_go(taut, 100), 1.0).naan == after(let_go(taut, 50), 1.0).naan
 }
+
+test "a fluffed round at 20 seconds is as soft a pillow as a well slapped one at 14.5" {
+  set_time_limit(120s)
+  round = hung(patted())
+  var by_button = round
+  by_button.make(:slap)
+  for (game, doughy) in [(after(let_go(round, 0), 20.0), 25), (after(by_button, 14.5), 27)] {
+    expect Report.on(game).tasting.doughy == doughy and verdict_in(game, 0.0) == :pillow
+  }
+}
