@@ -19,7 +19,7 @@ pub table remark(verdict: Verdict) -> Str {
   :classic   => "Blistered, golden and cooked through. Somebody fetch the dal."
   :pride     => "One clean slap, right down by the coals, and baked to perfection."
   :leopard   => "Smoky and spotted, and taken out just in time."
-  :pillow    => "Pale and tender, and still a little doughy where it's thickest."
+  :pillow    => "Pale and tender, and still a little doughy in places."
   :signature => "Your fingerprints are all over this one."
   :cracker   => "Too thin to hold its steam, so it snaps where it should tear."
   :flatbread => "It trapped little steam, but it'll still mop a plate."
