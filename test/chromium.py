@@ -3,8 +3,10 @@ import functools
 import http.server
 import json
 import os
+import pathlib
 import shutil
 import subprocess
+import sys
 import tempfile
 import threading
 
@@ -17,13 +19,17 @@ class QuietHandler(http.server.SimpleHTTPRequestHandler):
 
 
 class Chromium:
-    """One tab, which runs `preamble` before the page's own script."""
+    """One tab, which runs rig.js and then the page."""
 
-    def __init__(self, site, preamble, flags):
-        self.site, self.preamble, self.flags = site, preamble, flags
+    def __init__(self, flags=()):
+        self.flags = flags
 
     def __enter__(self):
-        handler = functools.partial(QuietHandler, directory=self.site)
+        if not PROGRAM:
+            pathlib.Path(os.environ["SKIP_FILE"]).write_text("Chromium isn't installed.")
+            sys.exit()
+
+        handler = functools.partial(QuietHandler, directory=os.environ["SITE"])
         self.server = http.server.ThreadingHTTPServer(("127.0.0.1", 0), handler)
         threading.Thread(target=self.server.serve_forever, daemon=True).start()
         self.profile = tempfile.mkdtemp()
@@ -42,8 +48,10 @@ class Chromium:
         self.tell_tab("Page.enable")
         self.tell_tab("Emulation.setDeviceMetricsOverride",
                       width=1280, height=800, deviceScaleFactor=1, mobile=False)
-        self.tell_tab("Page.addScriptToEvaluateOnNewDocument", source=self.preamble)
+        rig = pathlib.Path(__file__).with_name("rig.js").read_text()
+        self.tell_tab("Page.addScriptToEvaluateOnNewDocument", source=rig)
         self.tell_tab("Page.navigate", url=f"http://127.0.0.1:{self.server.server_port}/")
+        self.run("rig.started()")
         return self
 
     def __exit__(self, *_):

@@ -3,13 +3,11 @@
 # wipe a canvas, so this plays the built page. With --crash, it really crashes Chromium's GPU.
 import functools
 import math
-import os
-import pathlib
 import random
 import sys
 
 sys.dont_write_bytecode = True
-from chromium import PROGRAM, Chromium
+from chromium import Chromium
 
 IS_CRASH = "--crash" in sys.argv
 CANVAS_COUNT = 6
@@ -51,8 +49,7 @@ def tightness(page):
 
 # Bakes an even round, with the same resets at every step, and gives what was seen after each.
 def bake(resets):
-    preamble = pathlib.Path(__file__).with_suffix(".js").read_text()
-    with Chromium(os.environ["SITE"], preamble, GPU_FLAGS if IS_CRASH else []) as page:
+    with Chromium(GPU_FLAGS if IS_CRASH else []) as page:
         seen = {}
 
         def look(moment):
@@ -65,7 +62,6 @@ def bake(resets):
                 play(page, 0.25)
                 look(f"at {step}, after {name}")
 
-        page.run("rig.started()")
         play(page, 0.5)
         for i in range(14):
             angle, radius = i * 2.4, 26 + 2 * i
@@ -152,10 +148,6 @@ def are_alike(one, other):
 
 
 def main():
-    if not PROGRAM:
-        pathlib.Path(os.environ["SKIP_FILE"]).write_text("Chromium isn't installed.")
-        return
-
     if IS_CRASH:
         resets = {"a crash": crash_gpu, "another crash": crash_gpu}
     else:

@@ -1,5 +1,5 @@
-// Runs ahead of the page, for graphics_reset.py. It gives the page frames only when it's asked to,
-// so that two games can be compared pixel by pixel, and it can wipe canvases as a reset does.
+// Runs ahead of the page's own script. It gives the page frames only when it's asked to, so that a
+// game is the same on any machine, and it can wipe canvases as a graphics reset does.
 window.rig = (() => {
   const pause = ms => new Promise(resolve => setTimeout(resolve, ms))
   async function until(condition) {
