@@ -187,7 +187,7 @@ The sounds run during the tests, but nobody has listened to them.
 - The text beside a bread that has been put back can't be selected until it's out again, so that the
   second half of a double click doesn't take the focus from the main button.
 - Enter works the main button as it goes down and Space as it's let go, so the keys' half second
-  counts from then. It's the browser that says which clicks and taps on that button are double.
+  counts from then.
 - A click outside the menu is guarded just as *Back to the kitchen* is. Only a press within 48 pixels
   of the first can be its second half, so one that's further off works at once.
 - *New dough* throws any bread away unjudged, even during its fall.
@@ -200,6 +200,14 @@ The sounds run during the tests, but nobody has listened to them.
 - If the browser resets its graphics, the picture comes back by itself as soon as it can be drawn.
   The game goes on meanwhile, with the same bread.
 - Only the menu outlasts a reload.
+
+## Limits
+
+- The grip warning goes by the whole bread. A round of three pats is warned from the start, though
+  it holds for 25 seconds, and one with a floured top peels before it's warned.
+- At 320 pixels wide, the main button moves between steps.
+- In high contrast, the needle, the bars and the color keys vanish, though the figures can be read.
+- The browser says which taps on the main button are double, and no real phone has been tried.
 
 ## The code
 
