@@ -1,7 +1,7 @@
 import test_tabs { BrowserTab, becomes_true, css, wait }
 import ./helpers {
-  color, doneness, flour, pass, slap, is_raw_dough, meter, open_kitchen, pat_out, point, scale,
-  step, tap, thickness_figures,
+  advice, advice_top, color, doneness, flour, heading, hold, is_raw_dough, main_button, meter,
+  open_kitchen, pass, pat_out, point, scale, slap, step, take_out, tap, thickness_figures,
 }
 
 with test_tabs
@@ -49,7 +49,7 @@ test "the thickness figures have the same labels at every step" {
   labels: List<Text> = ["Under 2 mm chars", "2 to 6 mm blisters", "Over 6 mm cooks slowly"]
   for name in ["Pat", "Swing", "Bake", "Eat"] {
     expect step(tab) == name and tab.texts(css(".thickness dt")) == labels
-    tab.click(css(".next"))
+    tab.click(main_button)
   }
 }
 
@@ -57,9 +57,7 @@ test "Space pats where the arrow keys have put the hand" {
   tab = open_kitchen()
   tab.press_in(css("canvas"), "space")
   expect meter(tab, "Tightness") == 9
-  tab.key_down("left")
-  wait(2s)
-  tab.key_up("left")
+  hold(tab, "left", 2s)
   tab.press("space")
   expect meter(tab, "Tightness") == 0
 }
@@ -104,7 +102,7 @@ test "lifted dough hangs from the hand, which follows a drag" {
 
   // It hangs from 50 mm, and ends near 175.
   expect is_raw_dough(tab, 240.0, 160.0) and not is_raw_dough(tab, 240.0, 185.0)
-  expect tab.texts(css("h2")) == ["Swing it: 13 cm long"]
+  expect heading(tab) == "Swing it: 13 cm long"
   point(tab, 100.0, 300.0)
   tab.pointer_down()
   point(tab, 200.0, 300.0)
@@ -145,9 +143,9 @@ test "a naan is patted, slapped, baked for twenty seconds, served and photograph
   fresh_strain = meter(tab, "Grip in use")
   expect 26 <= fresh_strain <= 32 and count_toasted_spots(tab) == 0
   pass(tab, 20s)
-  expect tab.texts(css("h2")) == ["20 s on the wall"] and meter(tab, "Grip in use") > fresh_strain
-  tab.click("Take it out")
-  expect step(tab) == "Eat" and tab.texts(css("h2")) == ["Tandoori classic"]
+  expect heading(tab) == "20 s on the wall" and meter(tab, "Grip in use") > fresh_strain
+  take_out(tab)
+  expect heading(tab) == "Tandoori classic"
   pass(tab, 10s)
   expect doneness(tab) == ["100%", "0%", "0%"]
 
@@ -173,9 +171,9 @@ test "a bread that's raw on one side and burnt on the other is the worst of both
   for _ in 0..20 { tap(tab, 270.0, 200.0) }
   slap(tab)
   pass(tab, 20s)
-  tab.click("Take it out")
-  expect step(tab) == "Eat" and doneness(tab)[1..] == ["28%", "29%"]
-  expect tab.texts(css("h2")) == ["Worst of both"]
+  take_out(tab)
+  expect doneness(tab)[1..] == ["28%", "29%"]
+  expect heading(tab) == "Worst of both"
   expect tab.texts(css(".how"))
     == ["Raw and burnt parts together spoil most of it. Pat it more evenly."]
   tab.click("Menu 1/11")
@@ -187,7 +185,7 @@ test "a ball that's slapped on as it is falls in the coals, and comes out charre
   tab = open_kitchen()
   slap(tab)
   pass(tab, 4s)
-  expect tab.texts(css("h2")) == ["Lost to the coals"] and doneness(tab)[1..] == ["0%", "100%"]
+  expect heading(tab) == "Lost to the coals" and doneness(tab)[1..] == ["0%", "100%"]
 }
 
 test "a ball that's taken out a second and a half after the slap is lost to the coals" {
@@ -195,8 +193,8 @@ test "a ball that's taken out a second and a half after the slap is lost to the 
   tab = open_kitchen()
   slap(tab)
   wait(1400ms)
-  tab.click("Take it out")
-  expect step(tab) == "Eat" and tab.texts(css("h2")) == ["Lost to the coals"]
+  take_out(tab)
+  expect heading(tab) == "Lost to the coals"
   expect doneness(tab)[2] == "100%"
 }
 
@@ -215,10 +213,10 @@ test "a round that has dropped out of sight is lost to the coals, and the menu t
   expect not is_wall_bare(tab)
   while meter(tab, "Grip in use") < 100 { wait(100ms) }
   wait(1200ms)
-  expect is_wall_bare(tab) and tab.texts(css(".advice")) == ["There it goes!"]
+  expect is_wall_bare(tab) and advice(tab) == "There it goes!"
 
-  tab.click("Take it out")
-  expect step(tab) == "Eat" and tab.texts(css("h2")) == ["Lost to the coals"]
+  take_out(tab)
+  expect heading(tab) == "Lost to the coals"
   expect doneness(tab)[2] == "100%"
   tab.click("Menu 1/11")
   expect tab.texts(css(".baked b")) == ["Lost to the coals"]
@@ -231,17 +229,17 @@ test "the seconds stop when a floured round lets go, and it's seen to fall befor
   flour(tab)
   slap(tab)
   pass(tab, 12s)
-  expect tab.texts(css("h2")) == ["12 s on the wall"]
+  expect heading(tab) == "12 s on the wall"
   while meter(tab, "Grip in use") < 100 { wait(100ms) }
 
   // The last few patches give way within this time.
   wait(200ms)
-  heading = tab.texts(css("h2"))
+  stopped = heading(tab)
   expect not is_wall_bare(tab)
   wait(1200ms)
-  expect is_wall_bare(tab) and tab.texts(css("h2")) == heading and meter(tab, "On the wall") == 0
+  expect is_wall_bare(tab) and heading(tab) == stopped and meter(tab, "On the wall") == 0
   wait(1s)
-  expect tab.texts(css("h2")) == ["Lost to the coals"] and doneness(tab)[2] == "100%"
+  expect heading(tab) == "Lost to the coals" and doneness(tab)[2] == "100%"
 }
 
 test "a double click doesn't skip a step" {
@@ -253,10 +251,10 @@ test "a double click doesn't skip a step" {
 test "tight dough asks for a rest, can't be patted under the cloth, and comes out relaxed" {
   set_time_limit(120s)
   tab = open_kitchen()
-  expect tab.texts(css(".advice")) == ["Tap the dough to pat it, or give it a pull."]
+  expect advice(tab) == "Tap the dough to pat it, or give it a pull."
   for _ in 0..10 { tab.press_in(css("canvas"), "space") }
   expect meter(tab, "Tightness") == 99
-  expect tab.texts(css(".advice")) == ["It's tight, and fighting back. Let it rest."]
+  expect advice(tab) == "It's tight, and fighting back. Let it rest."
 
   tab.click("Rest it")
   wait(1s)
@@ -274,7 +272,7 @@ test "full-size dough is said to be too taut for a print, but only while Fingert
   tab = open_kitchen()
   pat_out(tab)
   tab.click("Fingertip")
-  expect tab.texts(css(".advice"))[0].starts_with("That's ready.")
+  expect advice(tab).starts_with("That's ready.")
 
   point(tab, 240.0, 200.0)
   tab.pointer_down()
@@ -285,17 +283,17 @@ test "full-size dough is said to be too taut for a print, but only while Fingert
 
   tab.pointer_up()
   tap(tab, 270.0, 210.0)
-  expect tab.texts(css(".advice")) == [taut]
+  expect advice(tab) == taut
   for tool in ["Hand", "Water", "Flour"] {
     tab.click(tool)
-    expect tab.texts(css(".advice")) == ["That's as big as the oven can take."]
+    expect advice(tab) == "That's as big as the oven can take."
   }
 
   tab.click("Fingertip")
-  expect tab.texts(css(".advice")) == [taut]
+  expect advice(tab) == taut
   tab.click("Lift it to the oven")
   expect step(tab) == "Swing"
-  expect tab.texts(css(".advice")) == ["Drag to swing it. Let go to slap it!"]
+  expect advice(tab) == "Drag to swing it. Let go to slap it!"
 }
 
 test "the sound can be turned off and on" {
@@ -390,34 +388,28 @@ test "the smoke from a fallen bread doesn't hang over the next ball" {
   expect color(tab, 200.0, 200.0) == clean
 }
 
-// How far down the picture the advice begins, from 0 at its top to 1 at its bottom.
-fn advice_level(tab: BrowserTab) -> F64 {
-  picture = tab.bounding_box(css("canvas"))
-  (tab.bounding_box(css(".advice")).y - picture.y) / picture.height
-}
-
 test "on a phone that's held sideways, the advice doesn't hide the ball" {
   tab = open_kitchen()
   tab.resize(640, 360)
 
-  // The ball ends at 252 mm, of the picture's 400.
-  expect advice_level(tab) > 252.0 / 400.0
+  // The ball ends at 252 mm.
+  expect advice_top(tab) > 252.0
 }
 
 test "in any window, the longest advice fits the picture's width and leaves a round uncovered" {
   set_time_limit(180s)
   tab = open_kitchen()
   pat_out(tab)
-  expect tab.texts(css(".advice"))[0].starts_with("That's ready.")
+  expect advice(tab).starts_with("That's ready.")
 
-  // A round of 20 cm ends three quarters of the way down the picture.
+  // A round of 20 cm ends at 300 mm.
   for height in [320, 400, 800] {
     for width in 320..1100 by 50 {
       tab.resize(width, height)
-      advice = tab.bounding_box(css(".advice"))
+      box = tab.bounding_box(css(".advice"))
       picture = tab.bounding_box(css("canvas"))
-      expect advice_level(tab) >= 0.75
-      expect advice.x >= picture.x and advice.x + advice.width <= picture.x + picture.width
+      expect advice_top(tab) >= 300.0
+      expect box.x >= picture.x and box.x + box.width <= picture.x + picture.width
     }
   }
 }

@@ -1,6 +1,9 @@
-// Steps that the page's tests share. Places are in the stage's millimeters.
+// What the page's tests share. An x and a y are in the stage's millimeters, and a spot is in pixels
+// from the window's top left corner.
 import test_tabs { BrowserTab, TestColor, css, open_blank_tab, wait }
 import ./motion/vector { Vector }
+
+pub const main_button = css(".next")
 
 pub fn open_kitchen(has_touch_screen: Bool = false) -> BrowserTab {
   tab = open_blank_tab()
@@ -11,17 +14,125 @@ pub fn open_kitchen(has_touch_screen: Bool = false) -> BrowserTab {
   tab
 }
 
-pub fn scale(tab: BrowserTab) -> F64 { tab.bounding_box(css("canvas")).width / 480.0 }
-
-pub fn point(tab: BrowserTab, x: F64, y: F64) {
-  tab.point_at(css("canvas"), x * scale(tab), y * scale(tab))
+// Waits with as few frames as the page can keep time by, and then for 0.3 seconds more.
+pub fn pass(tab: BrowserTab, time: Duration) {
+  tab.set_frame_rate(4)
+  wait(time)
+  tab.set_frame_rate(10)
+  wait(300ms)
 }
+
+// Reading the page.
+
+// A move is played in the next frame, so this and `meter` wait for one.
+pub fn step(tab: BrowserTab) -> Text {
+  wait(100ms)
+  only_text(tab, "[aria-current=step]")
+}
+
+pub fn meter(tab: BrowserTab, label: Str) -> Int {
+  wait(100ms)
+  text =
+    tab.texts(css(".meter")).first_where(row => row.starts_with(label)) else panic("no such meter")
+  text.replace(label, "").replace("%", "").trim().to_int() else panic("the meter has no figure")
+}
+
+pub fn heading(tab: BrowserTab) -> Text { only_text(tab, "h2") }
+pub fn advice(tab: BrowserTab) -> Text { only_text(tab, ".advice") }
+pub fn thickness_figures(tab: BrowserTab) -> List<Text> { tab.texts(css(".thickness dd")) }
+pub fn doneness(tab: BrowserTab) -> List<Text> { tab.texts(css(".doneness dd")) }
+pub fn is_menu_open(tab: BrowserTab) -> Bool { tab.count(css("dialog")) > 0 }
+
+fn only_text(tab: BrowserTab, selector: Str) -> Text {
+  texts = tab.texts(css(selector))
+  expect texts.size == 1
+  texts[0]
+}
+
+// Reading the picture and the layout.
+
+// In pixels to a millimeter.
+pub fn scale(tab: BrowserTab) -> F64 { tab.bounding_box(css("canvas")).width / 480.0 }
 
 pub fn color(tab: BrowserTab, x: F64, y: F64) -> TestColor {
   tab.color_at(css("canvas"), x * scale(tab), y * scale(tab))
 }
 
 pub fn is_raw_dough(tab: BrowserTab, x: F64, y: F64) -> Bool { color(tab, x, y).g > 175 }
+
+// How far down the stage the advice begins, of its 400 millimeters.
+pub fn advice_top(tab: BrowserTab) -> F64 {
+  picture = tab.bounding_box(css("canvas"))
+  400.0 * (tab.bounding_box(css(".advice")).y - picture.y) / picture.height
+}
+
+pub fn middle_of(tab: BrowserTab, target: Str) -> Vector {
+  box = tab.bounding_box(target)
+  Vector(box.x + box.width / 2.0, box.y + box.height / 2.0)
+}
+
+// How far the page has been scrolled, in pixels.
+pub fn scroll_of(tab: BrowserTab) -> F64 { -tab.bounding_box(css("html")).y }
+
+pub fn scroll_to(tab: BrowserTab, top: F64) {
+  tab.scroll_by(css("html"), 0.0, top - scroll_of(tab))
+}
+
+// Pressing.
+
+pub type Presser = mouse | finger | enter | space
+
+pub const pointers = [Presser.mouse, Presser.finger]
+
+// A pointer presses whatever has come to be at the spot, and a key whatever has the focus.
+pub fn press_down(tab: BrowserTab, presser: Presser, spot: Vector) {
+  target = css(if is_menu_open(tab) { "dialog" } else { "html" })
+  box = tab.bounding_box(target)
+  match presser {
+    :mouse => {
+      tab.point_at(target, spot.x - box.x, spot.y - box.y)
+      tab.pointer_down()
+    }
+    :finger => tab.finger_down(target, spot.x - box.x, spot.y - box.y)
+    :enter | :space => tab.key_down(presser.name)
+  }
+}
+
+pub fn let_go(tab: BrowserTab, presser: Presser) {
+  match presser {
+    :mouse => tab.pointer_up()
+    :finger => tab.finger_up()
+    :enter | :space => tab.key_up(presser.name)
+  }
+}
+
+pub fn press_at(tab: BrowserTab, presser: Presser, spot: Vector) {
+  press_down(tab, presser, spot)
+  let_go(tab, presser)
+}
+
+pub fn press_twice_at(tab: BrowserTab, presser: Presser, spot: Vector, gap: Duration = 150ms) {
+  press_at(tab, presser, spot)
+  wait(gap)
+  press_at(tab, presser, spot)
+}
+
+// A key that's repeating does so every tenth of a second.
+pub fn hold(tab: BrowserTab, key: Str, time: Duration, is_repeating: Bool = false) {
+  tab.key_down(key)
+  for _ in 0..time.ms() / 100 {
+    wait(100ms)
+    if is_repeating { tab.key_repeat(key) }
+  }
+
+  tab.key_up(key)
+}
+
+// Making a bread.
+
+pub fn point(tab: BrowserTab, x: F64, y: F64) {
+  tab.point_at(css("canvas"), x * scale(tab), y * scale(tab))
+}
 
 pub fn tap(tab: BrowserTab, x: F64, y: F64) {
   point(tab, x, y)
@@ -50,29 +161,7 @@ pub fn flour(tab: BrowserTab, bottom: Int = 325) {
   }
 }
 
-// A move is played in the next frame, so this waits for one.
-pub fn meter(tab: BrowserTab, label: Str) -> Int {
-  wait(100ms)
-  text =
-    tab.texts(css(".meter")).first_where(row => row.starts_with(label)) else panic("no such meter")
-  text.replace(label, "").replace("%", "").trim().to_int() else panic("the meter has no figure")
-}
-
-pub fn thickness_figures(tab: BrowserTab) -> List<Text> { tab.texts(css(".thickness dd")) }
-
-pub fn step(tab: BrowserTab) -> Text {
-  wait(100ms)
-  tab.texts(css("[aria-current=step]")).join(",")
-}
-
-// Waits with as few frames as the page can keep time by.
-pub fn pass(tab: BrowserTab, time: Duration) {
-  tab.set_frame_rate(4)
-  wait(time)
-  tab.set_frame_rate(10)
-  wait(300ms)
-}
-
+// Lifts the dough, lets it hang for a second or so, and slaps it by the main button.
 pub fn slap(tab: BrowserTab) {
   tab.click("Lift it to the oven")
   pass(tab, 1s)
@@ -80,41 +169,7 @@ pub fn slap(tab: BrowserTab) {
   wait(100ms)
 }
 
-pub fn doneness(tab: BrowserTab) -> List<Text> { tab.texts(css(".doneness dd")) }
-
-// How far the page has been scrolled, in pixels.
-pub fn scroll_of(tab: BrowserTab) -> F64 { -tab.bounding_box(css("html")).y }
-
-pub fn scroll_to(tab: BrowserTab, top: F64) {
-  tab.scroll_by(css("html"), 0.0, top - scroll_of(tab))
-}
-
-// In pixels, from the window's top left corner.
-pub fn middle_of(tab: BrowserTab, target: Str) -> Vector {
-  box = tab.bounding_box(target)
-  Vector(box.x + box.width / 2.0, box.y + box.height / 2.0)
-}
-
-pub fn is_menu_open(tab: BrowserTab) -> Bool { tab.count(css("dialog")) > 0 }
-
-pub type Pointer = mouse | finger
-
-// Clicks or taps a point of the window, whatever has come to be there.
-pub fn press_at(tab: BrowserTab, pointer: Pointer, spot: Vector) {
-  target = css(if is_menu_open(tab) { "dialog" } else { "html" })
-  box = tab.bounding_box(target)
-  if pointer == :finger {
-    tab.finger_down(target, spot.x - box.x, spot.y - box.y)
-    tab.finger_up()
-  } else {
-    tab.point_at(target, spot.x - box.x, spot.y - box.y)
-    tab.pointer_down()
-    tab.pointer_up()
-  }
-}
-
-pub fn press_twice_at(tab: BrowserTab, pointer: Pointer, spot: Vector, gap: Duration = 150ms) {
-  press_at(tab, pointer, spot)
-  wait(gap)
-  press_at(tab, pointer, spot)
+pub fn take_out(tab: BrowserTab) {
+  tab.click("Take it out")
+  expect step(tab) == "Eat"
 }

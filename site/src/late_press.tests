@@ -1,6 +1,9 @@
 // A baker who lunges for a falling bread mustn't throw its verdict away.
 import test_tabs { BrowserTab, css, wait }
-import ./helpers { open_kitchen, pass, slap, step }
+import ./helpers {
+  Presser, heading, let_go, main_button, middle_of, open_kitchen, pass, press_at, press_down, slap,
+  step, take_out,
+}
 
 with test_tabs
 
@@ -12,7 +15,7 @@ fn lose_a_ball() -> BrowserTab {
   tab
 }
 
-fn is_verdict_shown(tab: BrowserTab) -> Bool { tab.texts(css("h2")) == ["Lost to the coals"] }
+fn is_verdict_shown(tab: BrowserTab) -> Bool { heading(tab) == "Lost to the coals" }
 
 test "a press just after a lost bread lands leaves its verdict, and a later one gives a new ball" {
   set_time_limit(120s)
@@ -26,38 +29,16 @@ test "a press just after a lost bread lands leaves its verdict, and a later one 
   expect step(tab) == "Pat"
 }
 
-type Presser = mouse | finger | enter | space
-
-fn press_down(tab: BrowserTab, presser: Presser) {
-  match presser {
-    :mouse => {
-      tab.point_at(css(".next"), 20.0, 20.0)
-      tab.pointer_down()
-    }
-    :finger => tab.finger_down(css(".next"), 20.0, 20.0)
-    :enter | :space => tab.key_down(presser.name)
-  }
-}
-
-fn let_go(tab: BrowserTab, presser: Presser) {
-  match presser {
-    :mouse => tab.pointer_up()
-    :finger => tab.finger_up()
-    :enter | :space => tab.key_up(presser.name)
-  }
-}
-
 // Frames are a tenth of a second apart, so these are the second's first, its last and the next.
 test "however it's pressed, the main button works exactly when the verdict has had its second" {
   set_time_limit(180s)
   (presser, delay) = (each(Presser.all), each(0ms, 900ms, 1s))
   tab = lose_a_ball()
   wait(delay)
-  press_down(tab, presser)
-  let_go(tab, presser)
+  press_at(tab, presser, middle_of(tab, main_button))
   pass(tab, 1s)
   expect step(tab) == if delay < 1s { "Eat" } else { "Pat" }
-  expect tab.is_focused(css(".next"))
+  expect tab.is_focused(main_button)
 }
 
 test "a press that's held until the second is over isn't saved for then, and the next one works" {
@@ -65,14 +46,13 @@ test "a press that's held until the second is over isn't saved for then, and the
   presser = each(Presser.all)
   tab = lose_a_ball()
   wait(900ms)
-  press_down(tab, presser)
+  press_down(tab, presser, middle_of(tab, main_button))
   wait(200ms)
   if presser is :enter | :space { tab.key_repeat(presser.name) }
   let_go(tab, presser)
   pass(tab, 1s)
   expect is_verdict_shown(tab)
-  press_down(tab, presser)
-  let_go(tab, presser)
+  press_at(tab, presser, middle_of(tab, main_button))
   expect step(tab) == "Pat"
 }
 
@@ -109,8 +89,8 @@ test "the main button works at once for a bread that the baker took out, even as
   pass(tab, 1s)
   tab.click("Slap it on the wall")
   wait(delay + 100ms)
-  tab.click("Take it out")
-  expect step(tab) == "Eat" and tab.texts(css("h2")) == [verdict]
+  take_out(tab)
+  expect heading(tab) == verdict
   tab.click("Bake another")
   expect step(tab) == "Pat"
 }

@@ -2,8 +2,8 @@
 import random { Rng }
 import test_tabs { BrowserTab, css, wait }
 import ./helpers {
-  Pointer, is_menu_open, middle_of, open_kitchen, pass, pat_out, press_at, press_twice_at,
-  scroll_to, step,
+  Presser, is_menu_open, main_button, middle_of, open_kitchen, pass, pat_out, pointers, press_at,
+  press_twice_at, scroll_to, step,
 }
 import ./motion/vector { Vector }
 
@@ -19,7 +19,7 @@ fn open_menu(tab: BrowserTab) {
 
 test "a double click or tap on Back to the kitchen leaves a round swinging, until the next press" {
   set_time_limit(180s)
-  (pointer, width, height) = each((Pointer.mouse, 1366, 768), (Pointer.finger, 1280, 800))
+  (pointer, width, height) = each((Presser.mouse, 1366, 768), (Presser.finger, 1280, 800))
   tab = open_kitchen(has_touch_screen: pointer == :finger)
   tab.resize(width, height)
   pat_out(tab)
@@ -75,7 +75,7 @@ fn closing_spot(tab: BrowserTab, is_outside: Bool, edit rng: Rng) -> Vector {
 // A tab is slow to open, so the cases are drawn inside the test.
 test "at any step and size, closing the menu by a double press does just what one press does" {
   set_time_limit(240s)
-  pointer = each(Pointer.all)
+  pointer = each(pointers)
   once = open_kitchen(has_touch_screen: pointer == :finger)
   twice = open_kitchen(has_touch_screen: pointer == :finger)
   var rng = random.new(Int(pointer))
@@ -89,7 +89,7 @@ test "at any step and size, closing the menu by a double press does just what on
 
     for _ in 0..turn % 4 {
       wait(100ms)
-      for tab in [once, twice] { tab.click(css(".next")) }
+      for tab in [once, twice] { tab.click(main_button) }
     }
 
     for tab in [once, twice] { tab.click(menu) }
@@ -105,7 +105,7 @@ test "at any step and size, closing the menu by a double press does just what on
 }
 
 // Closes the menu over a swinging ball, and returns the point of the picture that was pressed.
-fn close_over_swing(tab: BrowserTab, pointer: Pointer) -> Vector {
+fn close_over_swing(tab: BrowserTab, pointer: Presser) -> Vector {
   tab.click("Lift it to the oven")
   open_menu(tab)
   spot = middle_of(tab, back)
@@ -115,7 +115,7 @@ fn close_over_swing(tab: BrowserTab, pointer: Pointer) -> Vector {
 
 test "a press is a new one from half a second after the first, even if there was one between" {
   set_time_limit(120s)
-  (pointer, gap) = (each(Pointer.all), each(499ms, 500ms))
+  (pointer, gap) = (each(pointers), each(499ms, 500ms))
   tab = open_kitchen()
   spot = close_over_swing(tab, pointer)
   wait(300ms)

@@ -2,19 +2,12 @@
 import random
 import test_tabs { BrowserTab, css, wait }
 import ./helpers {
-  Pointer, color, doneness, meter, middle_of, open_kitchen, pass, pat_out, press_at, press_twice_at,
-  scroll_of, scroll_to, slap, step,
+  color, doneness, heading, main_button, meter, middle_of, open_kitchen, pass, pat_out, pointers,
+  press_at, press_twice_at, scroll_of, scroll_to, slap, step, take_out,
 }
 import ./motion/vector { Vector }
 
 with test_tabs
-
-fn heading(tab: BrowserTab) -> Text { tab.texts(css("h2"))[0] }
-
-fn take_out(tab: BrowserTab) {
-  tab.click("Take it out")
-  expect step(tab) == "Eat"
-}
 
 fn put_back(tab: BrowserTab) {
   tab.click("Put it back")
@@ -141,7 +134,7 @@ test "it's shown only on the plate, and not for a lost bread" {
   tab = open_kitchen()
   for name in ["Pat", "Swing", "Bake"] {
     expect step(tab) == name and not tab.is_visible("Put it back")
-    tab.click(css(".next"))
+    tab.click(main_button)
   }
 
   expect step(tab) == "Eat" and tab.is_visible("Put it back")
@@ -167,14 +160,14 @@ test "on a phone, a finger reaches it without scrolling, and the main button doe
   set_time_limit(180s)
   tab = open_kitchen(has_touch_screen: each(false, true))
   tab.resize(360, 740)
-  next = tab.bounding_box(css(".next"))
+  next = tab.bounding_box(main_button)
   expect next.y.is_near(660.5, 1.0)
   serve_round(tab)
   button = tab.bounding_box("Put it back")
-  expect tab.bounding_box(css(".next")) == next and button.y + button.height < next.y
+  expect tab.bounding_box(main_button) == next and button.y + button.height < next.y
   expect button.x + button.width <= 360.0 and not tab.overflows_horizontally(css("html"))
   tab.tap("Put it back")
-  expect step(tab) == "Bake" and tab.bounding_box(css(".next")) == next
+  expect step(tab) == "Bake" and tab.bounding_box(main_button) == next
 }
 
 // Serves a round that has had eight seconds, with a touch screen.
@@ -225,7 +218,7 @@ test "on a phone that's held sideways, Enter takes the bread out after a double 
 // A tab is slow to open and a round is slow to pat, so the cases are drawn inside the test.
 test "in any window, however it's pressed, the page stays put and the main button has the focus" {
   set_time_limit(240s)
-  pointer = each(Pointer.all)
+  pointer = each(pointers)
   tab = open_kitchen(has_touch_screen: pointer == :finger)
   serve_round(tab)
   var rng = random.new(Int(pointer))

@@ -1,21 +1,12 @@
 // Two quick presses of a key on the main button mustn't skip a step.
 import random
 import test_tabs { BrowserTab, css, wait }
-import ./helpers { open_kitchen, pass, pat_out, slap, step }
+import ./helpers {
+  Presser, heading, hold, main_button, middle_of, open_kitchen, pass, pat_out, press_at, slap, step,
+}
 import ./kitchen/report { Step }
 
 with test_tabs
-
-// A key that's held repeats every tenth of a second.
-fn hold(tab: BrowserTab, key: Str, tenths: Int) {
-  tab.key_down(key)
-  for _ in 0..tenths {
-    wait(100ms)
-    tab.key_repeat(key)
-  }
-
-  tab.key_up(key)
-}
 
 test "a second key just after Take it out leaves the bread on the plate, however long it's held" {
   set_time_limit(240s)
@@ -32,9 +23,9 @@ test "a second key just after Take it out leaves the bread on the plate, however
     expect step(tab) == "Bake"
     tab.press(first)
     wait(150ms)
-    hold(tab, second, tenths)
+    hold(tab, second, 100ms * tenths, is_repeating: true)
     pass(tab, 3s)
-    expect tab.texts(css("h2")) == ["Tandoori classic"]
+    expect heading(tab) == "Tandoori classic"
   }
 
   tab.press("enter")
@@ -54,20 +45,19 @@ test "Enter at 0, 0.2 and 0.4 seconds only lifts the dough, and another at 0.7 s
   expect step(tab) == "Bake"
 }
 
-type Presser = enter | space | mouse | finger
-
 // Times are in tenths of a second, so that many presses come at just half a second.
 test "in any run of presses, only a key that begins within half a second of another is ignored" {
   set_time_limit(240s)
   tab = open_kitchen()
-  tab.focus(css(".next"))
+  tab.focus(main_button)
+  keys_first = [Presser.enter, Presser.space, Presser.mouse, Presser.finger]
   var rng = random.new(1), now = 0, keys_work_from = 0, steps_taken = 0
   for _ in 0..60 {
-    presser = Presser.all[rng.below(if rng.chance(0.7) { 2 } else { 4 })]
+    presser = keys_first[rng.below(if rng.chance(0.7) { 2 } else { 4 })]
     match presser {
       :enter | :space => {
         tenths = if rng.chance(0.3) { rng.below(7) } else { 0 }
-        hold(tab, presser.name, tenths)
+        hold(tab, presser.name, 100ms * tenths, is_repeating: true)
 
         // Enter works as it goes down, and Space as it's let go.
         if now >= keys_work_from {
@@ -78,7 +68,7 @@ test "in any run of presses, only a key that begins within half a second of anot
         now += tenths
       }
       :mouse | :finger => {
-        if presser == :mouse { tab.click(css(".next")) } else { tab.tap(css(".next")) }
+        press_at(tab, presser, middle_of(tab, main_button))
         steps_taken += 1
       }
     }

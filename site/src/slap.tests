@@ -1,7 +1,8 @@
 // Judging a slap, fluffing it and rescuing it, on the page.
 import test_tabs { BoundingBox, BrowserTab, css, wait }
 import ./helpers {
-  color, doneness, is_raw_dough, meter, open_kitchen, pass, pat_out, point, scale, slap, tap,
+  advice, advice_top, color, doneness, heading, hold, is_raw_dough, main_button, meter,
+  open_kitchen, pass, pat_out, point, scale, slap, take_out, tap,
 }
 
 with test_tabs
@@ -15,9 +16,7 @@ fn swing_by_keys(tab: BrowserTab, wanted: Int) -> Duration {
   var tenths = 0
   while force(tab) < wanted {
     arrow = if (tenths + 2) / 4 % 2 == 0 { "left" } else { "right" }
-    tab.key_down(arrow)
-    wait(100ms)
-    tab.key_up(arrow)
+    hold(tab, arrow, 100ms)
     tenths += 1
   }
 
@@ -84,8 +83,6 @@ test "a finger drags a round up and down the wall, whose heat is shown, and buil
   }
 }
 
-fn advice(tab: BrowserTab) -> Text { tab.texts(css(".advice"))[0] }
-
 // Lifts a round, and then presses and lets go without swinging.
 fn fluff(tab: BrowserTab) {
   tab.click("Lift it to the oven")
@@ -112,9 +109,8 @@ test "a fluffed slap is pressed on with Flour still chosen, and bakes as a class
   tab.pointer_up()
   expect meter(tab, "On the wall") == 100 and advice(tab) == "It sags, and then it grips."
   pass(tab, 17s)
-  tab.click("Take it out")
-  wait(100ms)
-  expect tab.texts(css("h2")) == ["Tandoori classic"] and doneness(tab)[0] == "100%"
+  take_out(tab)
+  expect heading(tab) == "Tandoori classic" and doneness(tab)[0] == "100%"
   expect tab.texts(css(".figure b")) == ["Force 0, soft, 396 °C"]
 }
 
@@ -125,9 +121,8 @@ test "a soft pillow is doughy in places, whether that's its loose rim or where i
   pat_out(tab)
   if is_fluffed { fluff(tab) } else { slap(tab) }
   pass(tab, time)
-  tab.click("Take it out")
-  wait(100ms)
-  expect tab.texts(css("h2")) == ["Soft pillow"]
+  take_out(tab)
+  expect heading(tab) == "Soft pillow"
   expect tab.texts(css(".how")) == ["Pale and tender, and still a little doughy in places."]
 }
 
@@ -142,9 +137,7 @@ test "the keys alone can fluff a slap and press it on, and a ring shows where th
   tab.key_down("space")
   strokes = [("right", 4), ("up", 6), ("left", 8), ("down", 8), ("right", 8)]
   for (arrow, tenths) in strokes {
-    tab.key_down(arrow)
-    wait(100ms * tenths)
-    tab.key_up(arrow)
+    hold(tab, arrow, 100ms * tenths)
 
     // The palm is now at 308 mm, and its ring passes over the bare wall 53 mm further on.
     if tenths == 4 {
@@ -175,11 +168,6 @@ test "on a phone, a loose rim casts a wide shadow until it's pressed on" {
   expect shadow_below(tab) >= 14
   tap(tab, 240.0, 260.0)
   expect shadow_below(tab) <= 4
-}
-
-// How far down the stage the advice begins, in millimeters.
-fn advice_top(tab: BrowserTab) -> F64 {
-  (tab.bounding_box(css(".advice")).y - tab.bounding_box(css("canvas")).y) / scale(tab)
 }
 
 // The coals begin at 372 mm, and a bread on the wall stops short of them.
@@ -230,9 +218,8 @@ test "the main button slaps cleanly whatever the meter reads, and the plate says
   tab.click("Slap it on the wall")
   expect meter(tab, "On the wall") == 100 and advice(tab) == "It sags, and then it grips."
   pass(tab, 20s)
-  tab.click("Take it out")
-  wait(100ms)
-  expect tab.texts(css("h2")) == ["Tandoori classic"]
+  take_out(tab)
+  expect heading(tab) == "Tandoori classic"
   expect tab.texts(css(".figure b")) == ["Force 50, clean, {shown} °C"]
 }
 
@@ -241,19 +228,13 @@ test "the main button stays in one place at every step, and on a phone's screen"
   (width, height) = each((1280, 800), (360, 740))
   tab = open_kitchen(has_touch_screen: each(false, true))
   tab.resize(width, height)
-  first = tab.bounding_box(css(".next"))
+  first = tab.bounding_box(main_button)
   expect first.y + first.height < F64(height)
   for _ in 0..3 {
-    tab.click(css(".next"))
+    tab.click(main_button)
     wait(100ms)
-    expect tab.bounding_box(css(".next")) == first
+    expect tab.bounding_box(main_button) == first
   }
-}
-
-fn hold(tab: BrowserTab, arrow: Str, time: Duration) {
-  tab.key_down(arrow)
-  wait(time)
-  tab.key_up(arrow)
 }
 
 // Pats twice around the ball by the keys, from the corners and sides of a square.
@@ -303,5 +284,5 @@ fn bake_pride_by_keys(tab: BrowserTab) {
   pass(tab, 20s)
   tab.press_in("Take it out", "enter")
   wait(200ms)
-  expect tab.texts(css("h2")) == ["Baker's pride"] and tab.texts(css(".figure b")) == [shown]
+  expect heading(tab) == "Baker's pride" and tab.texts(css(".figure b")) == [shown]
 }
