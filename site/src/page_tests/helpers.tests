@@ -1,7 +1,7 @@
 // What the page's tests share. An x and a y are in the stage's millimeters, and a spot is in pixels
 // from the window's top left corner.
 import test_tabs { BrowserTab, TestColor, css, open_blank_tab, wait }
-import ./motion/vector { Vector }
+import ../motion/vector { Vector }
 
 pub const main_button = css(".next")
 
@@ -35,6 +35,14 @@ pub fn meter(tab: BrowserTab, label: Str) -> Int {
   text =
     tab.texts(css(".meter")).first_where(row => row.starts_with(label)) else panic("no such meter")
   text.replace(label, "").replace("%", "").trim().to_int() else panic("the meter has no figure")
+}
+
+pub fn force(tab: BrowserTab) -> Int {
+  tab.texts(css(".force b"))[0].to_int() else panic("the meter has no figure")
+}
+
+pub fn degrees(tab: BrowserTab) -> Int {
+  tab.texts(css(".figure b"))[0].replace(" °C", "").to_int() else panic("the heat has no figure")
 }
 
 pub fn heading(tab: BrowserTab) -> Text { only_text(tab, "h2") }
@@ -161,6 +169,18 @@ pub fn flour(tab: BrowserTab, bottom: Int = 325) {
   }
 }
 
+// With Space held, swings by the arrow keys until the force is at least this much.
+pub fn swing_by_keys(tab: BrowserTab, wanted: Int) -> Duration {
+  var tenths = 0
+  while force(tab) < wanted {
+    arrow = if (tenths + 2) / 4 % 2 == 0 { "left" } else { "right" }
+    hold(tab, arrow, 100ms)
+    tenths += 1
+  }
+
+  100ms * tenths
+}
+
 // Lifts the dough, lets it hang for a second or so, and slaps it by the main button.
 pub fn slap(tab: BrowserTab) {
   tab.click("Lift it to the oven")
@@ -169,7 +189,28 @@ pub fn slap(tab: BrowserTab) {
   wait(100ms)
 }
 
+// Lifts a round, and then presses and lets go without swinging.
+pub fn fluff(tab: BrowserTab) {
+  tab.click("Lift it to the oven")
+  pass(tab, 3s)
+  tap(tab, 40.0, 200.0)
+}
+
 pub fn take_out(tab: BrowserTab) {
   tab.click("Take it out")
   expect step(tab) == "Eat"
+}
+
+// Serves the dough as it is, just after it has been slapped on.
+pub fn serve_raw(tab: BrowserTab) {
+  slap(tab)
+  take_out(tab)
+  wait(100ms)
+}
+
+// Serves a round that has only just been slapped on.
+pub fn serve_round(tab: BrowserTab) {
+  pat_out(tab)
+  slap(tab)
+  take_out(tab)
 }

@@ -1,11 +1,11 @@
 // A press that closes the menu mustn't reach what the menu was covering.
 import random { Rng }
 import test_tabs { BrowserTab, css, wait }
+import ../motion/vector { Vector }
 import ./helpers {
   Presser, is_menu_open, main_button, middle_of, open_kitchen, pass, pat_out, pointers, press_at,
   press_twice_at, scroll_to, step,
 }
-import ./motion/vector { Vector }
 
 with test_tabs
 

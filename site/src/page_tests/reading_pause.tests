@@ -1,5 +1,5 @@
 // A baker who lunges for a falling bread mustn't throw its verdict away.
-import test_tabs { BrowserTab, css, wait }
+import test_tabs { BrowserTab, wait }
 import ./helpers {
   Presser, heading, let_go, main_button, middle_of, open_kitchen, pass, press_at, press_down, slap,
   step, take_out,

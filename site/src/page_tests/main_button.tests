@@ -1,12 +1,18 @@
-// Two quick presses of a key on the main button mustn't skip a step.
+// Two quick presses on the main button mustn't skip a step.
 import random
-import test_tabs { BrowserTab, css, wait }
+import test_tabs { wait }
+import ../kitchen/report { Step }
 import ./helpers {
   Presser, heading, hold, main_button, middle_of, open_kitchen, pass, pat_out, press_at, slap, step,
 }
-import ./kitchen/report { Step }
 
 with test_tabs
+
+test "a double click doesn't skip a step" {
+  tab = open_kitchen()
+  tab.double_click("Lift it to the oven")
+  expect step(tab) == "Swing"
+}
 
 test "a second key just after Take it out leaves the bread on the plate, however long it's held" {
   set_time_limit(240s)

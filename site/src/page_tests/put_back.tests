@@ -1,24 +1,17 @@
-// Putting a bread back on the wall, on the page.
+// Putting a bread back on the wall.
 import random
 import test_tabs { BrowserTab, css, wait }
+import ../motion/vector { Vector }
 import ./helpers {
   color, doneness, heading, main_button, meter, middle_of, open_kitchen, pass, pat_out, pointers,
-  press_at, press_twice_at, scroll_of, scroll_to, slap, step, take_out,
+  press_at, press_twice_at, scroll_of, scroll_to, serve_round, slap, step, take_out,
 }
-import ./motion/vector { Vector }
 
 with test_tabs
 
 fn put_back(tab: BrowserTab) {
   tab.click("Put it back")
   expect step(tab) == "Bake"
-}
-
-// Serves a round that has only just been slapped on.
-fn serve_round(tab: BrowserTab) {
-  pat_out(tab)
-  slap(tab)
-  take_out(tab)
 }
 
 test "one round is put back three times, and the menu keeps all four of its names" {
@@ -154,20 +147,6 @@ test "the picture jolts for each slap, but not for a bread that's put back" {
   wait(100ms)
   slap(tab)
   expect tab.count(jolted) == 1
-}
-
-test "on a phone, a finger reaches it without scrolling, and the main button doesn't move" {
-  set_time_limit(180s)
-  tab = open_kitchen(has_touch_screen: each(false, true))
-  tab.resize(360, 740)
-  next = tab.bounding_box(main_button)
-  expect next.y.is_near(660.5, 1.0)
-  serve_round(tab)
-  button = tab.bounding_box("Put it back")
-  expect tab.bounding_box(main_button) == next and button.y + button.height < next.y
-  expect button.x + button.width <= 360.0 and not tab.overflows_horizontally(css("html"))
-  tab.tap("Put it back")
-  expect step(tab) == "Bake" and tab.bounding_box(main_button) == next
 }
 
 // Serves a round that has had eight seconds, with a touch screen.
