@@ -33,3 +33,16 @@ test "a second finger is ignored while the first is down" {
   tab.finger_up()
   expect meter(tab, "Tightness") == 9
 }
+
+test "the right button doesn't pat the dough, and nor does Space with Alt, Ctrl or Meta" {
+  tab = open_kitchen()
+  tab.right_click(css("canvas"))
+  expect meter(tab, "Tightness") == 0
+  for keys in ["alt+space", "ctrl+space", "meta+space"] {
+    tab.press_in(css("canvas"), keys)
+    expect meter(tab, "Tightness") == 0
+  }
+
+  tab.press("space")
+  expect meter(tab, "Tightness") == 9
+}

@@ -1,7 +1,7 @@
 // A bread that leaves the wall, and is lost to the coals.
 import test_tabs { BrowserTab, becomes_true, css, wait }
 import ./helpers {
-  advice, color, doneness, flour, heading, meter, open_kitchen, pass, pat_out, slap, take_out,
+  advice, color, cover, doneness, heading, meter, open_kitchen, pass, pat_out, slap, step, take_out,
 }
 
 with test_tabs
@@ -33,7 +33,7 @@ test "a round that has dropped out of sight is lost to the coals, and the menu t
   set_time_limit(180s)
   tab = open_kitchen()
   pat_out(tab)
-  flour(tab, bottom: 200)
+  cover(tab, "Flour", bottom: 200)
   slap(tab)
   pass(tab, 12s)
   expect not is_wall_bare(tab)
@@ -52,7 +52,7 @@ test "the seconds stop when a floured round lets go, and it's seen to fall befor
   set_time_limit(180s)
   tab = open_kitchen()
   pat_out(tab)
-  flour(tab)
+  cover(tab, "Flour")
   slap(tab)
   pass(tab, 12s)
   expect heading(tab) == "12 s on the wall"
@@ -84,4 +84,15 @@ test "the smoke from a fallen bread doesn't hang over the next ball" {
   tab.click("Bake another")
   wait(300ms)
   expect color(tab, 200.0, 200.0) == clean
+}
+
+test "New dough throws a falling ball away unjudged" {
+  set_time_limit(120s)
+  tab = open_kitchen()
+  slap(tab)
+  wait(800ms)
+  expect meter(tab, "On the wall") == 0
+  tab.click("New dough")
+  pass(tab, 5s)
+  expect step(tab) == "Pat" and tab.is_visible("Menu 0/11")
 }

@@ -149,18 +149,23 @@ pub fn tap(tab: BrowserTab, x: F64, y: F64) {
   wait(300ms)
 }
 
-// Pats twice around the ball, which makes a round about 18 cm wide.
-pub fn pat_out(tab: BrowserTab) {
-  for pat in 0..14 {
+// Pats around the ball. All 14 pats go twice around, and make a round about 18 cm wide.
+pub fn pat_out(tab: BrowserTab, pats: Int = 14) {
+  for pat in 0..pats {
     (angle, radius) = (F64(pat) * 2.4, 26.0 + 2.0 * F64(pat))
     tap(tab, 240.0 + radius * angle.cos(), 200.0 + radius * angle.sin())
     wait(500ms)
   }
 }
 
-// Flours a round all over, or else from its top down to about `bottom`. Its middle is at 200.
-pub fn flour(tab: BrowserTab, bottom: Int = 325) {
-  tab.click("Flour")
+pub fn rest(tab: BrowserTab) {
+  tab.click("Rest it")
+  pass(tab, 2s)
+}
+
+// Strokes a round all over, or else from its top down to about `bottom`. Its middle is at 200.
+pub fn cover(tab: BrowserTab, tool: Str, bottom: Int = 325) {
+  tab.click(tool)
   for y in 100..bottom by 25 {
     point(tab, 120.0, F64(y))
     tab.pointer_down()
@@ -181,10 +186,10 @@ pub fn swing_by_keys(tab: BrowserTab, wanted: Int) -> Duration {
   100ms * tenths
 }
 
-// Lifts the dough, lets it hang for a second or so, and slaps it by the main button.
-pub fn slap(tab: BrowserTab) {
+// Lifts the dough, lets it hang, and slaps it by the main button.
+pub fn slap(tab: BrowserTab, hang: Duration = 1s) {
   tab.click("Lift it to the oven")
-  pass(tab, 1s)
+  pass(tab, hang)
   tab.click("Slap it on the wall")
   wait(100ms)
 }
@@ -194,6 +199,13 @@ pub fn fluff(tab: BrowserTab) {
   tab.click("Lift it to the oven")
   pass(tab, 3s)
   tap(tab, 40.0, 200.0)
+}
+
+// Waits until a bread on the wall has had this many seconds there.
+pub fn bake_until(tab: BrowserTab, seconds: Int) {
+  tab.set_frame_rate(4)
+  while heading(tab) != "{seconds} s on the wall" { wait(250ms) }
+  tab.set_frame_rate(10)
 }
 
 pub fn take_out(tab: BrowserTab) {

@@ -36,6 +36,14 @@ test "a baker who had made the first nine breads keeps every tick" {
   expect tab.texts(css(".breads li:not(.baked) b")) == ["Baker's pride", "Worst of both"]
 }
 
+test "a saved menu's repeated and unknown names count for nothing" {
+  tab = open_kitchen()
+  tab.store(:local, "baked", `{"names":["classic","naanza","classic","raw"]}`)
+  tab.reload()
+  tab.click("Menu 2/11")
+  expect tab.texts(css(".baked b")) == ["Tandoori classic", "Warm dough"]
+}
+
 test "the kitchen goes on working when the menu can't be saved" {
   tab = open_kitchen()
   tab.set_storage_full(true)

@@ -2,7 +2,7 @@
 import test_tabs { BrowserTab, wait }
 import ./helpers {
   Presser, heading, let_go, main_button, middle_of, open_kitchen, pass, press_at, press_down, slap,
-  step, take_out,
+  step, take_out, thickness_figures,
 }
 
 with test_tabs
@@ -93,4 +93,18 @@ test "the main button works at once for a bread that the baker took out, even as
   expect heading(tab) == verdict
   tab.click("Bake another")
   expect step(tab) == "Pat"
+}
+
+test "a lost bread's second stands still while the menu is open" {
+  set_time_limit(120s)
+  tab = lose_a_ball()
+  tab.click("Menu 1/11")
+  pass(tab, 5s)
+  tab.press("escape")
+  wait(250ms)
+  tab.click("Bake another")
+  wait(1100ms)
+  expect is_verdict_shown(tab)
+  tab.click("Bake another")
+  expect step(tab) == "Pat" and thickness_figures(tab) == ["0%", "0%", "100%"]
 }

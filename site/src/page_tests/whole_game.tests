@@ -80,3 +80,27 @@ test "time stands still while the menu is open, and while the tab is hidden" {
   tab.show()
   expect meter(tab, "Tightness") == 47
 }
+
+test "New dough resets the tool, and only a reload resets the thickness map and the sound" {
+  set_time_limit(120s)
+  tab = open_kitchen()
+  for control in ["Flour", "Show thickness on the naan", "Sound"] { tab.click(control) }
+  chosen_tool = css(".tools [aria-pressed=true]")
+  expect tab.texts(chosen_tool) == ["Flour"]
+
+  tab.click("New dough")
+  wait(100ms)
+  expect tab.texts(chosen_tool) == ["Hand"] and tab.attribute("Sound", "aria-pressed") == "false"
+  expect tab.is_checked("Show thickness on the naan") and is_ball_blue(tab)
+
+  tab.reload()
+  wait(200ms)
+  expect not tab.is_checked("Show thickness on the naan") and not is_ball_blue(tab)
+  expect tab.attribute("Sound", "aria-pressed") == "true"
+}
+
+// The map shows thick dough in blue.
+fn is_ball_blue(tab: BrowserTab) -> Bool {
+  middle = color(tab, 240.0, 200.0)
+  middle.b > middle.r + 50
+}
