@@ -221,7 +221,7 @@ The sounds run during the tests, but nobody has listened to them.
 | `paint/` | The rest of the canvas |
 | `views/`, `app.stet` | The markup |
 | `game.stet`, `sounds.stet` | The page's state and its sound |
-| `controls.stet`, `second_press.stet` | Its input, and the presses that it ignores |
+| `controls.stet`, `presses/` | Its input, and the presses that it ignores |
 
 The page uses Stet's look, icons and dialog. It leaves out `widgets/shortcuts`, which runs a command
 for each key press, since the only keys here are ones that are held and let go.

@@ -46,7 +46,7 @@ aside > footer { display: flex; flex-wrap: wrap; justify-content: space-between;
 .stage canvas:active { cursor: grabbing }
 
 @media (prefers-reduced-motion: no-preference) {
-  [data-step="bake"]:not(.put-back) canvas { animation: jolt 0.3s ease-out }
+  .jolted canvas { animation: jolt 0.3s ease-out }
   [data-step="swing"] canvas, [data-step="eat"] canvas { animation: arrive 0.5s ease-out }
 }
 @keyframes jolt { 0% { scale: 1.025 } 30% { scale: 0.99; rotate: 0.4deg } 60% { rotate: -0.2deg } }

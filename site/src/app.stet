@@ -2,12 +2,13 @@ import browser
 import icons { Icon }
 import site
 import ./game
-import ./second_press
+import ./presses/behind_menu
+import ./presses/put_back
 import ./sounds
 import ./views/gauges { Thickness }
 import ./views/menu { Menu }
 import ./views/panels { BenchPanel, OvenPanel, PlatePanel, SwingPanel }
-import ./views/steps { NextButton, Steps }
+import ./views/steps { MainButton, Steps }
 import ./views/stage_view { Stage }
 
 const config = site.Config { wasm: ["site/src/engine"] }
@@ -15,8 +16,8 @@ const config = site.Config { wasm: ["site/src/engine"] }
 view Page() {
   <main
     class="dark"
-    on.mount={second_press.guard(element)}
-    on.pointerdown={second_press.note_page_press(event)}
+    on.mount={behind_menu.keep_second_halves_off(element)}
+    on.pointerdown={behind_menu.note_page_press(event)}
   >
     <header>
       <h1>"Slap " <em>"the"</em> " Naan"</h1>
@@ -24,8 +25,7 @@ view Page() {
     </header>
     <Stage/>
     <aside>
-      // The second half of a double click on "Put it back" lands here, and mustn't take the focus.
-      <section class="panel" on.mousedown={if game.is_put_back { event.prevent_default() }}>
+      <section class="panel" on.mousedown={put_back.keep_focus_on_main_button(event)}>
         match game.report.step {
           :pat => <BenchPanel/>
           :swing => <SwingPanel/>
@@ -33,7 +33,7 @@ view Page() {
           :eat => <PlatePanel/>
         }
       </section>
-      <NextButton/>
+      <MainButton/>
       <Thickness/>
       <footer>
         <button class="ghost small" on.click={game.start_over()}>

@@ -2,7 +2,7 @@
 import ./game
 import ./kitchen/stage
 import ./motion/vector { Vector }
-import ./second_press
+import ./presses/behind_menu
 
 // In millimeters a second.
 const key_speed = 170.0
@@ -17,7 +17,7 @@ var held_arrows = Set<Text>()
 pub var hand: Vector? = none
 
 pub fn pointer_down(event: PointerEvent) {
-  if second_press.is_second_half(event) { return }
+  if behind_menu.is_second_half(event) { return }
   if event.button == 0 { press(:pointer(event.id), place_of(event)) }
 }
 

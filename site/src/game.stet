@@ -11,7 +11,7 @@ pub var shows_map = false
 pub var is_buttered = false
 
 // True from a press of "Put it back" until the bread next leaves the oven.
-pub var is_put_back = false
+pub var is_back_on_wall = false
 
 var waiting_moves: List<Move> = []
 
@@ -24,25 +24,22 @@ pub fn make(move: Move) {
   sounds.wake()
 }
 
-// Returns false if it's too soon to go on.
-pub fn go_on() -> Bool {
+// Takes the bread on to its next step.
+pub fn go_on() {
   match @report.step {
     :pat => make(:lift)
     :swing => make(:slap)
     :bake => make(:take_out)
-    // The report is a frame behind, so the bread may already be on its way back.
-    :eat if @is_put_back => make(:take_out)
-    // A press that was meant for "Take it out" mustn't throw the verdict away.
-    :eat if @report.has_just_landed => return false
-    :eat => start_over()
+    :eat => if is_on_its_way_back() { make(:take_out) } else { start_over() }
   }
-
-  true
 }
+
+// The report is a frame behind, so it may show a bread on the plate after it has been put back.
+fn is_on_its_way_back() -> Bool { @waiting_moves.any(move => move is :put_back) }
 
 pub fn put_back() {
   make(:put_back)
-  @is_put_back = true
+  @is_back_on_wall = true
   @is_buttered = false
 }
 
@@ -55,5 +52,5 @@ pub fn start_over() {
 pub fn play_frame(edit engine: Engine, seconds: F64) {
   @report = engine.play(@waiting_moves, seconds)
   @waiting_moves.clear()
-  if @report.step != :bake { @is_put_back = false }
+  if @report.step != :bake { @is_back_on_wall = false }
 }

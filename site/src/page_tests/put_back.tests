@@ -138,7 +138,7 @@ test "it's shown only on the plate, and not for a lost bread" {
 
 test "the picture jolts for each slap, but not for a bread that's put back" {
   set_time_limit(180s)
-  jolted = css(`[data-step="bake"]:not(.put-back) canvas`)
+  jolted = css(".jolted canvas")
   tab = open_kitchen()
   serve_round(tab)
   put_back(tab)

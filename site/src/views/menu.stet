@@ -4,8 +4,8 @@ import json { Json }
 import storage
 import widgets/dialog
 import ../game
+import ../presses/behind_menu
 import ../rules/verdict { Verdict }
-import ../second_press
 import ./verdicts
 
 data Progress { names: List<Text> = [] }
@@ -32,7 +32,7 @@ pub view Menu() {
     <dialog.Dialog
       aria-label="The menu"
       on.close={@is_open = false}
-      on.pointerdown={second_press.note_menu_press(event)}
+      on.pointerdown={behind_menu.note_menu_press(event)}
     >
       <h2>"The menu"</h2>
       <p>

@@ -1,10 +1,9 @@
 // The controls for each scene.
-import browser
 import icons { Icon }
 import ../game
 import ../kitchen/touches { Tool }
+import ../presses/put_back
 import ../rules/slap { band_of }
-import ../second_press
 import ./gauges { Doneness, ForceMeter, Meter }
 import ./stage_view { save_picture }
 import ./verdicts
@@ -87,15 +86,7 @@ pub view PlatePanel() {
     </label>
     <button class="small" on.click={await save_picture()}>"Save a picture"</button>
     if served != :fallen {
-      <button class="small" on.click={put_back()}>"Put it back"</button>
+      <button class="small" on.click={put_back.click()}>"Put it back"</button>
     }
   </div>
-}
-
-// The button is about to go, so it hands the focus on. The main button may be out of view, and
-// scrolling to it would take the bread out of sight.
-fn put_back() {
-  game.put_back()
-  second_press.stop_keys_waiting()
-  document.element("button#next").focus(prevent_scroll: true)
 }

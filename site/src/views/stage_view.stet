@@ -11,6 +11,9 @@ import ./menu
 // A hidden tab gets no frames, and the bread shouldn't burn while nobody is looking.
 const longest_frame_ms = 250.0
 
+// True from a slap until the bread next leaves the oven. The picture jolts as it turns true.
+var is_jolted = false
+
 fn animate(canvas: HTMLCanvasElement) {
   var engine = Engine(), painter = Painter(pen_for(canvas))
   var last_frame = await Window.next_frame()
@@ -28,6 +31,7 @@ fn present(edit engine: Engine, edit painter: Painter, seconds: F64) {
   cues = engine.take_cues()
   for cue in cues { sounds.play(cue) }
   if game.report.step == :bake { sounds.crackle(seconds) }
+  @is_jolted = game.report.step == :bake and (@is_jolted or cues.any(cue => cue is :slap))
 
   picture = engine.picture(game.shows_map, game.is_buttered)
   painter.advance(game.report, picture, cues, seconds)
@@ -45,7 +49,7 @@ pub fn save_picture() {
 }
 
 pub view Stage() {
-  <div class="stage" class.put-back={game.is_put_back} data-step={game.report.step.name}>
+  <div class="stage" class.jolted={@is_jolted} data-step={game.report.step.name}>
     <canvas
       id="stage"
       width="960"
