@@ -1,4 +1,4 @@
-import ../kitchen/baker { count_stuck, floured, patted, slapped, tap }
+import ../kitchen/baker { count_stuck, floured, patted, slapped_by_button, swung, tap }
 import ./skin { Skin }
 
 fn channel(image: Image, place: Vector, offset: Int) -> Int {
@@ -29,7 +29,7 @@ test "every fingerprint is dark on a bread that's mostly pale" {
     tap(edit game, :fingertip, game.naan.sheet.patch(index).middle())
   }
 
-  game = slapped(game)
+  game = slapped_by_button(swung(game))
   game.advance(20.0)
 
   baked = Picture(game.naan, Look { ..Look(), skin: Skin.blistered(game.naan) })
@@ -52,7 +52,7 @@ test "a bread that has left the stage still makes an image" {
 
 test "a flap that has peeled casts a wide shadow and darkens its crease, and the rest doesn't" {
   set_time_limit(120s)
-  var game = slapped(floured(patted(), bottom: 150))
+  var game = slapped_by_button(swung(floured(patted(), bottom: 150)))
   expect Picture(game.naan, Look()).shadow.is_empty()
   while count_stuck(game) > 2150 { game.advance(0.1) }
   game.advance(0.3)

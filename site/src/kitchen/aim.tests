@@ -1,21 +1,13 @@
 // Where on the wall a bread can be slapped.
 import ../motion/sheet { tick_seconds }
 import ../motion/vector { Vector }
-import ./baker { hung, oven_of, patted, scribbled_to, verdict_in }
+import ./baker { aimed, hung, patted, scribbled_to, verdict_in }
 import ./kitchen { Kitchen, let_go }
 import ./report { Report }
 import ./stage
 
 const up = Vector(0.0, -900.0)
 const down = Vector(0.0, 900.0)
-
-// Drags the hanging dough this far, and waits until it's still.
-fn aimed(take game: Kitchen, offset: Vector) -> Kitchen {
-  game.make(:press(:hand, stage.middle))
-  game.make(:drag(stage.middle + offset))
-  game.advance(4.0)
-  game
-}
 
 test "a round reads about 388 degrees at its highest and 417 at its lowest, with no force" {
   set_time_limit(120s)

@@ -1,4 +1,7 @@
-// Steps that the kitchen's tests share.
+// Steps that the kitchen's tests share. They nest in the order of the game, so a test shows how its
+// bread was made, as in `slapped_by_button(hung(patted()))`.
+//
+// `let_go` is in kitchen.tests instead, since only there can it call a private method of Kitchen.
 import ../motion/vector { Vector }
 import ../rules/verdict { Verdict }
 import ./kitchen { Kitchen }
@@ -72,12 +75,27 @@ pub fn hung(take kitchen: Kitchen) -> Kitchen {
   kitchen
 }
 
-pub fn slapped(take kitchen: Kitchen) -> Kitchen {
+// Lifts the dough, swings it to each side and back, and waits for two seconds.
+pub fn swung(take kitchen: Kitchen) -> Kitchen {
   kitchen.make(:lift)
   swing_for(edit kitchen, 1)
   kitchen.make(:drag(stage.middle))
   kitchen.advance(2.0)
+  kitchen
+}
+
+// Drags hanging dough this far, and holds it there. Four seconds are enough for it to be still.
+pub fn aimed(take kitchen: Kitchen, offset: Vector, seconds: F64 = 4.0) -> Kitchen {
+  kitchen.make(:press(:hand, stage.middle))
+  kitchen.make(:drag(stage.middle + offset))
+  kitchen.advance(seconds)
+  kitchen
+}
+
+// Slaps hanging dough by the main button, and forgets the cues so far.
+pub fn slapped_by_button(take kitchen: Kitchen) -> Kitchen {
   kitchen.make(:slap)
+  _ = kitchen.take_cues()
   kitchen
 }
 

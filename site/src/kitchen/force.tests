@@ -1,6 +1,6 @@
 // What a soft, a clean and a hard slap each do to a bread.
 import ../rules/verdict { Tasting }
-import ./baker { count_stuck, hung, oven_of, patted, swing_for, verdict_in }
+import ./baker { count_stuck, hung, oven_of, patted, slapped_by_button, swing_for, verdict_in }
 import ./kitchen { Kitchen, let_go }
 import ./report { Report }
 
@@ -42,9 +42,9 @@ test "letting go slaps with the force shown, and the main button with 50 whateve
   var game = hung(patted())
   for _ in 0..3 {
     swing_for(edit game, 1)
-    var by_hand = copy game, by_button = copy game
+    by_button = slapped_by_button(game)
+    var by_hand = copy game
     by_hand.make(:release)
-    by_button.make(:slap)
     expect oven_of(by_hand) == oven_of(let_go(game, Report.on(game).force))
     expect oven_of(by_hand).slap.degrees == Report.on(game).degrees
     expect oven_of(by_button).slap.force == 50 and not oven_of(by_button).slap.was_let_go
@@ -88,8 +88,7 @@ test "a hard slap spreads full-size dough no more than a clean one does" {
 test "a fluffed round at 20 seconds is as soft a pillow as a well slapped one at 14.5" {
   set_time_limit(120s)
   round = hung(patted())
-  var by_button = round
-  by_button.make(:slap)
+  by_button = slapped_by_button(round)
   for (game, doughy) in [(after(let_go(round, 0), 20.0), 25), (after(by_button, 14.5), 27)] {
     expect Report.on(game).tasting.doughy == doughy and verdict_in(game, 0.0) == :pillow
   }

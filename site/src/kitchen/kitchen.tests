@@ -1,7 +1,8 @@
 import ./baker
 import ./stage
 
-// Slaps the dough as if it were let go with this force, which still dough could never have.
+// Slaps hanging dough as if it were let go with this force, and forgets the cues so far. No move
+// gives still dough a force, so this calls the private `slap_on`, which baker.tests can't reach.
 pub fn let_go(take game: Kitchen, force: Force) -> Kitchen {
   game.slap_on(force, was_let_go: true)
   _ = game.take_cues()
@@ -13,7 +14,8 @@ test "each touch, slap and fall is announced once" {
   baker.tap(edit game, :flour, stage.middle)
   baker.tap(edit game, :hand, Vector(5.0, 5.0))
   expect game.take_cues() == [:touch(:flour, stage.middle)]
-  game = baker.slapped(game)
+  game = baker.swung(game)
+  game.make(:slap)
   game.advance(5.0)
   expect game.take_cues() == [:slap, :fall] and game.take_cues().is_empty()
 }
@@ -64,7 +66,7 @@ test "scribbling with a fingertip can't spread the dough beyond the oven" {
   }
 
   expect game.naan.sheet.length() < 330.0
-  expect_sound(baker.slapped(game).naan)
+  expect_sound(baker.slapped_by_button(baker.swung(game)).naan)
 }
 
 test "only the oven dries the dough" {
@@ -76,7 +78,7 @@ test "only the oven dries the dough" {
   make_stroke(edit game, Stroke { tool: :hand, from: (100, 0), to: (30, 0), ticks: 20 })
   game.make(:rest)
   game.advance(2.2)
-  game = baker.slapped(game)
+  game = baker.slapped_by_button(baker.swung(game))
   expect game.naan.dough.patches.map(piece => piece.water) == waters
 
   game.advance(10.0)

@@ -1,15 +1,15 @@
-import ./baker { oven_of, patted, slapped }
+import ./baker { aimed, oven_of, patted, slapped_by_button, swung }
 import ./kitchen { Kitchen }
 
 test "a ball that was never patted out is too heavy for its grip" {
-  var game = slapped(Kitchen())
+  var game = slapped_by_button(swung(Kitchen()))
   game.advance(0.6)
   expect not oven_of(game).stuck.has(true)
 }
 
 test "a good naan sags, then holds still, and peels from the top once it has dried" {
   set_time_limit(120s)
-  var game = slapped(patted())
+  var game = slapped_by_button(swung(patted()))
   game.advance(0.5)
   landed = game.naan.sheet.bounds().bottom
   game.advance(4.5)
@@ -32,7 +32,7 @@ test "a fingerprint stays flat and browns faster, while the dough beside it blis
   set_time_limit(120s)
   var game = patted()
   baker.tap(edit game, :fingertip, game.naan.sheet.patch(0).middle())
-  game = slapped(game)
+  game = slapped_by_button(swung(game))
   game.advance(20.0)
   (print, beside) = (game.naan.dough.patches[0], game.naan.dough.patches[200])
   expect print.steam == 0 and beside.rise() > 50
@@ -42,9 +42,7 @@ test "a fingerprint stays flat and browns faster, while the dough beside it blis
 test "a bread that's let go at the end of a wild swing still lands on the wall" {
   var game = patted()
   game.make(:lift)
-  game.make(:press(:hand, stage.middle))
-  game.make(:drag(Vector(each(-9000.0, 9000.0), 9000.0)))
-  game.advance(0.8)
+  game = aimed(game, Vector(each(-9000.0, 9000.0), 9000.0) - stage.middle, seconds: 0.8)
   game.make(:release)
   box = game.naan.sheet.bounds()
   expect box.left > 0.0 and box.right < stage.width and box.bottom < stage.coals_top
@@ -54,7 +52,7 @@ test "a fingerprint that's made in the ball is still there once it has been patt
   var game = Kitchen()
   baker.tap(edit game, :fingertip, game.naan.sheet.patch(0).middle())
   baker.pat_around(edit game)
-  patches = slapped(game).naan.dough.patches
+  patches = slapped_by_button(swung(game)).naan.dough.patches
   expect patches[0].gauge() == :thin and patches[200].gauge() == :right
 }
 

@@ -1,12 +1,17 @@
 // Each of these follows the recipe that the page gives for a verdict.
 import ../motion/vector { Vector }
-import ./baker { patted, slapped, tap }
+import ./baker {
+  aimed, count_stuck, cover, floured, hung, oven_of, pat_around, patted, press_all_over,
+  slapped_by_button, swung, tap, verdict_in,
+}
 import ./kitchen { Kitchen }
 import ./report { Report }
 import ./stage
 
-fn verdict_after(take shaped: Kitchen, seconds: F64) -> Verdict {
-  baker.verdict_in(slapped(shaped), seconds)
+const down = Vector(0.0, 200.0)
+
+fn swing_slap_and_bake(take shaped: Kitchen, seconds: F64) -> Verdict {
+  verdict_in(slapped_by_button(swung(shaped)), seconds)
 }
 
 test "an even naan passes through six verdicts as it bakes" {
@@ -19,7 +24,7 @@ test "an even naan passes through six verdicts as it bakes" {
     (30.0, Verdict.burnt),
     (45.0, Verdict.fallen),
   )
-  expect verdict_after(patted(), seconds) == expected
+  expect swing_slap_and_bake(patted(), seconds) == expected
 }
 
 test "five fingerprints make a signature" {
@@ -29,12 +34,12 @@ test "five fingerprints make a signature" {
     tap(edit game, :fingertip, Vector(180.0 + 30.0 * F64(i), 220.0))
   }
 
-  expect verdict_after(game, 20.0) == :signature
+  expect swing_slap_and_bake(game, 20.0) == :signature
 }
 
 test "flour all over makes a flatbread" {
   set_time_limit(120s)
-  expect verdict_after(baker.floured(patted()), 15.0) == :flatbread
+  expect swing_slap_and_bake(floured(patted()), 15.0) == :flatbread
 }
 
 test "patting and resting for long enough makes a cracker" {
@@ -42,10 +47,10 @@ test "patting and resting for long enough makes a cracker" {
   var game = patted()
   for _ in 0..2 {
     game.advance(15.0)
-    baker.pat_around(edit game)
+    pat_around(edit game)
   }
 
-  expect verdict_after(game, 13.0) == :cracker
+  expect swing_slap_and_bake(game, 13.0) == :cracker
 }
 
 // Without the water, most of these would fall off the wall.
@@ -63,18 +68,16 @@ test "patting one spot and wetting it all makes the worst of both, on any side a
     game.advance(pause)
   }
 
-  baker.cover(edit game, :water)
-  expect verdict_after(game, 20.0) == :lopsided
+  cover(edit game, :water)
+  expect swing_slap_and_bake(game, 20.0) == :lopsided
 }
 
 // Holds the dough as low as it goes, and swings it until the meter reads this much.
-fn let_go_low(take game: Kitchen, force: Int, reach: F64) -> Kitchen {
-  game.make(:press(:hand, stage.middle))
-  game.make(:drag(stage.middle + Vector(0.0, 200.0)))
-  game.advance(1.0)
-  var ticks = 0
+fn let_go_low(take hanging: Kitchen, force: Int, reach: F64) -> Kitchen {
+  var game = aimed(hanging, down, seconds: 1.0), ticks = 0
   while Report.on(game).force < force {
-    game.make(:drag(stage.middle + Vector(if ticks / 24 % 2 == 0 { reach } else { -reach }, 200.0)))
+    side = if ticks / 24 % 2 == 0 { reach } else { -reach }
+    game.make(:drag(stage.middle + down + Vector(side, 0.0)))
     game.advance(1.0 / 60.0)
     ticks += 1
   }
@@ -85,27 +88,23 @@ fn let_go_low(take game: Kitchen, force: Int, reach: F64) -> Kitchen {
 
 test "a clean slap that's let go by the coals makes the baker's pride, however wide the swing" {
   set_time_limit(180s)
-  round = baker.hung(patted())
+  round = hung(patted())
   for (force, reach) in [(40, 30.0), (40, 110.0), (60, 30.0), (60, 110.0)] {
-    expect baker.verdict_in(let_go_low(round, force, reach), 20.0) == :pride
+    expect verdict_in(let_go_low(round, force, reach), 20.0) == :pride
   }
 }
 
 test "the same bread is only a classic if the slap was a little soft or hard, even if it's rescued" {
   set_time_limit(120s)
-  var game = let_go_low(baker.hung(patted()), each(39, 61), 60.0)
+  var game = let_go_low(hung(patted()), each(39, 61), 60.0)
   game.advance(1.0)
-  baker.press_all_over(edit game)
-  expect baker.count_stuck(game) == 2400 and baker.oven_of(game).slap.degrees >= 410
-  expect baker.verdict_in(game, 19.0) == :classic
+  press_all_over(edit game)
+  expect count_stuck(game) == 2400 and oven_of(game).slap.degrees >= 410
+  expect verdict_in(game, 19.0) == :classic
 }
 
 test "the main button makes only a classic, even by the coals" {
   set_time_limit(120s)
-  var game = baker.hung(patted())
-  game.make(:press(:hand, stage.middle))
-  game.make(:drag(stage.middle + Vector(0.0, 200.0)))
-  game.advance(3.0)
-  game.make(:slap)
-  expect baker.oven_of(game).slap.degrees >= 410 and baker.verdict_in(game, 20.0) == :classic
+  game = slapped_by_button(aimed(hung(patted()), down, seconds: 3.0))
+  expect oven_of(game).slap.degrees >= 410 and verdict_in(game, 20.0) == :classic
 }

@@ -2,13 +2,13 @@
 import ../motion/mesh
 import ../motion/sheet { tick_seconds }
 import ../motion/vector { Vector }
-import ./baker { count_stuck, hung, oven_of, patted, press_all_over, verdict_in }
+import ./baker { count_stuck, hung, oven_of, patted, press_all_over, slapped_by_button, verdict_in }
 import ./kitchen { Kitchen }
 import ./report { Report }
 import ./touches { Tool }
 
-fn fluffed(take shaped: Kitchen) -> Kitchen {
-  var game = hung(shaped)
+// Lets go of hanging dough without swinging it, so that it's slapped with no force.
+fn fluffed(take game: Kitchen) -> Kitchen {
   game.make(:press(:hand, Vector {}))
   game.make(:release)
   _ = game.take_cues()
@@ -20,9 +20,7 @@ fn on_rim(game: Kitchen, step: Int) -> Vector {
 }
 
 test "a press on a bread that the main button slapped does nothing, and isn't heard" {
-  var game = hung(patted())
-  game.make(:slap)
-  _ = game.take_cues()
+  var game = slapped_by_button(hung(patted()))
   naan = game.naan
   press_all_over(edit game)
   expect game.naan == naan and game.take_cues().is_empty()
@@ -31,7 +29,7 @@ test "a press on a bread that the main button slapped does nothing, and isn't he
 
 test "a drag around the rim sticks it all and flattens it, and it bakes as a classic" {
   set_time_limit(120s)
-  var game = fluffed(patted())
+  var game = fluffed(hung(patted()))
   game.advance(0.5)
   expect Report.on(game).seconds_to_press == 6 and game.naan.curls.any(curl => curl > 1.0)
   game.make(:press(:flour, on_rim(game, 0)))
@@ -48,7 +46,7 @@ test "a drag around the rim sticks it all and flattens it, and it bakes as a cla
 
 test "any tool presses as the palm, leaves the dough as it is, and is heard only when it sticks" {
   set_time_limit(120s)
-  loose = fluffed(patted())
+  loose = fluffed(hung(patted()))
   place = on_rim(loose, 30)
   for tool in Tool.all {
     var game = copy loose
@@ -67,14 +65,14 @@ test "any tool presses as the palm, leaves the dough as it is, and is heard only
 }
 
 test "one long drag sticks all that it passes over, and a hand that has let go sticks nothing" {
-  var game = fluffed(patted())
+  var game = fluffed(hung(patted()))
   (top, bottom) = (game.naan.sheet.bounds().top, game.naan.sheet.bounds().bottom)
   game.make(:press(:hand, Vector(0.0, top)))
   expect count_stuck(game) == 1600
   game.make(:drag(Vector(480.0, top)))
   game.make(each(:release, :cancel))
   game.make(:drag(Vector(240.0, bottom)))
-  for i, was_missed in oven_of(fluffed(patted())).missed {
+  for i, was_missed in oven_of(fluffed(hung(patted()))).missed {
     is_under = game.naan.sheet.patch(i).middle().y < top + 62.0
     expect oven_of(game).missed[i] == (was_missed and not is_under)
   }
@@ -82,7 +80,7 @@ test "one long drag sticks all that it passes over, and a hand that has let go s
 
 test "a press sticks until the last tick of the sixth second, and then even a drag does nothing" {
   set_time_limit(120s)
-  var game = fluffed(patted())
+  var game = fluffed(hung(patted()))
   game.advance(5.9)
   game.make(:press(:hand, on_rim(game, 0)))
   expect count_stuck(game) > 1600 and game.take_cues() == [:press_on]
@@ -100,7 +98,7 @@ test "a press sticks until the last tick of the sixth second, and then even a dr
 }
 
 test "pressing all over a thick round sticks the 800 that missed, and none that peeled" {
-  var game = fluffed(patted(pats: 6))
+  var game = fluffed(hung(patted(pats: 6)))
   game.advance(0.5)
   left = count_stuck(game)
   press_all_over(edit game)
@@ -109,7 +107,7 @@ test "pressing all over a thick round sticks the 800 that missed, and none that 
 }
 
 test "pressing can't save a round that has fallen" {
-  var game = fluffed(patted(pats: 3))
+  var game = fluffed(hung(patted(pats: 3)))
   game.advance(1.0)
   expect count_stuck(game) == 0 and game.naan.sheet.bounds().top < 400.0
   expect Report.on(game).seconds_to_press == 0
@@ -120,7 +118,7 @@ test "pressing can't save a round that has fallen" {
 
 test "an edge that has drooped is stuck where it hangs, so it's no thinner afterward" {
   set_time_limit(120s)
-  var game = fluffed(patted())
+  var game = fluffed(hung(patted()))
   game.advance(5.5)
   before = game.naan.dough.patches
   press_all_over(edit game)

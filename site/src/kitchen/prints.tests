@@ -3,7 +3,7 @@ import math { tau }
 import ../crust/picture { Picture }
 import ../crust/shading { Look }
 import ../motion/vector { Vector }
-import ./baker { hung, pat_around, patted, tap, verdict_in }
+import ./baker { hung, pat_around, patted, slapped_by_button, tap, verdict_in }
 import ./kitchen { Kitchen }
 import ./naan { Naan }
 import ./stage
@@ -26,10 +26,7 @@ test "eight presses around one spot are all heard but make one print, and five i
   _ = game.take_cues()
   for offset in offsets { tap(edit game, :fingertip, stage.middle + offset) }
   expect game.take_cues().size == offsets.size and drawn_prints(game).size == prints
-
-  game = hung(game)
-  game.make(:slap)
-  expect verdict_in(game, 20.0).name == name
+  expect verdict_in(slapped_by_button(hung(game)), 20.0).name == name
 }
 
 test "a press is on a print up to 12 mm from where it's drawn, after the dough has spread under it" {

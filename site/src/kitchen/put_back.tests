@@ -3,17 +3,12 @@ import ../motion/sheet { tick_seconds }
 import ../motion/vector { Vector }
 import ../rules/slap { Slap }
 import ../rules/verdict { Verdict }
-import ./baker { count_stuck, floured, hung, oven_of, patted, press_all_over, verdict_in }
+import ./baker {
+  aimed, count_stuck, floured, hung, oven_of, patted, press_all_over, slapped_by_button, verdict_in,
+}
 import ./kitchen { Kitchen, let_go }
 import ./report { Report }
 import ./stage
-
-fn slapped_by_button(take shaped: Kitchen) -> Kitchen {
-  var game = hung(shaped)
-  game.make(:slap)
-  _ = game.take_cues()
-  game
-}
 
 // Takes the bread out, leaves it on the plate for this long, and puts it back.
 fn visit_plate(edit game: Kitchen, seconds: F64) -> Report {
@@ -26,7 +21,7 @@ fn visit_plate(edit game: Kitchen, seconds: F64) -> Report {
 
 test "warm dough that's put back after a minute becomes the classic that it would have been" {
   set_time_limit(120s)
-  var game = slapped_by_button(patted())
+  var game = slapped_by_button(hung(patted()))
   game.advance(8.0)
   var left_in = copy game
   served = visit_plate(edit game, 60.0)
@@ -45,7 +40,7 @@ test "warm dough that's put back after a minute becomes the classic that it woul
 
 test "one round is judged afresh each time, and still falls at about 32 seconds" {
   set_time_limit(120s)
-  var game = slapped_by_button(patted())
+  var game = slapped_by_button(hung(patted()))
   for (seconds, name) in [(8.0, Verdict.raw), (6.5, :pillow), (5.5, :classic), (6.0, :leopard)] {
     game.advance(seconds)
     expect visit_plate(edit game, 1.0).verdict == name
@@ -57,11 +52,7 @@ test "one round is judged afresh each time, and still falls at about 32 seconds"
 
 test "a low round goes back down by the coals, and its first slap earns the baker's pride" {
   set_time_limit(120s)
-  var game = hung(patted())
-  game.make(:press(:hand, stage.middle))
-  game.make(:drag(stage.middle + Vector(0.0, 900.0)))
-  game.advance(4.0)
-  game = let_go(game, 50)
+  var game = let_go(aimed(hung(patted()), Vector(0.0, 900.0)), 50)
   game.advance(8.0)
   points = game.naan.sheet.points
   expect game.naan.sheet.bounds().middle().y > stage.middle.y + 40.0
@@ -130,8 +121,8 @@ test "a palm that was down when the bread came out doesn't sweep it when it's ba
   expect count_stuck(game) == 1600
 }
 
-test "a lost bread can't be put back, whether it landed or was taken out as it fell" {
-  var game = slapped_by_button(Kitchen())
+test "a lost bread can't be put back, whether it fell all the way or was taken out as it fell" {
+  var game = slapped_by_button(hung(Kitchen()))
   game.advance(each(1.0, 5.0))
   expect visit_plate(edit game, 0.0).verdict == :fallen
   expect verdict_in(game, 2.0) == :fallen and game.take_cues() == [:fall]
@@ -140,7 +131,7 @@ test "a lost bread can't be put back, whether it landed or was taken out as it f
 }
 
 test "there's nothing to put back at the bench, in the swing or in the oven" {
-  before = each(Kitchen(), hung(Kitchen()), slapped_by_button(Kitchen()))
+  before = each(Kitchen(), hung(Kitchen()), slapped_by_button(hung(Kitchen())))
   var game = copy before
   game.make(:put_back)
   expect game == before

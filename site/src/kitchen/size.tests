@@ -1,7 +1,7 @@
 // However it's handled, dough stops growing at about 31 cm, which is as much as the wall can take.
 import ../motion/sheet { tick_seconds }
 import ../motion/vector { Vector }
-import ./baker { patted, swing_for }
+import ./baker { patted, slapped_by_button, swing_for }
 import ./kitchen { Kitchen }
 import ./report { Report }
 import ./stage
@@ -30,8 +30,8 @@ fn expect_about_31_cm(game: Kitchen) {
 }
 
 // Slaps the bread on, and leaves it until it has finished sagging.
-fn expect_to_fit_the_wall(take game: Kitchen) {
-  game.make(:slap)
+fn expect_to_fit_the_wall(take hanging: Kitchen) {
+  var game = slapped_by_button(hanging)
   game.advance(4.5)
   expect_about_31_cm(game)
   box = game.naan.sheet.bounds()
