@@ -5,6 +5,7 @@ import ../rules/dough { keeps_shares }
 import ../rules/slap { Force, Slap, button_force }
 import ../rules/verdict { Tasting, Verdict, judge }
 import ./bench { Bench }
+import ./landing { landing_degrees }
 import ./naan { Naan }
 import ./oven { Oven }
 import ./plate { Spot }
@@ -191,7 +192,7 @@ pub fn Kitchen.make(edit self, move: Move) {
       @scene is :oven(wall)
         and wall.slap == Slap {
           force,
-          degrees: oven.landing_degrees(old @naan.sheet, force),
+          degrees: landing_degrees(old @naan.sheet, force),
           was_let_go: move is :release,
         }
         and oven.has_just_been_slapped(wall)

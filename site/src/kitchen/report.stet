@@ -3,7 +3,7 @@ import ../motion/vector { Vector }
 import ../rules/slap { Force, Slap }
 import ../rules/verdict { Tasting, Verdict }
 import ./kitchen { Kitchen }
-import ./oven { landing_degrees }
+import ./landing { landing_degrees }
 
 pub table Step | label: Str | way_on: Str {
   pat          | "Pat"      | "Lift it to the oven"
