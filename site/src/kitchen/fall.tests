@@ -46,8 +46,8 @@ test "the seconds stop at the last patch, and a bread that's left alone falls al
   }
 
   var depth = 0.0
-  while game.scene is :oven(wall) {
-    expect wall.seconds() == ticks_held / 60
+  while game.scene is :oven(oven) {
+    expect oven.seconds() == ticks_held / 60
     depth = game.naan.sheet.bounds().top
     game.advance(tick_seconds)
   }

@@ -7,7 +7,10 @@ import ../rules/verdict { Tasting, Verdict, judge }
 import ./bench { Bench }
 import ./landing { landing_degrees }
 import ./naan { Naan }
-import ./oven { Oven }
+import ./oven {
+  Oven, has_just_been_slapped, has_peeled, is_in_coals, is_same_but_for_palm, peels_by_load,
+  steams_where_allowed, sticks_by_palm,
+}
 import ./plate { Spot }
 import ./swing { Swing }
 import ./touches { Tool }
@@ -34,7 +37,7 @@ pub type Scene = bench(Bench) | swing(Swing) | oven(Oven) | plate(Verdict, Spot)
 spec fn is_lost(scene: Scene) -> Bool {
   match scene {
     :bench(_) | :swing(_) => false
-    :oven(wall) => every is_stuck in wall.stuck { not is_stuck }
+    :oven(oven) => every is_stuck in oven.stuck { not is_stuck }
     :plate(served, _) => served == :fallen
   }
 }
@@ -42,17 +45,17 @@ spec fn is_lost(scene: Scene) -> Bool {
 spec fn slap_in(scene: Scene) -> Slap? {
   match scene {
     :bench(_) | :swing(_) => none
-    :oven(wall) => wall.slap
-    :plate(_, spot) => spot.wall.slap
+    :oven(oven) => oven.slap
+    :plate(_, spot) => spot.oven.slap
   }
 }
 
-// The wall that the bread is on, or was taken from.
-spec fn wall_in(scene: Scene) -> Oven? {
+// The oven that the bread is in, or was taken from.
+spec fn oven_in(scene: Scene) -> Oven? {
   match scene {
     :bench(_) | :swing(_) => none
-    :oven(wall) => wall
-    :plate(_, spot) => spot.wall
+    :oven(oven) => oven
+    :plate(_, spot) => spot.oven
   }
 }
 
@@ -62,7 +65,7 @@ pub type Kitchen {
   // Time that has passed, but doesn't yet make up a tick.
   spare_seconds: F64 = 0.0,
   cues: List<Cue> = [],
-  // What's left of the second that a baker gets to read a verdict that came by itself.
+  // What's left of the reading pause, the second in which to read a verdict that came by itself.
   reading_ticks: Size = 0,
 }
   // Through a whole game, each patch has the share that it has in a fresh ball.
@@ -80,19 +83,19 @@ pub type Kitchen {
   // No other bread keeps the baker waiting.
   claim @reading_ticks == 0 or @scene is :plate(:fallen, _)
   // A bread is served as lost exactly when nothing of it was left on the wall.
-  claim if @scene is :plate(served, spot) { (served == :fallen) == spot.wall.has_fallen() }
+  claim if @scene is :plate(served, spot) { (served == :fallen) == spot.oven.has_fallen() }
   // A patch that has peeled never sticks again, even by way of the plate.
   claim every method {
-    if wall_in(old @scene) is some(before) and wall_in(@scene) is some(after) {
+    if oven_in(old @scene) is some(before) and oven_in(@scene) is some(after) {
       every i in 0..after.stuck.size {
-        if oven.has_peeled(before, i) { oven.has_peeled(after, i) }
+        if has_peeled(before, i) { has_peeled(after, i) }
       }
     }
   }
   // The seconds never start again for the same bread.
   claim every method {
-    if wall_in(old @scene) is some(before) and @scene is not :bench(_) {
-      wall_in(@scene) is some(after) and after.seconds() >= before.seconds()
+    if oven_in(old @scene) is some(before) and @scene is not :bench(_) {
+      oven_in(@scene) is some(after) and after.seconds() >= before.seconds()
     }
   }
   // Waiting on the plate changes nothing in the bread, or in how it will go back. No seconds pass.
@@ -109,14 +112,14 @@ pub type Kitchen {
   }
   // The verdict on the plate always fits the figures that are shown beside it.
   claim if @scene is :plate(served, spot) and served != :fallen {
-    served == judge(Tasting.of(@naan.dough), @naan.prints.size, false, spot.wall.slap)
+    served == judge(Tasting.of(@naan.dough), @naan.prints.size, false, spot.oven.slap)
   }
 
 pub fn Kitchen.new() -> Kitchen { Kitchen { naan: Naan(), scene: :bench(Bench()) } }
 
 pub fn Kitchen.take_cues(edit self) -> List<Cue> { replace(edit @cues, []) }
 
-pub fn Kitchen.has_just_landed(self) -> Bool { @reading_ticks > 0 }
+pub fn Kitchen.is_in_reading_pause(self) -> Bool { @reading_ticks > 0 }
 
 // Ticks are all the same length, so the dough behaves alike at any frame rate.
 pub fn Kitchen.advance(edit self, seconds: F64) {
@@ -142,11 +145,11 @@ fn Kitchen.tick(edit self) {
 
   // Until it's lost, it stays in the oven, where a patch peels only when its load exceeds its grip.
   claim if old @scene is :oven(before) and not is_lost(old @scene) {
-    @scene is :oven(after) and oven.peels_by_load(before, after, @naan)
+    @scene is :oven(after) and peels_by_load(before, after, @naan)
   }
 
   // There it gains steam exactly where its thickness, moisture and heat allow.
-  claim if @scene is :oven(after) { oven.steams_where_allowed(old @naan, @naan, after) }
+  claim if @scene is :oven(after) { steams_where_allowed(old @naan, @naan, after) }
 
   // No tick leaves the dough longer than the wall can take. On the plate it only slides.
   claim @scene is :plate(_, _) or not (@naan.sheet.length() > 314.0)
@@ -154,11 +157,11 @@ fn Kitchen.tick(edit self) {
   match edit @scene {
     :bench(bench) => bench.tick(edit @naan)
     :swing(swing) => swing.tick(edit @naan)
-    :oven(wall) if wall.has_fallen() and oven.is_in_coals(@naan) => {
+    :oven(oven) if oven.has_fallen() and is_in_coals(@naan) => {
       @take_out()
       @reading_ticks = ticks_per_second
     }
-    :oven(wall) => wall.tick(edit @naan)
+    :oven(oven) => oven.tick(edit @naan)
     :plate(_, _) => {
       @naan.drift_to_middle()
       @reading_ticks = max(@reading_ticks - 1, 0)
@@ -176,7 +179,7 @@ pub fn Kitchen.make(edit self, move: Move) {
   // does. It doesn't move, thin, print, wet or flour the dough.
   claim if old @scene is :oven(before) and move is not :start_over | :take_out {
     @scene is :oven(after)
-      and oven.sticks_by_palm(before, after, @naan.sheet, move)
+      and sticks_by_palm(before, after, @naan.sheet, move)
       and identical(self, Kitchen { ..old self, scene: @scene, cues: @cues })
       and if after.stuck == before.stuck {
         identical(@cues, old @cues)
@@ -189,13 +192,13 @@ pub fn Kitchen.make(edit self, move: Move) {
   claim if old @scene is :swing(swing) {
     if move is :slap or swing.is_let_go_by(move) {
       spec force = if move is :slap { 50 } else { swing.force() }
-      @scene is :oven(wall)
-        and wall.slap == Slap {
+      @scene is :oven(oven)
+        and oven.slap == Slap {
           force,
           degrees: landing_degrees(old @naan.sheet, force),
           was_let_go: move is :release,
         }
-        and oven.has_just_been_slapped(wall)
+        and has_just_been_slapped(oven)
         and identical(@naan.dough, old @naan.dough)
     } else {
       @scene is :swing(_) | :bench(_)
@@ -208,13 +211,13 @@ pub fn Kitchen.make(edit self, move: Move) {
   claim if is_taken_out and not is_lost(old @scene) {
     identical(@naan.dough, old @naan.dough)
       and @scene is :plate(served, spot)
-      and served == judge(Tasting.of(@naan.dough), old @naan.prints.size, false, spot.wall.slap)
+      and served == judge(Tasting.of(@naan.dough), old @naan.prints.size, false, spot.oven.slap)
   }
 
   // It keeps its fingerprints, and the plate remembers just how it hung.
-  claim if old @scene is :oven(wall) and move is :take_out {
+  claim if old @scene is :oven(oven) and move is :take_out {
     @scene is :plate(_, spot)
-      and oven.is_same_but_for_palm(wall, spot.wall)
+      and is_same_but_for_palm(oven, spot.oven)
       and identical(spot.sheet, old @naan.sheet)
       and identical(spot.curls, old @naan.curls)
       and identical(@naan.prints, old @naan.prints)
@@ -224,8 +227,8 @@ pub fn Kitchen.make(edit self, move: Move) {
   // new dough does anything on the plate.
   claim if old @scene is :plate(_, spot) and move is not :start_over {
     if move is :put_back and not is_lost(old @scene) {
-      @scene is :oven(wall)
-        and identical(wall, spot.wall)
+      @scene is :oven(oven)
+        and identical(oven, spot.oven)
         and identical(@naan, Naan { ..old @naan, sheet: spot.sheet, curls: spot.curls })
         and identical(@cues, old @cues)
     } else {
@@ -233,7 +236,7 @@ pub fn Kitchen.make(edit self, move: Move) {
     }
   }
 
-  // No move begins a second of reading, and only new dough cuts it short.
+  // No move begins a reading pause, and only new dough cuts it short.
   claim @reading_ticks == if move is :start_over { 0 } else { old @reading_ticks }
 
   if move is :start_over { self = Kitchen() }
@@ -250,7 +253,7 @@ pub fn Kitchen.make(edit self, move: Move) {
     }
     :swing(swing) => swing.make(move)
     :oven(_) if move is :take_out => @take_out()
-    :oven(wall) => if wall.make(@naan.sheet, move) { @cues.push(:press_on) }
+    :oven(oven) => if oven.make(@naan.sheet, move) { @cues.push(:press_on) }
     :plate(served, _) if move is :put_back and served != :fallen => @put_back()
     :plate(_, _) => return
   }
@@ -265,9 +268,9 @@ fn Kitchen.slap_on(edit self, force: Force, was_let_go: Bool) {
 
 // This is the only way to the plate, whether the baker asks for the bread or its fall has ended.
 fn Kitchen.take_out(edit self) {
-  :oven(wall) = @scene else panic("the bread isn't in the oven")
-  (has_fallen, spot) = (wall.has_fallen(), Spot(wall, @naan))
-  @scene = :plate(plate.serve(edit @naan, has_fallen, spot.wall.slap), spot)
+  :oven(oven) = @scene else panic("the bread isn't in the oven")
+  (has_fallen, spot) = (oven.has_fallen(), Spot(oven, @naan))
+  @scene = :plate(plate.serve(edit @naan, has_fallen, spot.oven.slap), spot)
   if has_fallen { @cues.push(:fall) }
 }
 
@@ -277,5 +280,5 @@ fn Kitchen.put_back(edit self) {
   :plate(_, spot) = @scene else panic("the bread isn't on the plate")
   @naan.sheet = spot.sheet
   @naan.curls = spot.curls
-  @scene = :oven(spot.wall)
+  @scene = :oven(spot.oven)
 }

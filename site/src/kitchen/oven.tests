@@ -59,9 +59,9 @@ test "a fingerprint that's made in the ball is still there once it has been patt
 
 test "a loose patch is heated only by the air" {
   var round = Naan { ..Naan(), sheet: Sheet(stage.middle, 100.0) }
-  var on_wall = Oven(edit round, 50, false)
-  on_wall.stuck[0] = false
-  for _ in 0..6 { on_wall.tick(edit round) }
+  var oven = Oven(edit round, 50, false)
+  oven.stuck[0] = false
+  for _ in 0..6 { oven.tick(edit round) }
 
   // The air is 225 degrees hotter than fresh dough, and the wall there is 378 hotter.
   rises = round.dough.patches.map(piece => F64(piece.heat - 25 * degree))
@@ -71,6 +71,6 @@ test "a loose patch is heated only by the air" {
 test "the part that's on the wall is rounded down, but is 0 only once the last patch has gone" {
   (count, percent) = each((2400, 100), (2399, 99), (48, 2), (47, 1), (1, 1), (0, 0))
   var ball = Naan()
-  on_wall = Oven { ..Oven(edit ball, 50, false), stuck: List.filled_by(2400, i => i < count) }
-  expect on_wall.stuck_percent() == percent
+  oven = Oven { ..Oven(edit ball, 50, false), stuck: List.filled_by(2400, i => i < count) }
+  expect oven.stuck_percent() == percent
 }

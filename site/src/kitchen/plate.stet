@@ -12,11 +12,11 @@ const coals_heat: Heat = 600 * degree
 
 // Where a bread was taken from, and how it hung there. On the plate it slides and lies flat, so
 // this is what lets it go back exactly as it was.
-pub data Spot { wall: Oven, sheet: Sheet, curls: List<F64> }
+pub data Spot { oven: Oven, sheet: Sheet, curls: List<F64> }
 
-pub fn Spot.new(take wall: Oven, naan: Naan) -> Spot {
-  wall.lift_palm()
-  Spot { wall, sheet: naan.sheet, curls: naan.curls }
+pub fn Spot.new(take oven: Oven, naan: Naan) -> Spot {
+  oven.lift_palm()
+  Spot { oven, sheet: naan.sheet, curls: naan.curls }
 }
 
 // A bread that fell is fished out of the coals, but not before it has burned all over.

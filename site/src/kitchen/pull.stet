@@ -2,7 +2,7 @@
 import ../motion/sheet { Pin, Sheet, tick_seconds }
 import ../motion/vector { Vector, ramp }
 
-const grip_radius = 30.0
+const grasp_radius = 30.0
 const top_speed = 900.0
 
 // The hand gets no further than this ahead of where the dough has yielded to.
@@ -10,7 +10,7 @@ const longest_lead = 75.0
 
 pub type Pull {
   // The pins that move with the hand, whose places are measured from it.
-  grip: List<Pin>,
+  grasp: List<Pin>,
   pub readonly hand: Vector,
   pub goal: Vector,
   // Where the hand and each point would spring back to.
@@ -20,7 +20,7 @@ pub type Pull {
 
 pub fn Pull.new(dough: Sheet, place: Vector) -> Pull {
   Pull {
-    grip: grasp(dough, place, grip_radius),
+    grasp: grasp_at(dough, place, grasp_radius),
     hand: place,
     goal: place,
     origin: place,
@@ -29,7 +29,7 @@ pub fn Pull.new(dough: Sheet, place: Vector) -> Pull {
 }
 
 // Returns a pin for each point within `radius`, with its place measured from the hand.
-pub fn grasp(dough: Sheet, hand: Vector, radius: F64) -> List<Pin> {
+pub fn grasp_at(dough: Sheet, hand: Vector, radius: F64) -> List<Pin> {
   var pins = List<Pin>()
   for point, place in dough.points {
     closeness = ramp(place.distance_to(hand), radius, 0.0)
@@ -41,8 +41,8 @@ pub fn grasp(dough: Sheet, hand: Vector, radius: F64) -> List<Pin> {
   pins
 }
 
-pub fn held_at(grip: [Pin], hand: Vector) -> List<Pin> {
-  grip.map(pin => Pin { ..pin, place: pin.place + hand })
+pub fn held_at(grasp: [Pin], hand: Vector) -> List<Pin> {
+  grasp.map(pin => Pin { ..pin, place: pin.place + hand })
 }
 
 // `yielded` is the part of its stretch that the dough keeps in this tick.
@@ -54,10 +54,10 @@ pub fn Pull.tick(edit self, dough: Sheet, yielded: F64) {
 }
 
 pub fn Pull.pins(self) -> List<Pin> {
-  var pins = held_at(@grip, @hand)
+  var pins = held_at(@grasp, @hand)
   backward = (@origin - @hand).direction()
   depths = @homes.map(home => (home - @origin).dot(backward))
-  deepest = max(depths.max() else 0.0, 1.5 * grip_radius)
+  deepest = max(depths.max() else 0.0, 1.5 * grasp_radius)
   for point, depth in depths {
     weight = ramp(depth, 0.6 * deepest, deepest)
     if weight > 0.0 {

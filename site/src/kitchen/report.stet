@@ -7,7 +7,7 @@ import ./landing { landing_degrees }
 
 pub table Step | label: Str | way_on: Str {
   pat          | "Pat"      | "Lift it to the oven"
-  swing        | "Swing"    | "Slap it on the wall"
+  swing        | "Swing"    | "Slap it on the oven"
   bake         | "Bake"     | "Take it out"
   eat          | "Eat"      | "Bake another"
 }
@@ -34,7 +34,7 @@ pub data Report {
   verdict: Verdict? = none,
   slap: Slap? = none,
   // Whether a lost bread reached the plate by itself less than a second ago.
-  has_just_landed: Bool = false,
+  is_in_reading_pause: Bool = false,
 }
 
 pub fn Report.on(kitchen: Kitchen) -> Report {
@@ -57,20 +57,20 @@ pub fn Report.on(kitchen: Kitchen) -> Report {
       force: swing.force(),
       degrees: landing_degrees(kitchen.naan.sheet, swing.force()),
     }
-    :oven(wall) => Report {
+    :oven(oven) => Report {
       ..basics,
       step: :bake,
-      seconds_baked: wall.seconds(),
-      seconds_to_press: wall.seconds_to_press(),
-      stuck_percent: wall.stuck_percent(),
-      strain_percent: wall.strain_percent(kitchen.naan),
+      seconds_baked: oven.seconds(),
+      seconds_to_press: oven.seconds_to_press(),
+      stuck_percent: oven.stuck_percent(),
+      strain_percent: oven.strain_percent(kitchen.naan),
     }
     :plate(judged, spot) => Report {
       ..basics,
       step: :eat,
       verdict: judged,
-      slap: spot.wall.slap,
-      has_just_landed: kitchen.has_just_landed(),
+      slap: spot.oven.slap,
+      is_in_reading_pause: kitchen.is_in_reading_pause(),
     }
   }
 }

@@ -4,7 +4,7 @@ import ../motion/vector { Vector, ramp }
 import ../rules/slap { Force }
 import ./kitchen { Move }
 import ./naan { Naan }
-import ./pull { grasp }
+import ./pull { grasp_at }
 import ./stage
 
 const gravity = 2700.0
@@ -29,7 +29,7 @@ const effort_gained = 10
 const effort_lost = 8
 
 pub type Swing {
-  grip: List<Pin>,
+  grasp: List<Pin>,
   pub readonly hand: Vector,
   goal: Vector = resting_place,
   // How far the dough hangs below the hand. It follows slowly, or the hand would feed each bounce.
@@ -44,7 +44,7 @@ pub fn Swing.new(naan: Naan) -> Swing {
   overhead = naan.sheet.middle() - Vector(0.0, stage.height)
   hand = naan.sheet.points[naan.sheet.nearest_point(overhead)]
   Swing {
-    grip: grasp(naan.sheet, hand, pinch_radius),
+    grasp: grasp_at(naan.sheet, hand, pinch_radius),
     hand,
     drop: naan.sheet.bounds().bottom - hand.y,
   }
@@ -80,7 +80,7 @@ fn Swing.lowest(self) -> F64 {
 pub fn Swing.tick(edit self, edit naan: Naan) {
   step = ((Vector(@goal.x, min(@goal.y, @lowest())) - @hand) * 0.14).limited_to(9.0)
   @hand += step
-  naan.tick(Forces { pins: pull.held_at(@grip, @hand), gravity, drag: 2.6 })
+  naan.tick(Forces { pins: pull.held_at(@grasp, @hand), gravity, drag: 2.6 })
   @drop += (naan.sheet.bounds().bottom - @hand.y - @drop) * 0.018
 
   vigor = ramp(step.x.abs() / tick_seconds, 20.0, 300.0)

@@ -23,7 +23,7 @@ test "the menu ticks off each kind of bread once, and remembers it after a reloa
   expect tab.count(css(".breads li")) == 0
 }
 
-test "a baker who had made the first nine breads keeps every tick" {
+test "a baker who had made the first nine breads keeps them all" {
   tab = open_kitchen()
   tab.store(
     :local,

@@ -17,7 +17,7 @@ fn lose_a_ball() -> BrowserTab {
 
 fn is_verdict_shown(tab: BrowserTab) -> Bool { heading(tab) == "Lost to the coals" }
 
-test "a press just after a lost bread lands leaves its verdict, and a later one gives a new ball" {
+test "a press just after a lost bread is served leaves its verdict, and a later one gives a ball" {
   set_time_limit(120s)
   is_by_key = each(false, true)
   tab = lose_a_ball()
@@ -71,7 +71,7 @@ test "a key that did nothing in a lost bread's second doesn't make the next one 
   expect step(tab) == "Pat"
 }
 
-test "New dough works at once after a lost bread lands, and so does the main button then" {
+test "New dough works at once after a lost bread is served, and so does the main button then" {
   set_time_limit(120s)
   tab = lose_a_ball()
   wait(300ms)

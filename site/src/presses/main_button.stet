@@ -15,14 +15,14 @@ fn is_second_click(event: PointerEvent) -> Bool { event.click_count > 1 }
 
 // A press that was meant for "Take it out" mustn't throw a lost bread's verdict away. So one that
 // begins or ends in the pause for reading that verdict does nothing.
-fn meets_reading_pause() -> Bool { @began_in_reading_pause or game.report.has_just_landed }
+fn meets_reading_pause() -> Bool { @began_in_reading_pause or game.report.is_in_reading_pause }
 
 // A key that follows another too soon would skip a step too.
 fn is_quick_second_key() -> Bool {
   @key_worked_at is some(time) and is_too_soon(time, @key_began_at)
 }
 
-pub fn begin_press() { @began_in_reading_pause = game.report.has_just_landed }
+pub fn begin_press() { @began_in_reading_pause = game.report.is_in_reading_pause }
 
 pub fn key_down(event: KeyEvent) {
   if not event.repeat {

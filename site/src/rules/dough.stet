@@ -73,7 +73,7 @@ pub fn Dough.change_moisture(edit self, index: Int, change: i16) {
   @patches[index].change_moisture(change)
 }
 
-// Bakes for one tick, given how hot the oven is at each patch.
+// Bakes for a tenth of a second, given how hot the oven is at each patch.
 pub fn Dough.bake(edit self, heats: [Heat]) {
   require heats.size == @patches.size
   claim every i, before in old @patches {

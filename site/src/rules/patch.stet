@@ -42,8 +42,8 @@ pub type Patch {
   pub readonly water: Int,
   pub readonly steam: Int = 0,
   pub readonly heat: Heat = 25 * degree,
-  // The degrees by which the patch has passed its browning point, added up over every tick. They
-  // count double for thin dough, which has no crumb to soak up the heat.
+  // The degrees by which the patch has passed its browning point, added up for every tenth of a
+  // second. They count double for thin dough, which has no crumb to soak up the heat.
   pub readonly browning: Int = 0,
 }
   claim @water >= 0 and @steam >= 0
@@ -115,7 +115,7 @@ pub spec fn allows_steam_at(patch: Patch, area: Area) -> Bool {
   allows_steam(Patch { ..patch, area })
 }
 
-// Bakes the patch for one tick, which is a tenth of a second.
+// Bakes the patch for a tenth of a second.
 pub fn Patch.bake(edit self, oven: Heat) {
   claim @share == old @share and @area == old @area
   claim if allows_steam(old self) { @steam > old @steam } else { @steam == old @steam }
@@ -133,7 +133,7 @@ pub fn Patch.bake(edit self, oven: Heat) {
   if @gauge() == :right and @moisture() >= driest_blister { @steam += boiled }
   @water -= boiled
   @browning += max(@heat - browning_point, 0) / degree * (if @gauge() == :thin { 2 } else { 1 })
-  @heat += (oven - @heat) / @ticks_to_warm()
+  @heat += (oven - @heat) / @tenths_to_warm()
 }
 
 fn Patch.boiling_water(self) -> Int {
@@ -141,5 +141,5 @@ fn Patch.boiling_water(self) -> Int {
   (@water * (@heat / degree - 90)).ceil_div(50_000)
 }
 
-// Thick dough is slow to warm, and so is wet dough.
-fn Patch.ticks_to_warm(self) -> Int { 20 + @thickness() / 1000 * (@moisture() + 200) / 12_000 }
+// In tenths of a second. Thick dough is slow to warm, and so is wet dough.
+fn Patch.tenths_to_warm(self) -> Int { 20 + @thickness() / 1000 * (@moisture() + 200) / 12_000 }

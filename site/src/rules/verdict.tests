@@ -24,7 +24,7 @@ fn even_bread() -> Dough { Dough(List.filled(100, 40_000), List.filled(100, 1)) 
 test "dough counts as doughy below three tenths of golden, and as charred above 2.2 times" {
   var bread = even_bread()
 
-  // An oven that's this cool browns by 1 a tick, so it stops at every value.
+  // An oven that's this cool browns by 1 in each tenth of a second, so it stops at every value.
   heats: List<patch.Heat> = List.filled(100, 141_500)
   edges = [(2999, 100, 0), (3000, 0, 0), (22_000, 0, 0), (22_001, 0, 100)]
   for (browning, doughy, charred) in edges {

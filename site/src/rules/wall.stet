@@ -54,7 +54,7 @@ spec fn pulls_on_wall(dough: Dough, stuck: [Bool], leverages: [Leverage]) -> [In
     .map(i => if stuck[i] { dough.patches[i].share * leverages[i] } else { 0 })
 }
 
-// Returns which patches are still stuck a tick later.
+// Returns which patches are still stuck once each load has been weighed against its grip.
 pub fn peel(dough: Dough, stuck: [Bool], leverages: [Leverage]) -> List<Bool> {
   require stuck.size == dough.patches.size and leverages.size == stuck.size
   claim result.size == stuck.size

@@ -1,22 +1,22 @@
 test "fresh dough grips with 12.5 mg a square millimeter, and wet dough with half as much again" {
   var round = Naan { ..Naan(), sheet: Sheet(stage.middle, 100.0) }
   round.measure()
-  on_wall = Oven(edit round, 50, false)
+  oven = Oven(edit round, 50, false)
 
   // The round is 31,400 square millimeters, so 120 g hangs from a grip of 392 g, and then 589 g.
-  expect on_wall.strain_percent(round) == 30
+  expect oven.strain_percent(round) == 30
   for i in 0..mesh.patches.size { round.dough.change_moisture(i, 200) }
-  expect on_wall.strain_percent(round) == 20
+  expect oven.strain_percent(round) == 20
 }
 
 test "patches that have peeled add nothing to the grip" {
   var round = Naan { ..Naan(), sheet: Sheet(stage.middle, 100.0) }
   round.measure()
-  var on_wall = Oven(edit round, 50, false)
+  var oven = Oven(edit round, 50, false)
 
   // The first 600 patches are the middle quarter of the round, which leaves a grip of 294 g.
-  for i in 0..600 { on_wall.stuck[i] = false }
-  expect on_wall.strain_percent(round) == 40
+  for i in 0..600 { oven.stuck[i] = false }
+  expect oven.strain_percent(round) == 40
 }
 
 test "a bread pulls hardest at its top, and beside a patch that has peeled" {
