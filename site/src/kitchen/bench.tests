@@ -61,7 +61,7 @@ test "ten pats in one frame don't flatten the dough to paper" {
   var ball = Naan(), bench = Bench()
   for _ in 0..10 { _ = touches.touch(edit ball, :hand, stage.middle) }
   run(edit bench, edit ball, 60)
-  expect ball.dough.gauge_percents()[0] == 0
+  expect ball.dough.gauge_percents().thin == 0
 }
 
 test "a press that misses the dough, or is interrupted, isn't a pat" {

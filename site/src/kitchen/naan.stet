@@ -79,7 +79,7 @@ pub fn Naan.drift_to_middle(edit self) {
 
 test "a fresh ball is too thick to blister, and thickest in the middle" {
   naan = Naan()
-  expect naan.dough.gauge_percents() == [0, 0, 100]
+  expect naan.dough.gauge_percents() == dough.GaugePercents { thin: 0, right: 0, thick: 100 }
   expect naan.thickness(0) > 2.0 * naan.thickness(mesh.patches.size - 1)
 }
 

@@ -1,5 +1,6 @@
 // All that the page is told about the kitchen.
 import ../motion/vector { Vector }
+import ../rules/dough { GaugePercents }
 import ../rules/slap { Force, Slap }
 import ../rules/verdict { Tasting, Verdict }
 import ./kitchen { Kitchen }
@@ -17,7 +18,7 @@ pub data Report {
   tightness_percent: Int,
   length_cm: Int,
   is_taut: Bool,
-  gauge_percents: List<Int>,
+  gauge_percents: GaugePercents,
   tasting: Tasting,
   // How far the cloth covers the dough, from 0 to 1.
   cloth: F64 = 0.0,

@@ -1,5 +1,5 @@
 // The whole ball of dough, as patches. It knows their sizes, but not where they are.
-import ./patch { Area, Heat, Patch, dough_weight, least_share }
+import ./patch { Area, Gauge, Heat, Patch, dough_weight, least_share }
 import ./shares
 
 pub const most_tightness = 1000
@@ -24,13 +24,31 @@ pub fn Dough.new(areas: [Area], bulks: [Int]) -> Dough {
   Dough { patches }
 }
 
-// The percentages of its area that are thin, right and thick.
-pub fn Dough.gauge_percents(self) -> List<Int> {
-  claim result.size == 3 and result.sum() == 100
+// The percentages of a dough's area that are thin, right and thick.
+pub data GaugePercents { thin: Int, right: Int, thick: Int }
 
-  var areas = [0; 3]
-  for piece in @patches { areas[Int(piece.gauge())] += piece.area }
-  shares.split(100, areas)
+pub fn GaugePercents.at(self, gauge: Gauge) -> Int {
+  match gauge {
+    :thin => @thin
+    :right => @right
+    :thick => @thick
+  }
+}
+
+pub fn Dough.gauge_percents(self) -> GaugePercents {
+  claim result.thin + result.right + result.thick == 100
+
+  var thin = 0, right = 0, thick = 0
+  for piece in @patches {
+    match piece.gauge() {
+      :thin => thin += piece.area
+      :right => right += piece.area
+      :thick => thick += piece.area
+    }
+  }
+
+  percents = shares.split(100, [thin, right, thick])
+  GaugePercents { thin: percents[0], right: percents[1], thick: percents[2] }
 }
 
 pub spec fn keeps_shares(before: [Patch], after: [Patch]) -> Bool {

@@ -6,7 +6,8 @@ test "the dough is shared out by bulk, on top of each patch's least share" {
 test "the gauges are counted by area, and not by patch" {
   // At 120 mg each, these are 1, 3 and 12 mm thick.
   areas: List<Area> = List.filled(100, 12_000) + List.filled(100, 4000) + List.filled(800, 1000)
-  expect Dough(areas, List.filled(1000, 1)).gauge_percents() == [50, 16, 34]
+  percents = Dough(areas, List.filled(1000, 1)).gauge_percents()
+  expect percents == GaugePercents { thin: 50, right: 16, thick: 34 }
 }
 
 test "work tightens the dough and rest relaxes it, within limits" {

@@ -1,12 +1,13 @@
 // The baker's word of advice, which follows the state of the bread.
 import ../kitchen/report { Report }
 import ../kitchen/touches { Tool }
+import ../rules/dough { GaugePercents }
 import ../rules/verdict
 
 pub fn about(now: Report, tool: Tool) -> Text {
   match now.step {
     :pat => at_bench(now, tool)
-    :swing => if thick_percent(now) > 80 {
+    :swing => if now.gauge_percents.thick > 80 {
       "That's heavy dough for a wall. Brave."
     } else {
       "Drag to swing it. Let go to slap it!"
@@ -18,15 +19,13 @@ pub fn about(now: Report, tool: Tool) -> Text {
   }
 }
 
-fn thick_percent(now: Report) -> Int { now.gauge_percents[2] }
-
 fn at_bench(now: Report, tool: Tool) -> Str {
   if now.cloth > 0.0 { return "Shh. It's resting." }
   if now.is_taut and tool == :fingertip { return "It's too taut to take a print." }
   if now.length_cm >= 31 { return "That's as big as the oven can take." }
   if now.tightness_percent >= 75 { return "It's tight, and fighting back. Let it rest." }
-  if thick_percent(now) >= 99 { return "Tap the dough to pat it, or give it a pull." }
-  if thick_percent(now) >= 8 { return "Keep going, and work out toward the thick edges." }
+  if now.gauge_percents.thick >= 99 { return "Tap the dough to pat it, or give it a pull." }
+  if now.gauge_percents.thick >= 8 { return "Keep going, and work out toward the thick edges." }
   if now.tasting.thin >= 30 { return "It's getting too thin to blister." }
   "That's ready. Add some fingerprints, or lift it to the oven."
 }
@@ -45,9 +44,10 @@ fn in_oven(now: Report) -> Str {
 }
 
 const fresh = report.first_report
+const even = Report { ..fresh, gauge_percents: GaugePercents { thin: 0, right: 100, thick: 0 } }
 const cooked = Report { ..fresh, step: :bake, tasting: verdict.Tasting { blistered: 90 } }
 
-expect about(Report { ..fresh, gauge_percents: [0, 100, 0] }, :hand).starts_with("That's ready.")
+expect about(even, :hand).starts_with("That's ready.")
 expect about(Report { ..fresh, length_cm: 32 }, :hand) == "That's as big as the oven can take."
 expect about(cooked, :hand).starts_with("It's cooked through.")
 expect about(Report { ..cooked, strain_percent: 55 }, :hand) == "It's losing its grip!"

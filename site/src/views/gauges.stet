@@ -44,14 +44,14 @@ pub view Thickness() {
 
   <section class="thickness" aria-label="Thickness">
     <div class="track">
-      for i, gauge in Gauge.all key i {
-        <div class="gauge-{gauge.name}" style.width="{@percents[i]}%"></div>
+      for gauge in Gauge.all {
+        <div class="gauge-{gauge.name}" style.width="{@percents.at(gauge)}%"></div>
       }
     </div>
     <dl>
-      for i, gauge in Gauge.all key i {
+      for gauge in Gauge.all {
         <dt><i class="gauge-{gauge.name}"></i>{gauge_label(gauge)}</dt>
-        <dd>"{@percents[i]}%"</dd>
+        <dd>"{@percents.at(gauge)}%"</dd>
       }
     </dl>
     <label>
