@@ -57,7 +57,7 @@ fn Bench.touch(edit self, edit naan: Naan, tool: Tool, place: Vector) {
       and has_tightened(old naan.dough, naan.dough)
   }
 
-  // Every touch is heard once, except a fingertip's on full-size dough, which does nothing at all.
+  // Every touch is heard once, except a fingertip's on taut dough, which does nothing at all.
   claim if tool == :fingertip and old naan.is_taut() {
     identical(@cues, old @cues) and identical(naan, old naan)
   } else {

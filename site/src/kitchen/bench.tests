@@ -98,7 +98,7 @@ test "every tool touches the dough wherever it's pressed, however wide the patch
   expect ball.dough != before and ball.prints.size == if tool == :fingertip { 1 } else { 0 }
 }
 
-// These are just under and over full size, so a stroke may make the dough taut on its way.
+// These rounds are taut or nearly so, and a stroke may make one taut on its way.
 type Radius = Int where 150 <= it <= 157
 
 // Returns how many presses of a stroke were heard, and how many prints it left.

@@ -98,7 +98,7 @@ test "a pull can't draw a 30 cm round past 31 cm, even while it's held" {
   expect_about_31_cm(game)
 }
 
-test "a fingertip is silent on full-size dough, and prints and is heard on a 20 cm round" {
+test "a fingertip is silent on taut dough, and prints and is heard on a 20 cm round" {
   set_time_limit(120s)
   var game = patted()
   _ = game.take_cues()

@@ -24,21 +24,17 @@ pub spec fn is_on_old_print(naan: Naan, place: Vector) -> Bool {
 
 // Returns false if the dough wouldn't take the touch.
 pub fn touch(edit naan: Naan, tool: Tool, place: Vector) -> Bool {
-  // A pat is work, and so is any fingertip that leaves a mark. Water and flour aren't.
+  // Taut dough refuses a fingertip, and stays as it was. Otherwise a pat or a fingertip is work,
+  // and water and flour aren't.
+  spec is_refused = tool == :fingertip and old naan.is_taut()
   claim match tool {
-    :hand => has_tightened(old naan.dough, naan.dough)
-    :fingertip => has_tightened(old naan.dough, naan.dough) or identical(naan, old naan)
+    _ if is_refused => identical(naan, old naan)
+    :hand | :fingertip => has_tightened(old naan.dough, naan.dough)
     :water | :flour => naan.dough.tightness == old naan.dough.tightness
   }
 
-  // A fingertip always leaves a print, until the dough is too large to make room for one.
-  claim if tool == :fingertip and not old naan.is_taut() {
-    has_tightened(old naan.dough, naan.dough) and naan.prints.size > 0
-  }
-
   // Only a fingertip that's on no old print makes a new one, and no touch takes one away.
-  spec is_new =
-    tool == :fingertip and not old naan.is_taut() and not is_on_old_print(old naan, place)
+  spec is_new = tool == :fingertip and not is_refused and not is_on_old_print(old naan, place)
   claim naan.prints.size == old naan.prints.size + if is_new { 1 } else { 0 }
   claim every index in old naan.prints { naan.prints.has(index) }
 

@@ -61,7 +61,7 @@ test "tight dough asks for a rest, can't be patted under the cloth, and comes ou
   expect meter(tab, "Tightness") == 0 and color(tab, 100.0, 100.0).r < 130
 }
 
-test "full-size dough is said to be too taut for a print, but only while Fingertip is chosen" {
+test "taut dough is said to take no print, but only while Fingertip is chosen" {
   set_time_limit(180s)
   taut = "It's too taut to take a print."
   tab = open_kitchen()
