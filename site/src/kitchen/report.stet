@@ -8,7 +8,7 @@ import ./landing { landing_degrees }
 
 pub table Step | label: Str | way_on: Str {
   pat          | "Pat"      | "Lift it to the oven"
-  swing        | "Swing"    | "Slap it on the oven"
+  swing        | "Swing"    | "Slap it on the wall"
   bake         | "Bake"     | "Take it out"
   eat          | "Eat"      | "Bake another"
 }
