@@ -14,6 +14,11 @@ fn swing_slap_and_bake(take shaped: Kitchen, seconds: F64) -> Verdict {
   verdict_in(slapped_by_button(swung(shaped)), seconds)
 }
 
+test "README.md's example makes a classic" {
+  set_time_limit(120s)
+  expect verdict_in(slapped_by_button(hung(patted())), 20.0) == :classic
+}
+
 test "an even naan passes through six verdicts as it bakes" {
   set_time_limit(120s)
   (seconds, expected) = each(

@@ -149,7 +149,7 @@ pub fn tap(tab: BrowserTab, x: F64, y: F64) {
   wait(300ms)
 }
 
-// Pats around the ball. All 14 pats go twice around, and make a round about 18 cm wide.
+// Pats around the ball, in a widening spiral. All 14 pats make a round about 18 cm wide.
 pub fn pat_out(tab: BrowserTab, pats: Int = 14) {
   for pat in 0..pats {
     (angle, radius) = (F64(pat) * 2.4, 26.0 + 2.0 * F64(pat))

@@ -1,11 +1,27 @@
 // A bread from start to finish, and what holds at every step.
+import math { tau }
 import test_tabs { BrowserTab, becomes_true, css, wait }
 import ./helpers {
-  color, doneness, heading, main_button, meter, open_kitchen, pass, pat_out, serve_raw, slap, step,
-  take_out, thickness_figures,
+  bake_until, color, doneness, heading, main_button, meter, open_kitchen, pass, pat_out, serve_raw,
+  slap, step, take_out, tap, thickness_figures,
 }
 
 with test_tabs
+
+test "README.md's first naan, of two laps of seven clicks, is a Tandoori classic" {
+  set_time_limit(180s)
+  tab = open_kitchen()
+  for click in 0..14 {
+    // The dough's radius grows from 52 mm to about 100.
+    (angle, halfway_out) = (tau * F64(click) / 7.0, 26.0 + 2.0 * F64(click))
+    tap(tab, 240.0 + halfway_out * angle.cos(), 200.0 + halfway_out * angle.sin())
+  }
+
+  slap(tab)
+  bake_until(tab, 20)
+  take_out(tab)
+  expect heading(tab) == "Tandoori classic"
+}
 
 // Looks at 25 places in the middle of the bread.
 fn count_toasted_spots(tab: BrowserTab) -> Int {
