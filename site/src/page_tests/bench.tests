@@ -1,7 +1,8 @@
 // Patting, pulling, printing and resting the dough.
 import test_tabs { css, wait }
 import ./helpers {
-  advice, color, is_raw_dough, meter, open_kitchen, pat_out, point, step, tap, thickness_figures,
+  advice, color, is_ball_blue, is_raw_dough, meter, open_kitchen, pat_out, point, step, tap,
+  thickness_figures,
 }
 
 with test_tabs
@@ -35,7 +36,7 @@ test "the map shows thick dough in blue, good dough in yellow and a fingerprint 
   tab = open_kitchen()
   tab.click("Show thickness on the naan")
   wait(200ms)
-  expect color(tab, 240.0, 200.0).b > color(tab, 240.0, 200.0).r + 50
+  expect is_ball_blue(tab)
   pat_out(tab)
   tab.click("Fingertip")
   tap(tab, 270.0, 200.0)

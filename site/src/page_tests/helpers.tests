@@ -68,6 +68,12 @@ pub fn color(tab: BrowserTab, x: F64, y: F64) -> TestColor {
 
 pub fn is_raw_dough(tab: BrowserTab, x: F64, y: F64) -> Bool { color(tab, x, y).g > 175 }
 
+// The map shows thick dough in blue.
+pub fn is_ball_blue(tab: BrowserTab) -> Bool {
+  middle = color(tab, 240.0, 200.0)
+  middle.b > middle.r + 50
+}
+
 // How far down the stage the advice begins, of its 400 millimeters.
 pub fn advice_top(tab: BrowserTab) -> F64 {
   picture = tab.bounding_box(css("canvas"))

@@ -2,8 +2,8 @@
 import math { tau }
 import test_tabs { BrowserTab, becomes_true, css, wait }
 import ./helpers {
-  bake_until, color, doneness, heading, main_button, meter, open_kitchen, pass, pat_out, serve_raw,
-  slap, step, take_out, tap, thickness_figures,
+  bake_until, color, doneness, heading, is_ball_blue, main_button, meter, open_kitchen, pass,
+  pat_out, serve_raw, slap, step, take_out, tap, thickness_figures,
 }
 
 with test_tabs
@@ -113,10 +113,4 @@ test "New dough resets the tool, and only a reload resets the thickness map and 
   wait(200ms)
   expect not tab.is_checked("Show thickness on the naan") and not is_ball_blue(tab)
   expect tab.attribute("Sound", "aria-pressed") == "true"
-}
-
-// The map shows thick dough in blue.
-fn is_ball_blue(tab: BrowserTab) -> Bool {
-  middle = color(tab, 240.0, 200.0)
-  middle.b > middle.r + 50
 }
