@@ -76,9 +76,9 @@ and the game moves in *ticks*, 60 to a second.
   then only be served as lost and 100% charred, whether you take it out or wait.
 - Only a lost bread reaches the plate by itself. That starts a one-second *reading pause*, which
   only *New dough* cuts short.
-- Any other bread can be taken out, and put back as often as you like. It returns with no sound or
-  puff, in the same place and shape, with the same patches stuck, missed and peeled, and at the same
-  second. Its dough and its prints don't change meanwhile. A lost bread can't be put back.
+- A bread can be put back, as often as you like, exactly when it isn't lost. It returns with no
+  sound or puff, in the same place and shape, with the same patches stuck, missed and peeled, and at
+  the same second. From being taken out until then, its dough and its prints don't change.
 - A bread that didn't fall is judged afresh each time, and gets a good name exactly when its doughy
   and charred figures add up to 50% or less. Otherwise it's "Warm dough" if it's over 50% doughy,
   "Charcoal" if it's over 50% charred, and "Worst of both" if it's neither.
